@@ -1,0 +1,93 @@
+// Who stands where at one moment of the dance, as far as that's known.
+import ./figures { Direction, Figure }
+import ./places { Couples, Dancer, Place }
+
+pub type Lineup { pub readonly couples: Couples, places: [Place?; 8] }
+  // Only the set's own dancers stand in it, and only in its own places.
+  claim every dancer in 0..8 {
+    if @places[dancer] is some(place) { dancer < @couples * 2 and place < @couples * 2 }
+  }
+  // Nobody shares a place.
+  claim every a in 0..8 {
+    every b in 0..8 { a == b or @places[a] is none or @places[a] != @places[b] }
+  }
+
+pub fn Lineup.empty(couples: Couples) -> Lineup { Lineup { couples, places: [none; 8] } }
+
+pub fn Lineup.opening(couples: Couples) -> Lineup {
+  claim result.couples == couples
+  claim every dancer in 0..couples * 2 { result.place_of(dancer) == dancer }
+
+  if couples == 3 {
+    Lineup { couples, places: [0, 1, 2, 3, 4, 5, none, none] }
+  } else {
+    Lineup { couples, places: [0, 1, 2, 3, 4, 5, 6, 7] }
+  }
+}
+
+// This is the number of places, and also the number of dancers.
+pub fn Lineup.size(self) -> Int { @couples * 2 }
+
+pub fn Lineup.place_of(self, dancer: Dancer) -> Place? { @places[dancer] }
+
+pub fn Lineup.dancer_at(self, place: Place) -> Dancer? {
+  claim every dancer in 0..8 { (result == dancer) == (@place_of(dancer) == place) }
+
+  for dancer in 0..8 {
+    if @places[dancer] == place { return dancer }
+  }
+
+  none
+}
+
+pub fn Lineup.is_full(self) -> Bool { @places[..@size()].all(place => place is not none) }
+
+// Puts a dancer in a place. They leave the place that they had, and whoever was there steps out.
+pub fn Lineup.put(edit self, dancer: Dancer, place: Place) {
+  require dancer < @size() and place < @size()
+  claim @couples == old @couples and @place_of(dancer) == place
+  claim every other in 0..8 {
+    other == dancer
+      or (old self).place_of(other) == place
+      or @place_of(other) == (old self).place_of(other)
+  }
+
+  @vacate(place)
+  @places[dancer] = place
+}
+
+pub fn Lineup.vacate(edit self, place: Place) {
+  claim @couples == old @couples
+  claim every dancer in 0..8 {
+    was = (old self).place_of(dancer)
+    @place_of(dancer) == if was == place { none } else { was }
+  }
+
+  if @dancer_at(place) is some(dancer) { @places[dancer] = none }
+}
+
+// Returns the lineup after the figure, or going backward, the lineup before it.
+pub fn Lineup.through(self, figure: Figure, direction: Direction = :forward) -> Lineup {
+  claim result.couples == @couples
+  claim every dancer in 0..8 {
+    result.place_of(dancer)
+      == @place_of(dancer).map(place => figure.follow(@couples, place, direction))
+  }
+
+  var places: [Place?; 8] = [none; 8]
+  for dancer in 0..8 {
+    places[dancer] = @places[dancer].map(place => figure.follow(@couples, place, direction))
+  }
+
+  Lineup { couples: @couples, places }
+}
+
+// Returns the opening lineup, and then the lineup after each call.
+pub fn dance_through(couples: Couples, calls: [Figure]) -> List<Lineup> {
+  claim result.size == calls.size + 1 and result[0] == Lineup.opening(couples)
+  claim every call, figure in calls { result[call + 1] == result[call].through(figure) }
+
+  var lineups: List<Lineup> = [Lineup.opening(couples)]
+  for call, figure in calls { lineups.push(lineups[call].through(figure)) }
+  lineups
+}
