@@ -66,6 +66,27 @@ pub fn Lineup.vacate(edit self, place: Place) {
   if @dancer_at(place) is some(dancer) { @places[dancer] = none }
 }
 
+// Returns this lineup with everyone in `other` put where that has them.
+pub fn Lineup.overlaid(self, other: Lineup) -> Lineup {
+  var both = self
+  for dancer in 0..@size() {
+    if other.place_of(dancer) is some(place) { both.put(dancer, place) }
+  }
+
+  both
+}
+
+// Finds someone whom `other` has in a different place, or whose place it gives to another dancer.
+pub fn Lineup.first_misfit(self, other: Lineup) -> Dancer? {
+  for dancer in 0..@size() {
+    place = @place_of(dancer) else continue
+    if (other.place_of(dancer) else place) != place { return dancer }
+    if (other.dancer_at(place) else dancer) != dancer { return dancer }
+  }
+
+  none
+}
+
 // Returns the lineup after the figure, or going backward, the lineup before it.
 pub fn Lineup.through(self, figure: Figure, direction: Direction = :forward) -> Lineup {
   claim result.couples == @couples
