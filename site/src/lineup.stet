@@ -42,6 +42,15 @@ pub fn Lineup.dancer_at(self, place: Place) -> Dancer? {
 
 pub fn Lineup.is_full(self) -> Bool { @places[..@size()].all(place => place is not none) }
 
+pub fn Lineup.is_empty(self) -> Bool { @places.all(place => place is none) }
+
+// Says whether everyone who is placed here has the same place in `whole`.
+pub fn Lineup.is_part_of(self, whole: Lineup) -> Bool {
+  every dancer in 0..8 {
+    @places[dancer] is none or @places[dancer] == whole.places[dancer]
+  }
+}
+
 // Puts a dancer in a place. They leave the place that they had, and whoever was there steps out.
 pub fn Lineup.put(edit self, dancer: Dancer, place: Place) {
   require dancer < @size() and place < @size()
@@ -68,6 +77,10 @@ pub fn Lineup.vacate(edit self, place: Place) {
 
 // Returns this lineup with everyone in `other` put where that has them.
 pub fn Lineup.overlaid(self, other: Lineup) -> Lineup {
+  claim every whole: Lineup {
+    if @is_part_of(whole) and other.is_part_of(whole) { result.is_part_of(whole) }
+  }
+
   var both = self
   for dancer in 0..@size() {
     if other.place_of(dancer) is some(place) { both.put(dancer, place) }

@@ -7,11 +7,10 @@ pub type Scrap = stood(Place) | in_row(Int) | on_side(Side) | opposite(Dancer) |
 // `column` counts the figures that had been danced, so column 0 is the opening lineup.
 pub data Memory { column: Int, teller: Dancer, scrap: Scrap }
 
-// Returns the other dancer that the memory is about, if there is one.
-pub fn Memory.companion(self) -> Dancer? {
+pub fn Memory.dancers(self) -> List<Dancer> {
   match @scrap {
-    :opposite(other) | :held_hands(other) => other
-    :stood(_) | :in_row(_) | :on_side(_) => none
+    :opposite(other) | :held_hands(other) => [@teller, other]
+    :stood(_) | :in_row(_) | :on_side(_) => [@teller]
   }
 }
 

@@ -1,0 +1,150 @@
+// Finds the next step that a person could take, using only the clues and what's on the sheet. It
+// never sees the answer.
+import ./clues { Clues }
+import ./figures { Direction, Figure }
+import ./memories { Memory }
+import ./objections { Objection, Trial }
+import ./places { Dancer, Place }
+import ./sheet { Move, Sheet }
+
+pub type Deduction =
+  // Every other figure is crossed out.
+  | last_figure(call: Int, figure: Figure)
+  // The call is known, so the dancers can be followed through it.
+  | carry(Trial)
+  // Each of the dancer's other places is taken, or goes against one of these memories.
+  | only_place(column: Int, dancer: Dancer, place: Place, memories: List<Memory>)
+  // All of the figures that are left take the dancer to the same place.
+  | same_place(trial: Trial, dancer: Dancer, place: Place)
+  | rule_out(trial: Trial, objections: List<Objection>)
+
+pub fn Deduction.move(self) -> Move {
+  match self {
+    :last_figure(call, figure) => :choose(call, figure)
+    :carry(trial) => :carry(trial.call, trial.direction)
+    :only_place(column, dancer, place, _) => :put(column, place, dancer)
+    :same_place(trial, dancer, place) => :put(trial.to(), place, dancer)
+    :rule_out(trial, objections) => :cross_out(trial.call, objections.map(it => it.figure))
+  }
+}
+
+// A reasoner leaves the calls in `skipped` alone, and doesn't look across them.
+pub data Reasoner { clues: Clues, sheet: Sheet, looks_ahead: Bool = true, skipped: List<Int> = [] }
+
+// The easier kinds of step come first.
+pub fn Reasoner.next_step(self) -> Deduction? {
+  @last_figure()
+    else @carry()
+    else @only_place()
+    else @rule_out(false)
+    else @same_place()
+    else if @looks_ahead { @rule_out(true) } else { none }
+}
+
+// Returns the sheet as it is when no step is left to take.
+pub fn Reasoner.conclusion(take self) -> Sheet {
+  while @next_step() is some(step) { @sheet.apply(step.move()) }
+  @sheet
+}
+
+fn Reasoner.is_open(self, call: Int) -> Bool {
+  0 <= call < @clues.call_count and not @skipped.has(call)
+}
+
+fn Reasoner.options(self, call: Int) -> List<Figure> {
+  @sheet.calls[call].options(@clues.repertoire)
+}
+
+fn Reasoner.trials(self) -> List<Trial> {
+  var trials = List<Trial>()
+  for call in 0..@clues.call_count {
+    if not @is_open(call) { continue }
+    for direction in Direction.all { trials.push(Trial { call, direction }) }
+  }
+
+  trials
+}
+
+fn Reasoner.last_figure(self) -> Deduction? {
+  for call, marks in @sheet.calls {
+    if not @is_open(call) or marks.chosen is not none { continue }
+    if @options(call) is [figure] { return :last_figure(call, figure) }
+  }
+
+  none
+}
+
+fn Reasoner.carry(self) -> Deduction? {
+  for trial in @trials() {
+    figure = @sheet.calls[trial.call].chosen else continue
+    carried = @sheet.columns[trial.from()].through(figure, direction: trial.direction)
+    if not carried.is_part_of(@sheet.columns[trial.to()]) { return :carry(trial) }
+  }
+
+  none
+}
+
+fn Reasoner.only_place(self) -> Deduction? {
+  for column, lineup in @sheet.columns {
+    for dancer in 0..lineup.size() {
+      if lineup.place_of(dancer) is not none { continue }
+      if @only_place_for(column, dancer) is some(step) { return step }
+    }
+  }
+
+  none
+}
+
+fn Reasoner.only_place_for(self, column: Int, dancer: Dancer) -> Deduction? {
+  pencilled = @sheet.columns[column]
+  var only: Place? = none
+  var reasons = List<Memory>()
+  for place in 0..pencilled.size() {
+    if pencilled.dancer_at(place) is not none { continue }
+    var tried = copy pencilled
+    tried.put(dancer, place)
+    broken = @clues.memories.first_where(it => it.column == column and it.verdict(tried) == false)
+    if broken is some(memory) {
+      if not reasons.has(memory) { reasons.push(memory) }
+    } else if only is none {
+      only = place
+    } else {
+      return none
+    }
+  }
+
+  :only_place(column, dancer, try only, reasons)
+}
+
+fn Reasoner.same_place(self) -> Deduction? {
+  for trial in @trials() {
+    start = @sheet.columns[trial.from()]
+    for dancer in 0..start.size() {
+      if @sheet.columns[trial.to()].place_of(dancer) is not none { continue }
+      place = start.place_of(dancer) else continue
+      ends = @options(trial.call).map(it => it.follow(start.couples, place, trial.direction))
+      end = ends.first() else continue
+      if ends.all(other => other == end) { return :same_place(trial, dancer, end) }
+    }
+  }
+
+  none
+}
+
+// Picks the trial that leaves the fewest figures standing.
+fn Reasoner.rule_out(self, looks_ahead: Bool) -> Deduction? {
+  var best: Deduction? = none
+  var fewest_left = Int.max_value()
+  for trial in @trials() {
+    if looks_ahead and not @is_open(trial.next().call) { continue }
+    if @sheet.columns[trial.from()].is_empty() { continue }
+    objections = trial.objections(@clues, @sheet, looks_ahead)
+    left = @options(trial.call).size - objections.size
+    if not objections.is_empty() and left < fewest_left {
+      fewest_left = left
+      best = :rule_out(trial, objections)
+    }
+  }
+
+  best
+}

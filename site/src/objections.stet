@@ -1,0 +1,92 @@
+// Tries a figure for one call, to see whether the sheet and the memories rule it out.
+import ./clues { Clues }
+import ./figures { Direction, Figure }
+import ./lineup { Lineup }
+import ./memories { Memory }
+import ./places { Dancer }
+import ./sheet { Sheet, ends_of }
+
+// A misfit is a dancer who would land somewhere that the grid doesn't allow.
+pub type Clash = misfit(Dancer) | against(Memory)
+
+// In a dead end, the figure does no harm itself, but each one that could come next has a clash.
+pub type Fault = clash(Clash) | dead_end(List<Clash>)
+
+// `lineup` is where the figure would leave the dancers.
+pub data Objection { figure: Figure, lineup: Lineup, fault: Fault }
+
+// A trial follows the dancers through one call, in one direction.
+pub data Trial { call: Int, direction: Direction }
+
+pub fn Trial.from(self) -> Int { ends_of(@call, @direction).0 }
+pub fn Trial.to(self) -> Int { ends_of(@call, @direction).1 }
+pub fn Trial.next(self) -> Trial { Trial { ..self, call: @call + @direction.step } }
+
+pub fn Clash.dancers(self) -> List<Dancer> {
+  match self {
+    :misfit(dancer) => [dancer]
+    :against(memory) => memory.dancers()
+  }
+}
+
+pub fn Fault.clashes(self) -> List<Clash> {
+  match self {
+    :clash(clash) => [clash]
+    :dead_end(clashes) => clashes
+  }
+}
+
+// With `looks_ahead`, a figure is also ruled out if no figure can follow it.
+pub fn Trial.objections(self, clues: Clues, sheet: Sheet, looks_ahead: Bool) -> List<Objection> {
+  var found = List<Objection>()
+  for figure in sheet.calls[@call].options(clues.repertoire) {
+    (lineup, clash) = @attempt(clues, sheet, sheet.columns[@from()], figure)
+    if clash is some(clash_found) {
+      found.push(Objection { figure, lineup, fault: :clash(clash_found) })
+    } else if looks_ahead and @next().dead_end(clues, sheet, lineup) is some(clashes) {
+      found.push(Objection { figure, lineup, fault: :dead_end(clashes) })
+    }
+  }
+
+  found
+}
+
+// Returns the clash for each of the call's figures, or none if one of them can be danced.
+fn Trial.dead_end(self, clues: Clues, sheet: Sheet, start: Lineup) -> List<Clash>? {
+  var clashes = List<Clash>()
+  for figure in sheet.calls[@call].options(clues.repertoire) {
+    clashes.push(try @attempt(clues, sheet, start, figure).1)
+  }
+
+  clashes
+}
+
+fn Trial.attempt(
+  self,
+  clues: Clues,
+  sheet: Sheet,
+  start: Lineup,
+  figure: Figure,
+) -> (Lineup, Clash?) {
+  arrive(clues, @to(), sheet.columns[@to()], start.through(figure, direction: @direction))
+}
+
+// Brings dancers into a column, to join those who are pencilled there.
+fn arrive(clues: Clues, column: Int, pencilled: Lineup, arriving: Lineup) -> (Lineup, Clash?) {
+  // There's never a clash between two parts of a lineup that bears out the memories.
+  claim every truth: Lineup {
+    if pencilled.is_part_of(truth)
+        and arriving.is_part_of(truth)
+        and clues.is_remembered(column, truth) {
+      result.1 is none
+    }
+  }
+
+  if arriving.first_misfit(pencilled) is some(dancer) { return (arriving, :misfit(dancer)) }
+  both = pencilled.overlaid(arriving)
+  for memory in clues.memories {
+    if memory.column == column and memory.verdict(both) == false { return (both, :against(memory)) }
+  }
+
+  (both, none)
+}
