@@ -28,22 +28,32 @@ pub fn Deduction.move(self) -> Move {
   }
 }
 
+pub fn Deduction.looks_ahead(self) -> Bool {
+  self is :rule_out(_, objections) and objections.any(it => it.fault is :dead_end(_))
+}
+
 // A reasoner leaves the calls in `skipped` alone, and doesn't look across them.
 pub data Reasoner { clues: Clues, sheet: Sheet, looks_ahead: Bool = true, skipped: List<Int> = [] }
 
-// The easier kinds of step come first.
+// The easier kinds of step come first, except for `same_place`, which seldom leads anywhere.
 pub fn Reasoner.next_step(self) -> Deduction? {
-  @last_figure()
-    else @carry()
-    else @only_place()
-    else @rule_out(false)
-    else @same_place()
-    else if @looks_ahead { @rule_out(true) } else { none }
+  easy = @last_figure() else @carry() else @only_place() else @rule_out(looks_ahead: false)
+  easy else (if @looks_ahead { @rule_out(looks_ahead: true) } else { none }) else @same_place()
 }
 
-// Returns the sheet as it is when no step is left to take.
+// Takes steps until none is left, and returns them.
+pub fn Reasoner.work_through(edit self) -> List<Deduction> {
+  var steps = List<Deduction>()
+  while @next_step() is some(step) {
+    @sheet.apply(step.move())
+    steps.push(step)
+  }
+
+  steps
+}
+
 pub fn Reasoner.conclusion(take self) -> Sheet {
-  while @next_step() is some(step) { @sheet.apply(step.move()) }
+  _ = @work_through()
   @sheet
 }
 

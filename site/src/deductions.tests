@@ -13,15 +13,7 @@ fn reasoner(memories: List<Memory>, card: List<Figure> = [:cast, :star]) -> Reas
   Reasoner { clues, sheet: Sheet.blank(clues), looks_ahead: false }
 }
 
-fn moves(take reasoner: Reasoner) -> List<Move> {
-  var made = List<Move>()
-  while reasoner.next_step() is some(step) {
-    made.push(step.move())
-    reasoner.sheet.apply(step.move())
-  }
-
-  made
-}
+fn moves(take reasoner: Reasoner) -> List<Move> { reasoner.work_through().map(step => step.move()) }
 
 test "a remembered place is written in, and then rules out the figures that miss it" {
   expect moves(reasoner([Memory { column: 1, teller: 0, scrap: :stood(4) }])) == [

@@ -35,6 +35,10 @@ pub fn Sheet.blank(clues: Clues) -> Sheet {
 
 pub fn Sheet.is_given(self, column: Int) -> Bool { column == 0 or column == @calls.size }
 
+pub fn Sheet.is_complete(self) -> Bool {
+  @calls.all(call => call.chosen is not none) and @columns.all(lineup => lineup.is_full())
+}
+
 pub fn Sheet.apply(edit self, move: Move) {
   // No move disturbs the opening lineup or the final one.
   claim @columns.size == old @columns.size
