@@ -1,0 +1,29 @@
+.lost-card { grid-area: card; padding: 0.5rem 1rem 1.2rem }
+
+header {
+  display: flex;
+  flex-wrap: wrap;
+  align-items: center;
+  gap: 0 1rem;
+  margin-bottom: 0.7rem;
+  padding-bottom: 0.3rem;
+  border-bottom: 3px double #c9705f;
+}
+h2 { margin: 0; font-size: 1.45rem; font-style: italic }
+
+/* On a narrow screen the dance runs down the page, with each column's memories beside it. */
+.timeline { --cell: 44px; display: grid; gap: 0.6rem; max-width: 28rem; margin-inline: auto }
+.moment { display: grid; grid-template: "rows column . scraps" / 2.8rem auto 0.8rem 1fr }
+
+@media (min-width: 1000px) {
+  .timeline {
+    --cell: clamp(34px, 3.2vw, 44px);
+    display: flex;
+    align-items: start;
+    justify-content: space-between;
+    gap: 0;
+    max-width: none;
+  }
+  .moment { grid-template: "rows column" ". scraps" / auto calc(2 * var(--cell) + 2px) }
+  .moment:not(:first-child) :global(.row-names) { display: none }
+}

@@ -1,0 +1,24 @@
+.column, .row-names { display: grid; grid-auto-rows: var(--cell); gap: 2px; align-items: center }
+.column {
+  --counter: calc(var(--cell) - 8px);
+  grid-area: column;
+  grid-template: 1.2rem 0.9rem / repeat(2, var(--cell));
+  text-align: center;
+}
+.row-names { grid-area: rows; padding: calc(2.1rem + 4px) 0.5rem 0 0; text-align: right }
+
+h3 { grid-column: span 2; margin: 0; font-size: 1.05rem }
+small { color: var(--faint); font-size: 0.68rem }
+
+.cell {
+  display: grid;
+  place-items: center;
+  width: var(--cell);
+  height: var(--cell);
+  min-height: 0;
+  padding: 0;
+  border: 1px solid #b5a27a;
+  border-radius: 6px;
+  background: #fffefa;
+}
+.given { border-color: transparent; background: #e9dec4 }

@@ -1,0 +1,13 @@
+// What the page tests share. Most of them play the first dance, which goes like this:
+//
+//     Start  corners  After 1  star  After 2  willow  After 3  reel  Finish
+//      A M              K M            I C              M K            C I
+//      C I              C I            M K              D A            D A
+//      D K              D A            D A              C I            M K
+import test_tabs { BrowserTab, css }
+
+// Reads a column from the top, as in "AM CI D.", where a dot is an empty place.
+pub fn read_column(tab: BrowserTab, column: Int) -> Text {
+  cells = tab.texts(css("#column-{column} .cell")).map(text => if text == "" { "." } else { text })
+  cells.chunks(2).map(pair => pair.join("")).join(" ")
+}

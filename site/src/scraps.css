@@ -1,0 +1,25 @@
+.scraps { display: grid; gap: 0.6rem; align-content: start; grid-area: scraps }
+
+.scrap {
+  position: relative;
+  margin: 0;
+  padding: 0.4rem 0.55rem 0.5rem;
+  border: 1px solid var(--rule);
+  background: #fffefa;
+  box-shadow: 0 2px 4px #5a401822;
+  rotate: -1deg;
+  transition: background-color 0.2s;
+}
+.scrap:nth-child(even) { rotate: 1.2deg }
+.kept { --verdict: var(--good); background: #edf5e4 }
+.broken { --verdict: var(--bad); background: #fde9e3; border-color: var(--bad) }
+
+figcaption { display: flex; align-items: center; gap: 0.35rem; margin: 0 0 0.2rem; color: var(--ink) }
+b { font-size: 0.85rem }
+.verdict { display: flex; align-items: center; margin-left: auto; color: var(--verdict); font-size: 0.75rem }
+q { display: block; font: italic 0.92rem / 1.2 var(--font-heading) }
+
+/* Side by side, a scrap is wider than its column, and spreads under the calls next to it. */
+@media (min-width: 1000px) {
+  .scraps { width: min(13vw, 11rem); margin-top: 0.7rem; justify-self: center }
+}

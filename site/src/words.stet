@@ -1,0 +1,32 @@
+// Puts places and memories into English.
+import ./cast { name_of }
+import ./memories { Memory }
+import ./places { Couples, Place, row_of, side_of }
+
+const ordinals: List<Text> = ["first", "second", "third", "fourth", "fifth", "sixth"]
+
+pub fn row_name(couples: Couples, row: Int) -> Text {
+  if row == 0 { return "top" }
+  if row == couples - 1 { return "bottom" }
+  if couples == 3 { "middle" } else { ordinals[row] }
+}
+
+pub fn place_name(couples: Couples, place: Place) -> Text {
+  "{row_name(couples, row_of(place))} row, {side_of(place).name} side"
+}
+
+pub fn column_title(call_count: Int, column: Int) -> Text {
+  if column == 0 { "Start" } else if column == call_count { "Finish" } else { "After {column}" }
+}
+
+pub fn quote(couples: Couples, memory: Memory) -> Text {
+  scrap = match memory.scrap {
+    :stood(place) => "I stood in the {place_name(couples, place)},"
+    :in_row(row) => "I was in the {row_name(couples, row)} row"
+    :on_side(side) => "I was on the {side.name} side"
+    :opposite(other) => "I was opposite {name_of(other)}"
+    :held_hands(other) => "I was beside {name_of(other)}, holding hands,"
+  }
+
+  "{scrap} after the {ordinals[memory.column - 1]} figure."
+}
