@@ -10,6 +10,7 @@ header {
   border-bottom: 3px double #c9705f;
 }
 h2 { margin: 0; font-size: 1.45rem; font-style: italic }
+.tools { display: flex; margin-left: auto }
 
 /* On a narrow screen the dance runs down the page, with each column's memories beside it. */
 .timeline { --cell: 44px; display: grid; gap: 0.6rem; max-width: 28rem; margin-inline: auto }

@@ -1,4 +1,6 @@
 // The card that the player fills in.
+import icons { Icon }
+
 import ./game
 import ./grid
 import ./scraps { Scraps }
@@ -7,6 +9,7 @@ pub view Card() {
   <section class="lost-card paper" aria-label="The card">
     <header>
       <h2>{game.dance.title()}</h2>
+      <Tools/>
     </header>
     <div class="timeline">
       for column in 0..=game.clues.call_count {
@@ -18,4 +21,22 @@ pub view Card() {
       }
     </div>
   </section>
+}
+
+view Tools() {
+  <div class="tools">
+    <button class="ghost small" disabled={not game.history.can_undo()} on.click={game.step_back()}>
+      <Icon name={icons.undo_2}/>"Undo"
+    </button>
+    <button
+      class="ghost small"
+      disabled={not game.history.can_redo()}
+      on.click={game.step_forward()}
+    >
+      <Icon name={icons.redo_2}/>"Redo"
+    </button>
+    <button class="ghost small" disabled={game.is_blank} on.click={game.start_over()}>
+      <Icon name={icons.eraser}/>"Start over"
+    </button>
+  </div>
 }

@@ -1,5 +1,5 @@
 // The people in the set. No two share an initial, since the grid shows only that.
-import ./places { Dancer }
+import ./places { Couples, Dancer }
 
 pub type Hair = cropped | bearded | curly | bald | long | bun | plaits | bob
 
@@ -19,3 +19,11 @@ pub fn person(dancer: Dancer) -> Person { Person.all[dancer] }
 pub fn name_of(dancer: Dancer) -> Text { person(dancer).title }
 
 pub fn initial_of(dancer: Dancer) -> Text { name_of(dancer).first_bytes(1) }
+
+pub fn with_initial(couples: Couples, letter: Str) -> Dancer? {
+  for dancer in 0..couples * 2 {
+    if initial_of(dancer) == letter.upper_ascii() { return dancer }
+  }
+
+  none
+}

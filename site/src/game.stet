@@ -1,9 +1,39 @@
 // The dance that's being solved, and the player's sheet for it.
+import extra/undo
+
 import ./programme { Dance }
-import ./sheet { Sheet }
+import ./sheet { Move, Sheet }
 
 pub var dance = Dance {}
 pub live puzzle = @dance.puzzle()
 pub live clues = @puzzle.clues
 pub live couples = @clues.finish.couples
 pub var working = Sheet.blank(Dance {}.puzzle().clues)
+pub live is_blank = @working == Sheet.blank(@clues)
+pub var history = undo.History<Sheet>.new()
+
+pub fn play(move: Move) {
+  var sheet = copy @working
+  sheet.apply(move)
+  change_to(sheet)
+}
+
+pub fn start_over() { change_to(Sheet.blank(@clues)) }
+
+fn change_to(sheet: Sheet) {
+  if sheet == @working { return }
+  @history.record(@working)
+  keep(sheet)
+}
+
+pub fn step_back() {
+  var sheet = copy @working
+  if @history.undo(edit sheet) { keep(sheet) }
+}
+
+pub fn step_forward() {
+  var sheet = copy @working
+  if @history.redo(edit sheet) { keep(sheet) }
+}
+
+fn keep(sheet: Sheet) { @working = sheet }

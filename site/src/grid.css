@@ -21,4 +21,7 @@ small { color: var(--faint); font-size: 0.68rem }
   border-radius: 6px;
   background: #fffefa;
 }
-.given { border-color: transparent; background: #e9dec4 }
+.cell:not(.given):hover, .open { border-color: var(--ink); background: #fff3cf }
+.given { border-color: transparent; background: #e9dec4; cursor: default }
+.traced { box-shadow: 0 0 0 2px var(--ink) }
+.placed { color: var(--faint); text-decoration: line-through }

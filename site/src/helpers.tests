@@ -11,3 +11,8 @@ pub fn read_column(tab: BrowserTab, column: Int) -> Text {
   cells = tab.texts(css("#column-{column} .cell")).map(text => if text == "" { "." } else { text })
   cells.chunks(2).map(pair => pair.join("")).join(" ")
 }
+
+pub fn put(tab: BrowserTab, column: Int, place: Int, name: Str) {
+  tab.click(css("#cell-{column}-{place}"))
+  tab.click(test_tabs.role(:menuitem, name))
+}
