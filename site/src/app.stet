@@ -1,6 +1,7 @@
 import widgets/shortcuts
 
 import ./card { Card }
+import ./diagrams { Repertoire }
 import ./game
 
 type Shortcut = undo | redo
@@ -26,6 +27,7 @@ view Page() {
       <h1>"The Caller’s Lost Card"</h1>
     </header>
     <main>
+      <Repertoire/>
       <Card/>
     </main>
   </div>

@@ -1,0 +1,22 @@
+.repertoire {
+  display: grid;
+  grid-area: figures;
+  grid-template-columns: repeat(auto-fit, minmax(4.9rem, 1fr));
+  gap: 0.7rem 0;
+  padding: 0.7rem 0.3rem;
+}
+
+article { padding-inline: 0.4rem; text-align: center }
+article .diagram { width: 100%; height: 5.6rem }
+h3 { margin: 0.1rem 0; font-size: 1rem; line-height: 1.1 }
+p { margin: 0; color: var(--faint); font-size: 0.72rem; line-height: 1.25 }
+
+circle { fill: var(--ink) }
+circle.still { fill: none; stroke: var(--faint); stroke-width: 0.05 }
+marker path { fill: #b5342a }
+polyline { fill: none; stroke: #b5342a; stroke-width: 0.07; marker-end: url(#arrowhead) }
+.swap { marker-start: url(#arrowhead) }
+
+@media (min-width: 1000px) {
+  article + article { border-left: 1px solid var(--rule) }
+}
