@@ -1,6 +1,7 @@
 // The card that the player fills in.
 import icons { Icon }
 
+import ./call_slots { CallSlot }
 import ./game
 import ./grid
 import ./scraps { Scraps }
@@ -18,6 +19,7 @@ pub view Card() {
           <grid.Column column={column}/>
           <Scraps column={column}/>
         </div>
+        if column < game.clues.call_count { <CallSlot call={column}/> }
       }
     </div>
   </section>

@@ -3,6 +3,7 @@ import extra/undo
 
 import ./programme { Dance }
 import ./sheet { Move, Sheet }
+import ./stretches
 
 pub var dance = Dance {}
 pub live puzzle = @dance.puzzle()
@@ -10,6 +11,8 @@ pub live clues = @puzzle.clues
 pub live couples = @clues.finish.couples
 pub var working = Sheet.blank(Dance {}.puzzle().clues)
 pub live is_blank = @working == Sheet.blank(@clues)
+pub live proved = stretches.proved_calls(@puzzle, @working)
+pub live is_solved = not @proved.has(false)
 pub var history = undo.History<Sheet>.new()
 
 pub fn play(move: Move) {

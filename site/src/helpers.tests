@@ -16,3 +16,29 @@ pub fn put(tab: BrowserTab, column: Int, place: Int, name: Str) {
   tab.click(css("#cell-{column}-{place}"))
   tab.click(test_tabs.role(:menuitem, name))
 }
+
+pub fn choose(tab: BrowserTab, call: Int, figure: Str) {
+  tab.click(css("#call-{call} .slot"))
+  tab.click(css(".pick", text: figure))
+}
+
+pub fn carry(tab: BrowserTab, call: Int, direction: Str) {
+  tab.click("Carry the dancers {direction} through figure {call + 1}")
+}
+
+// Returns what the card says of each call, which may be nothing.
+pub fn standings(tab: BrowserTab) -> List<Text> {
+  List.filled_by(
+    tab.count(css(".call")),
+    call => tab.texts(css("#call-{call} .standing b")).join(""),
+  )
+}
+
+pub fn solve_first_dance(tab: BrowserTab) {
+  for call, figure in ["Long corners", "Half star", "Strip the willow"] {
+    choose(tab, call, figure)
+    carry(tab, call, "forward")
+  }
+
+  choose(tab, 3, "Half reel")
+}

@@ -1,0 +1,47 @@
+import test_tabs { css, open_tab }
+
+import ./helpers { carry, put, read_column, standings }
+
+with test_tabs
+
+test "calls are proved from both ends, once the dancers are carried through them" {
+  tab = open_tab("/")
+  helpers.choose(tab, 0, "Long corners")
+  expect tab.is_visible("Figure 1: Long corners") and standings(tab) == ["", "", "", ""]
+  carry(tab, 0, "forward")
+  helpers.choose(tab, 3, "Half reel")
+  carry(tab, 3, "backward")
+  expect read_column(tab, 1) == "KM CI DA" and read_column(tab, 3) == "MK DA CI"
+
+  // Long corners would also leave Dougal where he remembers, so the reel is only a guess so far.
+  expect standings(tab) == ["proved", "", "", ""]
+  tab.click("Figure 4: Half reel")
+  tab.click("Cross out Long corners")
+  expect standings(tab) == ["proved", "", "", "proved"]
+}
+
+test "a wrong call breaks a memory, and a changed one doesn't fit until it's carried again" {
+  tab = open_tab("/")
+  helpers.choose(tab, 0, "Half reel")
+  carry(tab, 0, "forward")
+  expect read_column(tab, 1) == "DK CI AM" and tab.texts(css(".verdict")) == ["no"]
+  expect standings(tab) == ["", "", "", ""]
+  helpers.choose(tab, 0, "Long corners")
+  expect standings(tab) == ["doesn’t fit", "", "", ""]
+  carry(tab, 0, "forward")
+  expect standings(tab) == ["proved", "", "", ""]
+  put(tab, 1, 0, "Angus")
+  expect standings(tab) == ["doesn’t fit", "", "", ""]
+}
+
+test "a figure can be crossed out and brought back, and a choice rubbed out" {
+  tab = open_tab("/")
+  tab.click("Figure 2: choose")
+  for figure in ["Half star", "Half reel", "Half star"] { tab.click("Cross out {figure}") }
+  expect tab.texts(css(".option.crossed")) == ["Reel"]
+  tab.click(css(".pick", text: "Half star"))
+  tab.click("Figure 2: Half star")
+  tab.click("Rub out")
+  expect tab.is_visible("Figure 2: choose")
+    and tab.texts(css("#call-1 .option.crossed")) == ["Reel"]
+}
