@@ -1,8 +1,10 @@
 import widgets/shortcuts
+import widgets/tooltips
 
 import ./card { Card }
 import ./diagrams { Repertoire }
 import ./game
+import ./hall { Hall }
 
 type Shortcut = undo | redo
 
@@ -27,8 +29,10 @@ view Page() {
       <h1>"The Caller’s Lost Card"</h1>
     </header>
     <main>
+      <Hall/>
       <Repertoire/>
       <Card/>
     </main>
+    <tooltips.Tooltips/>
   </div>
 }

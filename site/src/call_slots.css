@@ -29,7 +29,7 @@ strong { font: 700 0.85rem / 1.1 var(--font-heading) }
 
 .choice { display: flex; align-items: center; border-radius: 6px }
 .choice:has(.pick:hover), .chosen { background: #fff3cf }
-.pick { display: flex; flex: 1; align-items: center; gap: 0.7rem; padding: 0.25rem; font: 700 1rem var(--font-heading) }
+.pick { display: flex; flex: 1; align-items: center; justify-content: start; gap: 0.7rem; padding: 0.25rem; font: 700 1rem var(--font-heading) }
 
 @media (min-width: 1000px) {
   .call { flex: 1; grid-template: 2rem auto 2rem / minmax(0, 1fr); max-width: 6.5rem; margin-inline: 0.35rem }

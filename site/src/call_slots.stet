@@ -1,5 +1,6 @@
 // The slot between two columns, where the player chooses a call and carries the dancers through it.
 import icons { Icon }
+import widgets/floating
 import widgets/menus
 
 import ./diagrams { Diagram }
@@ -19,6 +20,7 @@ pub view CallSlot(call: Int) {
     <menus.Popover
       class="slot plain"
       aria-label="Figure {call + 1}: {@marks.chosen?.title else "choose"}"
+      placement={floating.Placement { side: :top, align: :center }}
       popup_label="Choose figure {call + 1}"
     >
       view label() {

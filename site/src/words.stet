@@ -2,6 +2,7 @@
 import ./cast { name_of }
 import ./memories { Memory }
 import ./places { Couples, Place, row_of, side_of }
+import ./stretches { Stretch }
 
 const ordinals: List<Text> = ["first", "second", "third", "fourth", "fifth", "sixth"]
 
@@ -17,6 +18,12 @@ pub fn place_name(couples: Couples, place: Place) -> Text {
 
 pub fn column_title(call_count: Int, column: Int) -> Text {
   if column == 0 { "Start" } else if column == call_count { "Finish" } else { "After {column}" }
+}
+
+pub fn stretch_name(call_count: Int, stretch: Stretch) -> Text {
+  length = stretch.to - stretch.from
+  if length == call_count { return "it all" }
+  if length == 1 { "figure {stretch.to}" } else { "figures {stretch.from + 1}–{stretch.to}" }
 }
 
 pub fn quote(couples: Couples, memory: Memory) -> Text {

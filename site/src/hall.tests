@@ -1,0 +1,64 @@
+import test_tabs { BrowserTab, css, open_tab, wait }
+
+import ./cast { Person }
+import ./helpers { carry, choose }
+
+with test_tabs
+
+// Reads the drawing as the grid is read. A dot is a place where nobody is standing.
+fn read_floor(tab: BrowserTab) -> Text {
+  spots = Person.all[..6].map(it => tab.attribute(css("#dancer-{it.name}"), "transform") else "")
+  rows = [152, 224, 296].map(y => {
+    [134, 266]
+      .map(x => spots.find("translate({x}.0 {y}.0)").map(it => initial_of(it)) else ".")
+      .join("")
+  })
+
+  rows.join(" ")
+}
+
+fn open_hall() -> BrowserTab {
+  tab = open_tab("/")
+  tab.set_frame_rate(5)
+  tab
+}
+
+test "only a proved figure can be danced, and it ends in its lineup" {
+  tab = open_hall()
+  choose(tab, 0, "Half reel")
+  carry(tab, 0, "forward")
+  expect tab.count(css(".controls button")) == 0 and read_floor(tab) == "AM CI DK"
+  choose(tab, 0, "Long corners")
+  carry(tab, 0, "forward")
+  tab.click("Dance figure 1")
+  wait(2s)
+  expect tab.texts(css(".caption")) == ["1. Long corners!"] and read_floor(tab) == ".M CI D."
+  wait(6s)
+  expect tab.texts(css(".caption")) == ["After 1"] and read_floor(tab) == "KM CI DA"
+}
+
+test "a stretch that was proved backward begins partway through the dance" {
+  tab = open_hall()
+  choose(tab, 3, "Half reel")
+  carry(tab, 3, "backward")
+  choose(tab, 2, "Strip the willow")
+  carry(tab, 2, "backward")
+  tab.click("Dance figures 3–4")
+  expect tab.texts(css(".caption")) == ["3. Strip the willow!"] and read_floor(tab) == "IC MK DA"
+  wait(4200ms)
+  expect tab.texts(css(".caption")) == ["4. Half reel!"] and read_floor(tab) == "MK DA CI"
+  wait(4s)
+  expect tab.texts(css(".caption")) == ["Finish"] and read_floor(tab) == "CI DA MK"
+}
+
+test "the dancing ends when it's stopped, or when its proof is undone" {
+  tab = open_hall()
+  choose(tab, 0, "Long corners")
+  carry(tab, 0, "forward")
+  tab.click("Dance figure 1")
+  wait(2s)
+  buttons = each("Stop", "Undo Redo")
+  for button in buttons.split(' ') { tab.click(button) }
+  wait(1s)
+  expect tab.is_visible("Dance figure 1") and read_floor(tab) == "AM CI DK"
+}

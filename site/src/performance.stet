@@ -1,0 +1,73 @@
+// Dances a proved stretch on the floor.
+import ./game
+import ./places { Dancer }
+import ./programme { Dance }
+import ./routes { Point, point_of, route }
+import ./stretches { Stretch }
+
+// Each figure takes four bars of a reel.
+pub const figure_seconds = 3.6
+
+// The dancers stand for this share of a figure before they move, so that a lineup can be read.
+const pause = 0.25
+
+// `time` is counted in figures from the top of the dance, so at 1.5 the second is half over.
+data Performance { dance: Dance, stretch: Stretch, time: F64 }
+
+var latest: Performance? = none
+
+fn Performance.is_proved(self) -> Bool {
+  @dance == game.dance and not game.proved[@stretch.from..@stretch.to].has(false)
+}
+
+live current = if @latest?.is_proved() == true { @latest } else { none }
+live time = @current?.time else 0.0
+
+// This is the column that the dancers are in, or have just left.
+pub live column = @time.floor().to_int_clamped(0, game.clues.call_count)
+pub live is_dancing = @column < (@current?.stretch.to else 0)
+
+pub data Pose { key dancer: Dancer, point: Point }
+
+// The poses run from the back of the hall to the front, which is the order to draw them in.
+pub live poses = {
+  var all = List.filled_by(game.couples * 2, dancer => Pose { dancer, point: point_for(dancer) })
+  all.sort_with((a, b) => a.point.y < b.point.y)
+  all
+}
+
+fn point_for(dancer: Dancer) -> Point {
+  place = game.puzzle.lineups[@column].place_of(dancer) else panic("a true lineup has everyone")
+  if not @is_dancing { return point_of(place) }
+  share = max(@time - F64(@column) - pause, 0.0) / (1.0 - pause)
+  eased = share * share * (3.0 - 2.0 * share)
+  route(game.puzzle.card[@column], game.couples, place).at(eased)
+}
+
+pub fn start(stretch: Stretch) {
+  @latest = Performance { dance: game.dance, stretch, time: F64(stretch.from) }
+  Window.scroll_into_view("hall")
+}
+
+pub fn stop() { @latest = none }
+
+task keep_time {
+  run while @is_dancing
+
+  var last_frame = await Window.next_frame()
+  loop {
+    now = await Window.next_frame()
+
+    // A hidden tab gets no frames, so a long gap counts as a short one.
+    figures = min(now - last_frame, 250.0) / 1000.0 / figure_seconds
+    last_frame = now
+    if edit @latest is some(it) { it.time = min(it.time + figures, F64(it.stretch.to)) }
+  }
+}
+
+// Once its proof is rubbed out a performance is over, and Redo doesn't bring it back.
+task drop_unproved {
+  run while @latest is not none and @current is none
+
+  stop()
+}
