@@ -42,6 +42,8 @@ pub fn Lineup.dancer_at(self, place: Place) -> Dancer? {
 
 pub fn Lineup.is_full(self) -> Bool { @places[..@size()].all(place => place is not none) }
 
+pub fn Lineup.placed(self) -> List<Dancer> { @places.filter_map(place => @dancer_at(try place)) }
+
 pub fn Lineup.is_empty(self) -> Bool { @places.all(place => place is none) }
 
 // Says whether everyone who is placed here has the same place in `whole`.

@@ -16,6 +16,15 @@ pub fn place_name(couples: Couples, place: Place) -> Text {
   "{row_name(couples, row_of(place))} row, {side_of(place).name} side"
 }
 
+pub fn short_place_name(couples: Couples, place: Place) -> Text {
+  "{row_name(couples, row_of(place))} {side_of(place).name}"
+}
+
+pub fn list(items: [Text]) -> Text {
+  last = items.size - 1
+  if last < 1 { items.join("") } else { "{items[..last].join(", ")} and {items[last]}" }
+}
+
 pub fn column_title(call_count: Int, column: Int) -> Text {
   if column == 0 { "Start" } else if column == call_count { "Finish" } else { "After {column}" }
 }

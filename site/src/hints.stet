@@ -1,0 +1,165 @@
+// Picks a hint, and puts it into the caller's words.
+import ./cast { name_of }
+import ./clues { Clues }
+import ./deductions { Deduction, Reasoner }
+import ./memories { Memory }
+import ./objections { Clash, Objection, Trial }
+import ./places { Dancer }
+import ./puzzle { Puzzle }
+import ./sheet { Move, Sheet }
+import ./words { place_name }
+
+// A hint is given in stages: the nudge, then the reasons, and last the move.
+pub data Hint {
+  nudge: Text,
+  reasons: List<Text>,
+  move: Move,
+  // These are the parts of the card to look at.
+  call: Int? = none,
+  column: Int? = none,
+  memories: List<Memory> = [],
+}
+
+// Returns none only if the sheet is finished.
+pub fn hint_for(puzzle: Puzzle, sheet: Sheet) -> Hint? {
+  wrong_call(puzzle, sheet)
+    else wrong_dancers(puzzle, sheet)
+    else easiest_step(puzzle.clues, sheet).map(step => explain(puzzle.clues, step))
+}
+
+fn easiest_step(clues: Clues, sheet: Sheet) -> Deduction? {
+  simple = Reasoner { clues, sheet, looks_ahead: false }
+  Reasoner { clues, sheet, looks_ahead: not simple.conclusion().is_complete() }.next_step()
+}
+
+fn wrong_call(puzzle: Puzzle, sheet: Sheet) -> Hint? {
+  for call, marks in sheet.calls {
+    truth = puzzle.card[call]
+    nudge = "Something’s amiss with figure {call + 1}."
+    if marks.chosen is some(figure) and figure != truth {
+      return Hint { nudge, reasons: ["It wasn’t {figure.title}."], move: :choose(call, none), call }
+    }
+
+    if marks.crossed_out.has(truth) {
+      reason = "You’ve crossed out {truth.title} too soon."
+      return Hint { nudge, reasons: [reason], move: :restore(call, truth), call }
+    }
+  }
+
+  none
+}
+
+fn wrong_dancers(puzzle: Puzzle, sheet: Sheet) -> Hint? {
+  for column, lineup in sheet.columns {
+    strays: List<Dancer> =
+      lineup.placed().filter(it => lineup.place_of(it) != puzzle.lineups[column].place_of(it))
+    if strays.is_empty() { continue }
+    return Hint {
+      nudge: "Someone’s astray after figure {column}.",
+      reasons: ["{words.list(strays.map(name_of))} stood somewhere else."],
+      move: :vacate(column, strays.filter_map(it => lineup.place_of(it))),
+      column,
+    }
+  }
+
+  none
+}
+
+fn explain(clues: Clues, step: Deduction) -> Hint {
+  (couples, move) = (clues.finish.couples, step.move())
+  match step {
+    :last_figure(call, figure) => Hint {
+      nudge: "What’s left for figure {call + 1}?",
+      reasons: ["All the others are crossed out, so it was {figure.title}."],
+      move,
+      call,
+    }
+    :carry(trial) => Hint {
+      nudge: "You know figure {trial.call + 1}. Follow it {heading(clues, trial)}.",
+      reasons: ["Everyone who has a place on one side of a figure has a place on the other."],
+      move,
+      call: trial.call,
+      column: trial.to(),
+    }
+    :only_place(column, dancer, place, memories) => Hint {
+      nudge: "Where was {name_of(dancer)} after figure {column}?",
+      reasons: ["{grounds(memories)}, the only place left is the {place_name(couples, place)}."],
+      move,
+      column,
+      memories,
+    }
+    :same_place(trial, dancer, place) => Hint {
+      nudge: "Follow {name_of(dancer)} {heading(clues, trial)}.",
+      reasons: ["Every figure that’s left leads to the {place_name(couples, place)}."],
+      move,
+      call: trial.call,
+      column: trial.to(),
+    }
+    :rule_out(trial, objections) => Hint {
+      nudge: "Try each call for figure {trial.call + 1}, working {heading(clues, trial)}."
+        + (if step.looks_ahead() { " You’ll need to look one figure further." } else { "" }),
+      reasons: objections.map(objection => why_not(trial, objection)),
+      move,
+      call: trial.call,
+      memories: memories_in(objections.flat_map(objection => objection.fault.clashes())),
+    }
+  }
+}
+
+fn heading(clues: Clues, trial: Trial) -> Text {
+  "{trial.direction.name} from “{words.column_title(clues.call_count, trial.from())}”"
+}
+
+fn grounds(memories: [Memory]) -> Text {
+  if memories.is_empty() { "Since nobody shares a place" } else { "Going by {testimony(memories)}" }
+}
+
+fn testimony(memories: [Memory]) -> Text {
+  tellers = distinct(memories.map(memory => memory.teller))
+  "what {words.list(tellers.map(name_of))} {if tellers.size == 1 { "remembers" } else { "remember" }}"
+}
+
+fn why_not(trial: Trial, objection: Objection) -> Text {
+  clashes = objection.fault.clashes()
+  verb = if trial.direction == :forward { "leave" } else { "need" }
+  outcome = "{objection.figure.title} would {verb} {whereabouts(objection, clashes)}"
+  match objection.fault {
+    :clash(_) => "{outcome}, against {evidence(clashes)}."
+    :dead_end(_) =>
+      "{outcome}, and then no figure {trial.next().call + 1} fits {evidence(clashes)}."
+  }
+}
+
+// Says where the figure puts the first few dancers who have a part in the clashes.
+fn whereabouts(objection: Objection, clashes: [Clash]) -> Text {
+  lineup = objection.lineup
+  involved = distinct(clashes.flat_map(clash => clash.dancers())).filter_map(dancer => {
+    "{name_of(dancer)} at {words.short_place_name(lineup.couples, try lineup.place_of(dancer))}"
+  })
+
+  if involved.is_empty() {
+    "the wrong places free"
+  } else {
+    words.list(involved[..min(involved.size, 2)])
+  }
+}
+
+fn evidence(clashes: [Clash]) -> Text {
+  memories = memories_in(clashes)
+  if memories.is_empty() { return "the grid" }
+  if memories.size == clashes.size {
+    testimony(memories)
+  } else {
+    "both the grid and {testimony(memories)}"
+  }
+}
+
+fn memories_in(clashes: [Clash]) -> List<Memory> {
+  clashes.filter_map(clash => if clash is :against(memory) { some(memory) } else { none })
+}
+
+fn distinct(dancers: [Dancer]) -> List<Dancer> {
+  var found = List<Dancer>()
+  for dancer in Set.of(dancers) { found.push(dancer) }
+  found
+}

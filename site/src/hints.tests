@@ -1,0 +1,57 @@
+import ./programme { Dance, all_dances }
+import ./stretches { proved_calls }
+
+fn hint_after(dance: Dance, moves: List<Move>) -> Hint {
+  puzzle = dance.puzzle()
+  var sheet = Sheet.blank(puzzle.clues)
+  for move in moves { sheet.apply(move) }
+  hint_for(puzzle, sheet) else panic("there should be a hint")
+}
+
+test "a mistake is pointed out before anything else" {
+  expect hint_after(Dance {}, [:choose(2, :star)]).reasons == ["It wasn’t Half star."]
+  expect hint_after(Dance {}, [:cross_out(1, [:reel, :star])]).move == :restore(1, :star)
+  strays = hint_after(Dance {}, [:put(1, 0, 0), :put(1, 1, 1), :put(1, 2, 3), :put(1, 3, 2)])
+  expect strays.reasons == ["Angus, Callum and Isla stood somewhere else."]
+}
+
+test "a hint says why each figure is ruled out" {
+  hint = hint_after(Dance {}, [:put(2, 3, 5), :put(2, 0, 3), :put(3, 2, 4)])
+  expect hint.nudge == "Try each call for figure 1, working forward from “Start”."
+  expect hint.reasons == [
+    "Strip the willow would leave Angus at bottom door and Isla at top door, against what Angus remembers.",
+    "Half star would leave Angus at middle door and Isla at top window, against what Angus remembers.",
+    "Half reel would leave Angus at bottom window and Isla at middle door, against what Angus remembers.",
+  ]
+}
+
+test "a hint may reason backward from the final lineup" {
+  hint = hint_after(Dance { evening: :hall }, [])
+  expect hint.nudge == "Try each call for figure 5, working backward from “Finish”."
+}
+
+// Turns any three numbers into a move that the page could make.
+fn some_move(clues: Clues, kind: Int, a: Int, b: Int) -> Move {
+  (call, size) = (a % clues.call_count, clues.finish.size())
+  figure = clues.repertoire[b % clues.repertoire.size]
+  match kind % 4 {
+    0 => :put(call, b % size, kind / 4 % size)
+    1 => :choose(call, figure)
+    2 => :cross_out(call, [figure])
+    else => :carry(call, if b % 2 == 0 { :forward } else { :backward })
+  }
+}
+
+test "hints lead from any muddle to the whole card" (index: u8, muddle: List<(u8, u8, u8)>) {
+  set_time_limit(120s)
+  puzzle = all_dances[Int(index) % all_dances.size].puzzle()
+  var sheet = Sheet.blank(puzzle.clues)
+  for (kind, a, b) in muddle { sheet.apply(some_move(puzzle.clues, kind, a, b)) }
+  while hint_for(puzzle, sheet) is some(hint) {
+    before = copy sheet
+    sheet.apply(hint.move)
+    expect sheet != before and not hint.reasons.is_empty()
+  }
+
+  expect not proved_calls(puzzle, sheet).has(false)
+}
