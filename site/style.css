@@ -28,12 +28,14 @@ body {
 .masthead { display: flex; flex-wrap: wrap; align-items: center; gap: 0.4rem 0.6rem; padding: 0.7rem 0 }
 .masthead h1 { margin: 0 auto 0 0; color: var(--paper); font-size: 1.75rem }
 
-main { display: grid; grid-template: "hall" "figures" "card" / minmax(0, 1fr); gap: 0.75rem }
+main { display: flex; flex-direction: column; gap: 0.75rem }
 
 @media (min-width: 1000px) {
-  main { grid-template: "hall figures" auto "hall caller" 1fr "card card" auto / 24rem minmax(0, 1fr) }
+  main { display: grid; grid-template: "hall figures" auto "hall caller" 1fr "card card" auto / 24rem minmax(0, 1fr) }
 }
 
 h1, h2, h3 { font-family: var(--font-heading) }
 
 .paper { border-radius: 8px; background: var(--paper); box-shadow: 0 4px 14px #0007; color: var(--ink) }
+
+.hinted { border-radius: 4px; outline: 3px solid var(--gold); outline-offset: 2px }

@@ -1,6 +1,7 @@
 import widgets/shortcuts
 import widgets/tooltips
 
+import ./caller { Caller }
 import ./card { Card }
 import ./diagrams { Repertoire }
 import ./game
@@ -31,6 +32,7 @@ view Page() {
     <main>
       <Hall/>
       <Repertoire/>
+      <Caller/>
       <Card/>
     </main>
     <tooltips.Tooltips/>

@@ -18,6 +18,7 @@
   text-align: center;
 }
 .slot:has(strong) { border-style: solid }
+.on-floor .slot { box-shadow: 0 0 0 4px var(--gold) }
 .slot:hover { background: #fff3cf }
 .slot :global(.diagram), .pick :global(.diagram) { width: 3.6rem; height: 2.9rem }
 strong { font: 700 0.85rem / 1.1 var(--font-heading) }

@@ -3,16 +3,25 @@ import icons { Icon }
 import widgets/floating
 import widgets/menus
 
+import ./advice
 import ./diagrams { Diagram }
 import ./figures { Direction, Figure }
 import ./game
+import ./performance
 import ./sheet { ends_of }
 
 pub view CallSlot(call: Int) {
   live marks = game.working.calls[call]
   live is_at_odds = game.working.is_at_odds(call)
 
-  <div class="call" id="call-{call}" class.proved={game.proved[call]} class.at-odds={@is_at_odds}>
+  <div
+    class="call"
+    class.hinted={advice.hint?.call == call}
+    class.on-floor={performance.is_dancing and performance.column == call}
+    id="call-{call}"
+    class.proved={game.proved[call]}
+    class.at-odds={@is_at_odds}
+  >
     <small class="standing">
       "Figure {call + 1}"
       if game.proved[call] { <b>"proved"</b> } else if @is_at_odds { <b>"doesn’t fit"</b> }

@@ -3,6 +3,7 @@ import icons { Icon }
 import extra/data_table/cells
 import widgets/menus
 
+import ./advice
 import ./cast { initial_of, name_of }
 import ./game
 import ./places { Dancer, Place, row_of }
@@ -17,7 +18,7 @@ var menu_spot: Spot? = none
 var traced: Dancer? = none
 
 pub view Column(column: Int) {
-  <div class="column" id="column-{column}">
+  <div class="column" class.hinted={advice.hint?.column == column} id="column-{column}">
     <h3>{words.column_title(game.clues.call_count, column)}</h3>
     <small aria-hidden="true">"window"</small>
     <small aria-hidden="true">"door"</small>

@@ -71,3 +71,11 @@ task drop_unproved {
 
   stop()
 }
+
+task celebrate {
+  run while game.is_solved
+  restart on game.dance
+
+  if Window.matches_media("(prefers-reduced-motion: reduce)") { return }
+  start(Stretch { from: 0, to: game.clues.call_count })
+}

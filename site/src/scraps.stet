@@ -1,6 +1,7 @@
 // The memories that are pinned to one column, each judged against what the player has put there.
 import icons { Icon }
 
+import ./advice
 import ./cast { name_of }
 import ./game
 import ./memories { Memory }
@@ -18,7 +19,12 @@ pub view Scraps(column: Int) {
 view Scrap(memory: Memory) {
   live verdict = memory.verdict(game.working.columns[memory.column])
 
-  <figure class="scrap" class.kept={@verdict == true} class.broken={@verdict == false}>
+  <figure
+    class="scrap"
+    class.hinted={advice.hint?.memories.has(memory) == true}
+    class.kept={@verdict == true}
+    class.broken={@verdict == false}
+  >
     <figcaption>
       <Portrait dancer={memory.teller}/>
       <b>{name_of(memory.teller)}</b>

@@ -1,0 +1,43 @@
+import test_tabs { BrowserTab, css, open_tab }
+
+import ./helpers { carry, choose, put, read_column, solve_first_dance }
+
+with test_tabs
+
+fn speech(tab: BrowserTab) -> List<Text> { tab.texts(css(".speech h2, .speech p, .speech li")) }
+
+test "a hint nudges, then explains, and then writes on the card" {
+  tab = open_tab("/")
+  tab.click("Hint")
+  expect speech(tab) == ["Where was Isla after figure 2?"]
+  expect tab.texts(css(".scrap.hinted b")) == ["Isla"]
+    and tab.texts(css(".hinted h3")) == ["After 2"]
+  tab.click("Tell me more")
+  expect speech(tab)[1]
+    == "Going by what Isla remembers, the only place left is the top row, window side."
+  tab.click("Pencil it in")
+  expect read_column(tab, 2) == "I. .. .." and tab.count(css(".hinted")) == 0
+}
+
+test "a hint goes when the card changes, and Undo doesn't bring it back" {
+  tab = open_tab("/")
+  tab.click("Hint")
+  put(tab, 1, 0, "Angus")
+  expect speech(tab)[0] == "0 of 4 calls proved"
+  tab.click("Undo")
+  expect speech(tab)[0] == "I’ve lost my card! What did I call?"
+}
+
+test "the caller says how things stand, and calls the whole dance when it's solved" {
+  tab = open_tab("/")
+  choose(tab, 0, "Half reel")
+  expect speech(tab)[1].starts_with("To prove figure 1,")
+  carry(tab, 0, "forward")
+  expect speech(tab)[1] == "That’s not how Angus remembers it after figure 1."
+  choose(tab, 0, "Long corners")
+  carry(tab, 0, "forward")
+  expect speech(tab)[0] == "1 of 4 calls proved"
+  solve_first_dance(tab)
+  expect speech(tab)[1] == "Long corners, Half star, Strip the willow, Half reel."
+  expect tab.texts(css(".caption")) == ["1. Long corners!"] and not tab.is_visible("Hint")
+}
