@@ -1,4 +1,6 @@
 // The figures that a caller can call. Each is one fixed rearrangement of the whole set.
+import json { Json }
+
 import ./places { Couples, Place, across_from, row_of, side_of }
 
 pub table Figure | title: Str         | short_title: Str | summary: Str {
@@ -13,6 +15,8 @@ pub table Figure | title: Str         | short_title: Str | summary: Str {
   poussette      | "Poussette"        | "Poussette"      | "The bottom two pairs swap rows."
   petronella     | "Petronella"       | "Petronella"     | "The bottom four go one place anticlockwise."
 }
+
+pub Figure is Json
 
 pub table Direction | step: Int {
   forward           | 1

@@ -1,15 +1,20 @@
 // The dance that's being solved, and the player's sheet for it.
+import storage
 import extra/undo
 
 import ./programme { Dance }
+import ./progress { Progress }
 import ./sheet { Move, Sheet }
 import ./stretches
+
+// Undo would erase what another tab has done, so its changes end the history.
+live saved = storage.slot("lost-card", Progress {}, on.outside_change: @history.clear())
 
 pub var dance = Dance {}
 pub live puzzle = @dance.puzzle()
 pub live clues = @puzzle.clues
 pub live couples = @clues.finish.couples
-pub var working = Sheet.blank(Dance {}.puzzle().clues)
+pub live working = @saved.value.sheet_for(@dance, @clues)
 pub live is_blank = @working == Sheet.blank(@clues)
 pub live proved = stretches.proved_calls(@puzzle, @working)
 pub live is_solved = not @proved.has(false)
@@ -39,4 +44,8 @@ pub fn step_forward() {
   if @history.redo(edit sheet) { keep(sheet) }
 }
 
-fn keep(sheet: Sheet) { @working = sheet }
+fn keep(sheet: Sheet) {
+  current = @dance
+  is_finished = not stretches.proved_calls(@puzzle, sheet).has(false)
+  @saved.change(it => it.save(current, sheet, is_finished))
+}

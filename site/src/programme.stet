@@ -1,4 +1,6 @@
 // The dances on offer: four evenings, each harder than the last.
+import json { Json }
+
 import ./puzzle { Puzzle }
 import ./setter { Recipe, set_puzzle }
 
@@ -13,6 +15,8 @@ pub table Evening | title: Str         | summary: Str {
   hogmanay        | "Hogmanay"         | "Four couples and six calls, and little falls without a fight."
 }
 
+pub Evening is Json
+
 pub table recipe_for(evening: Evening) -> Recipe {
   :kitchen  => Recipe { couples: 3, call_count: 4, figure_count: 4, hard_steps: 0 }
   :hall     => Recipe { couples: 3, call_count: 5, figure_count: 4, hard_steps: 1 }
@@ -21,6 +25,7 @@ pub table recipe_for(evening: Evening) -> Recipe {
 }
 
 pub data Dance { evening: Evening = :kitchen, number: Number = 1 }
+pub Dance is Json
 
 pub fn Evening.dances(self) -> List<Dance> {
   List.filled_by(dances_an_evening, index => Dance { evening: self, number: index + 1 })

@@ -1,10 +1,13 @@
 // The player's working: a grid of lineups, and a call between each column and the next.
+import json { Json }
+
 import ./clues { Clues }
 import ./figures { Direction, Figure }
 import ./lineup { Lineup }
 import ./places { Dancer, Place }
 
 pub data Call { chosen: Figure? = none, crossed_out: List<Figure> = [] }
+pub Call is Json
 
 // Call 0 leads from column 0 to column 1, and so on.
 pub type Sheet { pub readonly columns: List<Lineup>, pub readonly calls: List<Call> }

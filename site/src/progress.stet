@@ -1,0 +1,48 @@
+// What the browser keeps between visits.
+import json { Json }
+
+import ./clues { Clues }
+import ./places { Dancer }
+import ./programme { Dance }
+import ./sheet { Call, Sheet }
+
+// Each column lists who is in each of its places.
+pub data SavedSheet { columns: List<List<Dancer?>>, calls: List<Call>, was_solved: Bool }
+pub SavedSheet is Json
+
+pub data Progress { sheets: Map<Text, SavedSheet> = Map(), latest: Dance = Dance {} }
+pub Progress is Json
+
+fn key_of(dance: Dance) -> Text { "{dance.evening.name}-{dance.number}" }
+
+// A dance stays solved even if its sheet is wiped for another go.
+pub fn Progress.has_solved(self, dance: Dance) -> Bool {
+  @sheets.get(key_of(dance))?.was_solved == true
+}
+
+pub fn Progress.save(edit self, dance: Dance, sheet: Sheet, is_solved: Bool) {
+  columns = sheet.columns.map(lineup => List.filled_by(lineup.size(), it => lineup.dancer_at(it)))
+  was_solved = is_solved or @has_solved(dance)
+  @sheets[key_of(dance)] = SavedSheet { columns, calls: sheet.calls, was_solved }
+  @latest = dance
+}
+
+// Saved text may have been changed by hand, so only the marks that belong on this sheet are copied.
+pub fn Progress.sheet_for(self, dance: Dance, clues: Clues) -> Sheet {
+  var sheet = Sheet.blank(clues)
+  saved = @sheets.get(key_of(dance)) else return sheet
+  for call, marks in saved.calls[..min(saved.calls.size, clues.call_count)] {
+    sheet.apply(:cross_out(call, marks.crossed_out.filter(it => clues.repertoire.has(it))))
+    sheet.apply(:choose(call, clues.repertoire.first_where(it => it == marks.chosen)))
+  }
+
+  for column, occupants in saved.columns[..min(saved.columns.size, clues.call_count)] {
+    for place, occupant in occupants {
+      if occupant is some(dancer) and max(dancer, place) < clues.finish.size() {
+        sheet.apply(:put(column, place, dancer))
+      }
+    }
+  }
+
+  sheet
+}

@@ -1,0 +1,43 @@
+import test_tabs { open_tab, wait }
+
+import ./helpers { carry, choose, read_column }
+
+test "whatever was saved, the sheet has the puzzle's shape and its given lineups" (
+  saved: SavedSheet,
+) {
+  clues = Dance {}.puzzle().clues
+  var progress = Progress {}
+  progress.sheets["kitchen-1"] = saved
+  sheet = progress.sheet_for(Dance {}, clues)
+  expect sheet.calls.size == 4
+    and sheet.columns[0] == clues.opening()
+    and sheet.columns[4] == clues.finish
+  progress.save(Dance {}, sheet, false)
+  expect progress.sheet_for(Dance {}, clues) == sheet
+}
+
+test "the sheet outlasts a reload" with test_tabs {
+  tab = open_tab("/")
+  choose(tab, 0, "Long corners")
+  carry(tab, 0, "forward")
+  tab.reload()
+  expect read_column(tab, 1) == "KM CI DA" and tab.is_visible("Dance figure 1")
+}
+
+test "two tabs share a sheet, and Undo in one can't erase the other's work" with test_tabs {
+  (first, second) = (open_tab("/"), open_tab("/"))
+  choose(first, 0, "Long corners")
+  wait(1s)
+  carry(second, 0, "forward")
+  wait(1s)
+  expect read_column(first, 1) == "KM CI DA" and first.is_disabled("Undo")
+}
+
+test "the game can be played when storage is damaged and full" with test_tabs {
+  tab = open_tab("/")
+  tab.store(:local, "lost-card", "nonsense")
+  tab.set_storage_full(true)
+  choose(tab, 0, "Long corners")
+  carry(tab, 0, "forward")
+  expect read_column(tab, 1) == "KM CI DA"
+}
