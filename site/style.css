@@ -27,6 +27,8 @@ body {
 
 .masthead { display: flex; flex-wrap: wrap; align-items: center; gap: 0.4rem 0.6rem; padding: 0.7rem 0 }
 .masthead h1 { margin: 0 auto 0 0; color: var(--paper); font-size: 1.75rem }
+.masthead button { background: #ffffff1c; color: var(--paper) }
+.masthead button:hover { background: #fff3 }
 
 main { display: flex; flex-direction: column; gap: 0.75rem }
 
@@ -37,5 +39,7 @@ main { display: flex; flex-direction: column; gap: 0.75rem }
 h1, h2, h3 { font-family: var(--font-heading) }
 
 .paper { border-radius: 8px; background: var(--paper); box-shadow: 0 4px 14px #0007; color: var(--ink) }
+dialog.paper { width: 38rem }
+dialog h2 { font-size: 1.6rem }
 
 .hinted { border-radius: 4px; outline: 3px solid var(--gold); outline-offset: 2px }

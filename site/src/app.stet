@@ -1,8 +1,10 @@
+import icons { Icon }
 import widgets/shortcuts
 import widgets/tooltips
 
 import ./caller { Caller }
 import ./card { Card }
+import ./chooser { Chooser }
 import ./diagrams { Repertoire }
 import ./game
 import ./hall { Hall }
@@ -26,9 +28,7 @@ fn press(event: KeyEvent) {
 
 view Page() {
   <div class="page light" on.keydown={press(event)}>
-    <header class="masthead">
-      <h1>"The Caller’s Lost Card"</h1>
-    </header>
+    <Masthead/>
     <main>
       <Hall/>
       <Repertoire/>
@@ -37,4 +37,14 @@ view Page() {
     </main>
     <tooltips.Tooltips/>
   </div>
+}
+
+view Masthead() {
+  var is_choosing = false
+
+  <header class="masthead">
+    <h1>"The Caller’s Lost Card"</h1>
+    <button on.click={@is_choosing = true}><Icon name={icons.list_music}/>"Programme"</button>
+  </header>
+  if @is_choosing { <Chooser on.close={@is_choosing = false}/> }
 }

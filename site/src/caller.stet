@@ -80,6 +80,8 @@ view Replies() {
         "Tell me more"
       }
     </button>
+  } else if game.dance.next() is some(next) {
+    <button class="primary" on.click={game.open(next)}>"Next dance"</button>
   }
   if advice.hint is not none {
     <button class="ghost" on.click={advice.dismiss()}>"Got it"</button>

@@ -10,6 +10,7 @@ pub view Card() {
   <section class="lost-card paper" aria-label="The card">
     <header>
       <h2>{game.dance.title()}</h2>
+      <small>"{game.dance.evening.title}, dance {game.dance.number}"</small>
       <Tools/>
     </header>
     <div class="timeline">

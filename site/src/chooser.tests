@@ -1,0 +1,36 @@
+import test_tabs { css, open_tab }
+
+import ./helpers { choose, read_column, solve_first_dance }
+
+with test_tabs
+
+test "each dance has its own address, sheet and history" {
+  tab = open_tab("/")
+  choose(tab, 0, "Half star")
+  tab.click("Programme")
+  tab.click("The Wedding, dance 3")
+  expect tab.address().ends_with("?evening=wedding&dance=3")
+    and read_column(tab, 0) == "AM CI DK FR"
+  expect tab.is_visible("Figure 1: choose") and tab.is_disabled("Undo")
+  tab.back()
+  expect tab.is_visible("Figure 1: Half star")
+}
+
+test "a solved dance leads to the next, and keeps its tick when it's wiped" {
+  tab = open_tab("/")
+  solve_first_dance(tab)
+  tab.click("Next dance")
+  expect tab.is_visible("The Kitchen, dance 2") and tab.texts(css(".caption")) == ["Start"]
+  tab.back()
+  tab.click("Start over")
+  tab.click("Programme")
+  expect tab.is_visible("1 of 48 cards recovered")
+    and tab.is_visible("The Kitchen, dance 1, solved")
+}
+
+test "an address that names no dance opens the one that was last worked on" {
+  tab = open_tab("/?evening=hall&dance=2")
+  tab.press_in(css("#cell-1-0"), "m")
+  later = open_tab(each("/", "/?evening=hall&dance=13", "/?evening=disco&dance=1"))
+  expect later.is_visible("The Village Hall, dance 2") and read_column(later, 1) == "M. .. .."
+}
