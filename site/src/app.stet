@@ -8,6 +8,7 @@ import ./chooser { Chooser }
 import ./diagrams { Repertoire }
 import ./game
 import ./hall { Hall }
+import ./music
 
 type Shortcut = undo | redo
 
@@ -45,6 +46,7 @@ view Masthead() {
   <header class="masthead">
     <h1>"The Caller’s Lost Card"</h1>
     <button on.click={@is_choosing = true}><Icon name={icons.list_music}/>"Programme"</button>
+    <music.Switch/>
   </header>
   if @is_choosing { <Chooser on.close={@is_choosing = false}/> }
 }

@@ -21,7 +21,7 @@ fn Performance.is_proved(self) -> Bool {
 }
 
 live current = if @latest?.is_proved() == true { @latest } else { none }
-live time = @current?.time else 0.0
+pub live time = @current?.time else 0.0
 
 // This is the column that the dancers are in, or have just left.
 pub live column = @time.floor().to_int_clamped(0, game.clues.call_count)
