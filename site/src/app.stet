@@ -8,6 +8,7 @@ import ./chooser { Chooser }
 import ./diagrams { Repertoire }
 import ./game
 import ./hall { Hall }
+import ./help { Help }
 import ./music
 
 type Shortcut = undo | redo
@@ -42,11 +43,14 @@ view Page() {
 
 view Masthead() {
   var is_choosing = false
+  var is_reading = false
 
   <header class="masthead">
     <h1>"The Caller’s Lost Card"</h1>
     <button on.click={@is_choosing = true}><Icon name={icons.list_music}/>"Programme"</button>
+    <button on.click={@is_reading = true}><Icon name={icons.book_open}/>"How to play"</button>
     <music.Switch/>
   </header>
   if @is_choosing { <Chooser on.close={@is_choosing = false}/> }
+  if @is_reading { <Help on.close={@is_reading = false}/> }
 }

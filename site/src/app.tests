@@ -15,3 +15,27 @@ test "the page opens with the first and final lineups, and the memories between 
     "I stood in the top row, window side, after the second figure.",
   ]
 }
+
+test "the rules can be read and put away" {
+  tab = open_tab("/")
+  tab.click("How to play")
+  expect tab.is_visible("Trust the memories")
+  tab.press("escape")
+  expect not tab.is_visible("Trust the memories")
+}
+
+test "the largest dance fits a phone and a small laptop" {
+  set_time_limit(120s)
+  tab = open_tab("/?evening=hogmanay&dance=2")
+  for width in [360, 1000] {
+    tab.resize(width, 800)
+    expect not tab.overflows_horizontally(css("html"))
+  }
+}
+
+test "random clicking breaks nothing" {
+  set_time_limit(120s)
+  tab = open_tab("/")
+  tab.set_frame_rate(4)
+  tab.run_random_steps(80)
+}

@@ -1,0 +1,35 @@
+import widgets/dialog
+
+pub view Help(on.close) {
+  <dialog.Dialog class="paper" aria-label="How to play" on.close={on.close()}>
+    <h2 tabindex="-1" autofocus>"How to play"</h2>
+    <p>
+      "The dancers stand in two facing lines, with the top row nearest the band. The caller names a"
+      " figure, and it moves them just as its diagram shows. You know how they started, how they"
+      " finished, and a few things that they remember. Just one list of calls fits it all."
+    </p>
+    <dl>
+      <dt>"Fill the grid"</dt>
+      <dd>
+        "Pick a square and then a dancer. Or use the arrow keys, type initials, and rub out with"
+        " Backspace. Nobody shares a place."
+      </dd>
+      <dt>"Choose the calls"</dt>
+      <dd>
+        "Pick a dotted box, and choose a figure or cross some out. A figure may come up more than"
+        " once, or never. The arrows by a chosen call carry the dancers through it, either way."
+      </dd>
+      <dt>"Trust the memories"</dt>
+      <dd>
+        "They’re all true. Dancers are opposite when they’re in the same row. They hold hands with"
+        " whoever is next to them in their own line, one row up or down."
+      </dd>
+      <dt>"Prove it, and dance it"</dt>
+      <dd>
+        "A call is proved when it and the lineups on both sides are right, and the memories or your"
+        " crossings out leave no rival. The dancers will dance any stretch that you’ve proved."
+      </dd>
+    </dl>
+    <footer><button on.click={on.close()}>"Close"</button></footer>
+  </dialog.Dialog>
+}
