@@ -124,7 +124,8 @@ fn why_not(trial: Trial, objection: Objection) -> Text {
   verb = if trial.direction == :forward { "leave" } else { "need" }
   outcome = "{objection.figure.title} would {verb} {whereabouts(objection, clashes)}"
   match objection.fault {
-    :clash(_) => "{outcome}, against {evidence(clashes)}."
+    :clash(:misfit(_)) => "{outcome}, but the grid says otherwise."
+    :clash(:against(_)) => "{outcome}, against {evidence(clashes)}."
     :dead_end(_) =>
       "{outcome}, and then no figure {trial.next().call + 1} fits {evidence(clashes)}."
   }

@@ -30,6 +30,16 @@ test "a hint may reason backward from the final lineup" {
   expect hint.nudge == "Try each call for figure 5, working backward from “Finish”."
 }
 
+test "a hint follows the dancer who is in the grid, through one figure or two" {
+  // Fergus begins at the bottom, and is at the top of the window side after two figures.
+  dance = Dance { evening: :hogmanay, number: 7 }
+  known: List<Move> = [:put(2, 0, 6), :put(4, 0, 7)]
+  expect hint_after(dance, known).reasons[0]
+    == "Cast off would leave Fergus at third window, and then no figure 2 fits the grid."
+  expect hint_after(dance, known + [:choose(0, :reel), :carry(0, :forward)]).reasons[0]
+    == "Cast off would leave Fergus at bottom window, but the grid says otherwise."
+}
+
 // Turns any three numbers into a move that the page could make.
 fn some_move(clues: Clues, kind: Int, a: Int, b: Int) -> Move {
   (call, size) = (a % clues.call_count, clues.finish.size())

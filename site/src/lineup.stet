@@ -91,11 +91,16 @@ pub fn Lineup.overlaid(self, other: Lineup) -> Lineup {
   both
 }
 
-// Finds someone whom `other` has in a different place, or whose place it gives to another dancer.
+// Finds someone whom `other` has in a different place, since they make for the clearest hint.
+// Failing that, it finds someone whose place `other` gives to another dancer.
 pub fn Lineup.first_misfit(self, other: Lineup) -> Dancer? {
   for dancer in 0..@size() {
     place = @place_of(dancer) else continue
     if (other.place_of(dancer) else place) != place { return dancer }
+  }
+
+  for dancer in 0..@size() {
+    place = @place_of(dancer) else continue
     if (other.dancer_at(place) else dancer) != dancer { return dancer }
   }
 
