@@ -34,7 +34,7 @@ The brief leaves three things open, and they're settled like this. A figure may 
 
 - Each figure moves people as its description says, and each kind of memory means what its words say.
 - Where two cards would end alike, the setter adds a memory from between them. All 48 dances are checked against a separate, plain search.
-- Every dance can be solved without guessing, looking at most two figures ahead or back. Hints lead from any sheet to the answer, and may reason backward from the final lineup. (One piece is proved: the test that rules a figure out never objects to dancers who are in their true places.)
+- Every dance can be solved without guessing, looking at most two figures ahead or back. Hints lead from any sheet to the answer, and may reason backward from the final lineup. (One piece is proved: dancers who are all in their true places are never said to clash with each other or with a memory.)
 - All that's drawn, said and saved: the grid, the diagrams, the dance floor, undo, addresses and storage. No test listens to the music.
 
 ## The code

@@ -33,7 +33,7 @@ body {
 main { display: flex; flex-direction: column; gap: 0.75rem }
 
 @media (min-width: 1000px) {
-  main { display: grid; grid-template: "hall figures" auto "hall caller" 1fr "card card" auto / 24rem minmax(0, 1fr) }
+  main { display: grid; grid-template: "hall figures" auto "hall caller" 1fr "card card" auto / clamp(21rem, 46dvh, 27rem) minmax(0, 1fr) }
 }
 
 h1, h2, h3 { font-family: var(--font-heading) }
@@ -41,5 +41,8 @@ h1, h2, h3 { font-family: var(--font-heading) }
 .paper { border-radius: 8px; background: var(--paper); box-shadow: 0 4px 14px #0007; color: var(--ink) }
 dialog.paper { width: 38rem }
 dialog h2 { font-size: 1.6rem }
+
+/* The faces in a menu would touch at their usual size. */
+[role="menuitem"] .portrait { scale: 0.85 }
 
 .hinted { border-radius: 4px; outline: 3px solid var(--gold); outline-offset: 2px }

@@ -33,8 +33,8 @@ view Page() {
     <Masthead/>
     <main>
       <Hall/>
-      <Repertoire/>
       <Caller/>
+      <Repertoire/>
       <Card/>
     </main>
     <tooltips.Tooltips/>

@@ -36,5 +36,7 @@ strong { font: 700 0.85rem / 1.1 var(--font-heading) }
   .call { flex: 1; grid-template: 2rem auto 2rem / minmax(0, 1fr); max-width: 6.5rem; margin-inline: 0.35rem }
   .standing { align-self: end }
   .slot { flex-flow: column; min-height: 6.3rem }
+  .slot :global(.diagram) { width: 100%; height: 3.6rem; margin-bottom: 0.25rem }
+  strong, .option { font-size: min(0.85rem, 1.2vw) }
   .carries button { rotate: none }
 }

@@ -3,7 +3,7 @@
 
 .likeness { display: none; width: 5rem }
 .speech { max-height: 32dvh; overflow-y: auto }
-h2 { margin: 0; font-size: 1.35rem; line-height: 1.2 }
+h2 { margin: 0; font-size: 1.35rem; line-height: 1.2; text-wrap: wrap }
 h2:has(+ ul li + li) { font-size: 1.05rem }
 p, ul { margin: 0.3rem 0 0; font-size: 0.92rem; line-height: 1.35 }
 ul { padding: 0; list-style: none }

@@ -17,6 +17,10 @@ marker path { fill: #b5342a }
 polyline { fill: none; stroke: #b5342a; stroke-width: 0.07; marker-end: url(#arrowhead) }
 .swap { marker-start: url(#arrowhead) }
 
+@media (max-width: 599px) {
+  .repertoire:has(article:nth-of-type(5)) { grid-template-columns: repeat(3, 1fr) }
+}
+
 @media (min-width: 1000px) {
   article + article { border-left: 1px solid var(--rule) }
 }

@@ -1,4 +1,4 @@
-.scraps { display: grid; gap: 0.6rem; align-content: start; grid-area: scraps }
+.scraps { display: grid; gap: 0.7rem; align-content: start; grid-area: scraps }
 
 .scrap {
   position: relative;
@@ -15,6 +15,8 @@
 .broken { --verdict: var(--bad); background: #fde9e3; border-color: var(--bad) }
 
 figcaption { display: flex; align-items: center; gap: 0.35rem; margin: 0 0 0.2rem; color: var(--ink) }
+/* The portrait pins the scrap by its corner. */
+figcaption :global(.portrait) { margin: -0.75rem 0 0 -0.9rem }
 b { font-size: 0.85rem }
 .verdict { display: flex; align-items: center; margin-left: auto; color: var(--verdict); font-size: 0.75rem }
 q { display: block; font: italic 0.92rem / 1.2 var(--font-heading) }
