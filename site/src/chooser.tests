@@ -34,3 +34,13 @@ test "an address that names no dance opens the one that was last worked on" {
   later = open_tab(each("/", "/?evening=hall&dance=13", "/?evening=disco&dance=1"))
   expect later.is_visible("The Village Hall, dance 2") and read_column(later, 1) == "M. .. .."
 }
+
+test "going Back to a smaller set closes a menu for a place that it doesn't have" {
+  tab = open_tab("/")
+  tab.click("Programme")
+  tab.click("The Wedding, dance 1")
+  tab.click(css("#cell-1-7"))
+  expect tab.count(test_tabs.role(:menuitem)) == 8
+  tab.back()
+  expect tab.count(test_tabs.role(:menuitem)) == 0
+}
