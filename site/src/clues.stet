@@ -65,7 +65,6 @@ fn Clues.endings(self, column: Size, lineup: Lineup) -> List<Card> {
       if @fits_from(column, lineup, calls) and calls[0] == figure { found.has(calls) }
     } by {
       prove rests.has(calls[1..])
-      prove calls == [figure] + calls[1..]
     }
   }
 
