@@ -45,3 +45,11 @@ test "a figure can be crossed out and brought back, and a choice rubbed out" {
   expect tab.is_visible("Figure 2: choose")
     and tab.texts(css("#call-1 .option.crossed")) == ["Reel"]
 }
+
+test "a slot draws the figure that was chosen, right or wrong" {
+  tab = open_tab("/")
+  helpers.choose(tab, 0, "Strip the willow")
+  expect tab.count(css("#call-0 .slot polyline")) == 6
+  helpers.choose(tab, 0, "Long corners")
+  expect tab.count(css("#call-0 .slot polyline")) == 1
+}

@@ -35,11 +35,12 @@ test "an address that names no dance opens the one that was last worked on" {
   expect later.is_visible("The Village Hall, dance 2") and read_column(later, 1) == "M. .. .."
 }
 
-test "going Back to a smaller set closes a menu for a place that it doesn't have" {
+test "going Back to a smaller set closes the dancers' menu" {
   tab = open_tab("/")
   tab.click("Programme")
   tab.click("The Wedding, dance 1")
-  tab.click(css("#cell-1-7"))
+  place = each(0, 7)
+  tab.click(css("#cell-1-{place}"))
   expect tab.count(test_tabs.role(:menuitem)) == 8
   tab.back()
   expect tab.count(test_tabs.role(:menuitem)) == 0

@@ -6,9 +6,11 @@ import ./helpers { carry, choose }
 with test_tabs
 
 // Reads the drawing as the grid is read. A dot is a place where nobody is standing.
-fn read_floor(tab: BrowserTab) -> Text {
-  spots = Person.all[..6].map(it => tab.attribute(css("#dancer-{it.name}"), "transform") else "")
-  rows = [152, 224, 296].map(y => {
+fn read_floor(tab: BrowserTab, heights: List<Int> = [152, 224, 296]) -> Text {
+  spots = Person.all[..heights.size * 2].map(
+    it => tab.attribute(css("#dancer-{it.name}"), "transform") else ""
+  )
+  rows = heights.map(y => {
     [134, 266]
       .map(x => spots.find("translate({x}.0 {y}.0)").map(it => initial_of(it)) else ".")
       .join("")
@@ -61,4 +63,16 @@ test "the dancing ends when it's stopped, or when its proof is undone" {
   for button in buttons.split(' ') { tab.click(button) }
   wait(1s)
   expect tab.is_visible("Dance figure 1") and read_floor(tab) == "AM CI DK"
+}
+
+test "midway through a later figure, just the dancers whom it moves are out of their places" {
+  tab = open_hall()
+  helpers.solve_first_dance(tab)
+  wait(5800ms)
+  expect tab.texts(css(".caption")) == ["2. Half star!"] and read_floor(tab) == ".. .. DA"
+}
+
+test "a set of four couples stands in four rows" {
+  tab = open_tab("/?evening=wedding&dance=1")
+  expect read_floor(tab, heights: [138, 195, 252, 309]) == "AM CI DK FR"
 }
