@@ -14,13 +14,6 @@ data Spot { column: Size, place: Place }
 
 var menu_spot: Spot? = none
 
-// The browser's Back button can change the dance while the menu is open.
-task close_menu {
-  restart on game.dance
-
-  @menu_spot = none
-}
-
 // The dancer under the pointer is ringed in every column, to show their path through the dance.
 var traced: Dancer? = none
 
