@@ -1,5 +1,6 @@
 import ./clues { Card, Clues }
 import ./deductions { Reasoner }
+import ./hints { hint_for }
 import ./memories { Memory }
 import ./sheet { Sheet }
 
@@ -41,13 +42,16 @@ fn expect_fair(puzzle: Puzzle, recipe: Recipe) {
   expect plain_search(clues, List.filled_by(recipe.couples * 2, it => it), []) == [puzzle.card]
 
   var reasoner = Reasoner { clues, sheet: Sheet.blank(clues), looks_ahead: recipe.hard_steps > 0 }
+  var hard_steps = 0
   while reasoner.next_step() is some(step) {
+    if step.looks_ahead() { hard_steps += 1 }
     reasoner.sheet.apply(step.move())
     for column, lineup in reasoner.sheet.columns {
       expect lineup.is_part_of(puzzle.lineups[column])
     }
   }
 
+  expect hard_steps >= recipe.hard_steps
   expect reasoner.sheet.calls.filter_map(call => call.chosen) == puzzle.card
   expect reasoner.sheet.columns == puzzle.lineups
 }
@@ -62,4 +66,46 @@ test "the setter makes a fair puzzle from any seed" (seed: Int, is_hard: Bool) {
   set_time_limit(120s)
   recipe = Recipe { ..recipe_for(:kitchen), hard_steps: if is_hard { 1 } else { 0 } }
   expect_fair(set_puzzle(recipe, seed), recipe)
+}
+
+// Says whether a dance falls to someone who never thinks past the figure in hand.
+fn falls_one_at_a_time(clues: Clues) -> Bool {
+  Reasoner { clues, sheet: Sheet.blank(clues), looks_ahead: false }.conclusion().is_complete()
+}
+
+// In the Village Hall you only "may have to" look ahead. Its other three dances have a long way
+// round, by placing dancers on whom all the remaining figures agree.
+test "the later evenings can't be solved without looking ahead" {
+  set_time_limit(120s)
+  (evening, needing_it) = each(
+    (Evening.kitchen, List<Int>()),
+    (:hall, [1, 4, 5, 6, 8, 9, 10, 11, 12]),
+    (Evening.wedding, List.filled_by(12, it => it + 1)),
+    (Evening.hogmanay, List.filled_by(12, it => it + 1)),
+  )
+  stubborn = evening.dances().filter(dance => not falls_one_at_a_time(dance.puzzle().clues))
+  expect stubborn.map(dance => Int(dance.number)) == needing_it
+}
+
+fn hints_that_look_ahead(puzzle: Puzzle) -> Int {
+  var sheet = Sheet.blank(puzzle.clues), count = 0
+  while hint_for(puzzle, sheet) is some(hint) {
+    if hint.nudge.ends_with("You’ll need to look one figure further.") { count += 1 }
+    sheet.apply(hint.move)
+  }
+
+  count
+}
+
+test "each evening's hints look ahead more than the last's, and only where a dance needs it" {
+  set_time_limit(120s)
+  var totals = List.filled(Evening.all.size, 0)
+  for dance in all_dances {
+    puzzle = dance.puzzle()
+    count = hints_that_look_ahead(puzzle)
+    expect (count == 0) == falls_one_at_a_time(puzzle.clues)
+    totals[Int(dance.evening)] += count
+  }
+
+  expect 0 == totals[0] and totals[0] < totals[1] < totals[2] < totals[3]
 }

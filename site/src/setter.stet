@@ -16,7 +16,8 @@ pub data Recipe {
   couples: Couples,
   call_count: Size,
   figure_count: Size,
-  // The player has to think through two figures at once this often at least, or never if it's 0.
+  // The reasoner thinks through two figures at once this often at least, though there may be a
+  // longer way round. If it's 0, nobody ever has to.
   hard_steps: Size,
 }
 
