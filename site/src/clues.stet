@@ -17,6 +17,8 @@ pub data Clues {
 pub fn Clues.opening(self) -> Lineup { Lineup.opening(@finish.couples) }
 
 pub fn Clues.is_remembered(self, column: Int, lineup: Lineup) -> Bool {
+  claim result == every memory in @memories { memory.column != column or memory.is_true_of(lineup) }
+
   @memories.all(memory => memory.column != column or memory.verdict(lineup) == true)
 }
 

@@ -40,7 +40,11 @@ pub fn Lineup.dancer_at(self, place: Place) -> Dancer? {
   none
 }
 
-pub fn Lineup.is_full(self) -> Bool { @places[..@size()].all(place => place is not none) }
+pub fn Lineup.is_full(self) -> Bool {
+  claim result == every dancer in 0..@size() { @place_of(dancer) is not none }
+
+  @places[..@size()].all(place => place is not none)
+}
 
 pub fn Lineup.placed(self) -> List<Dancer> { @places.filter_map(place => @dancer_at(try place)) }
 

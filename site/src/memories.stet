@@ -14,8 +14,35 @@ pub fn Memory.dancers(self) -> List<Dancer> {
   }
 }
 
+// This is what each kind of memory means, by rows and sides. It uses none of the arithmetic in
+// places.stet, so that a slip there can't change it.
+pub spec fn Memory.is_true_of(self, lineup: Lineup) -> Bool {
+  match @scrap {
+    :stood(place) => lineup.dancer_at(place) == @teller
+    :in_row(row) => stands(lineup, @teller, row, :window) or stands(lineup, @teller, row, :door)
+    :on_side(side) => any row in 0..4 { stands(lineup, @teller, row, side) }
+    :opposite(other) => any row in 0..4 {
+      (stands(lineup, @teller, row, :window) and stands(lineup, other, row, :door))
+        or (stands(lineup, @teller, row, :door) and stands(lineup, other, row, :window))
+    }
+    :held_hands(other) => any row in 0..4 {
+      any side: Side {
+        stands(lineup, @teller, row, side)
+          and (stands(lineup, other, row - 1, side) or stands(lineup, other, row + 1, side))
+      }
+    }
+  }
+}
+
+spec fn stands(lineup: Lineup, dancer: Dancer, row: Int, side: Side) -> Bool {
+  lineup.place_of(dancer) is some(place) and place == row * 2 + (if side == :door { 1 } else { 0 })
+}
+
 // Says whether the memory is true of a lineup. Returns none if it's about someone who isn't placed.
 pub fn Memory.verdict(self, lineup: Lineup) -> Bool? {
+  claim (result is none) == any dancer in @dancers() { lineup.place_of(dancer) is none }
+  claim (result == true) == @is_true_of(lineup)
+
   place = try lineup.place_of(@teller)
   match @scrap {
     :stood(remembered) => place == remembered
@@ -24,6 +51,21 @@ pub fn Memory.verdict(self, lineup: Lineup) -> Bool? {
     :opposite(other) => across_from(place) == try lineup.place_of(other)
     :held_hands(other) => are_neighbors(place, try lineup.place_of(other))
   }
+}
+
+// Placing more dancers never overturns a verdict, so a true memory is never marked "no".
+pub proof fn verdict_stands(memory: Memory, part: Lineup, whole: Lineup) {
+  require part.is_part_of(whole)
+  claim memory.verdict(part) is none or memory.verdict(part) == memory.verdict(whole)
+}
+
+// Two dancers always agree about each other, and nobody holds hands across the set.
+pub proof fn partners_agree(lineup: Lineup, column: Int, a: Dancer, b: Dancer) {
+  spec faces = Memory { column, teller: a, scrap: :opposite(b) }.verdict(lineup)
+  spec holds = Memory { column, teller: a, scrap: :held_hands(b) }.verdict(lineup)
+  claim faces == Memory { column, teller: b, scrap: :opposite(a) }.verdict(lineup)
+  claim holds == Memory { column, teller: b, scrap: :held_hands(a) }.verdict(lineup)
+  claim faces != true or holds == false
 }
 
 // Lists everything that someone could truthfully remember of a lineup.
