@@ -25,7 +25,7 @@ pub fn Clues.is_remembered(self, column: Int, lineup: Lineup) -> Bool {
 // A card fits if dancing it bears out every memory, and ends in the final lineup.
 pub spec fn Clues.fits(self, card: [Figure]) -> Bool { @fits_from(0, @opening(), card) }
 
-spec fn Clues.fits_from(self, column: Size, lineup: Lineup, calls: [Figure]) -> Bool {
+pub spec fn Clues.fits_from(self, column: Size, lineup: Lineup, calls: [Figure]) -> Bool {
   if not @is_remembered(column, lineup) { return false }
   if column >= @call_count { return calls.is_empty() and lineup == @finish }
   figure = calls.first() else return false
