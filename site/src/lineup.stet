@@ -62,9 +62,8 @@ pub fn Lineup.put(edit self, dancer: Dancer, place: Place) {
   require dancer < @size() and place < @size()
   claim @couples == old @couples and @place_of(dancer) == place
   claim every other in 0..8 {
-    other == dancer
-      or (old self).place_of(other) == place
-      or @place_of(other) == (old self).place_of(other)
+    was = (old self).place_of(other)
+    other == dancer or @place_of(other) == if was == place { none } else { was }
   }
 
   @vacate(place)
@@ -81,23 +80,65 @@ pub fn Lineup.vacate(edit self, place: Place) {
   if @dancer_at(place) is some(dancer) { @places[dancer] = none }
 }
 
+pub fn Lineup.vacate_all(edit self, places: [Place]) {
+  claim @couples == old @couples
+  claim every dancer in 0..8 {
+    was = (old self).place_of(dancer)
+    @place_of(dancer) == if was is some(place) and places.has(place) { none } else { was }
+  }
+
+  for place in places { @vacate(place) }
+}
+
 // Returns this lineup with everyone in `other` put where that has them.
 pub fn Lineup.overlaid(self, other: Lineup) -> Lineup {
+  claim result.couples == @couples
+  claim if other.couples == @couples {
+    every dancer in 0..8 { result.place_of(dancer) == @place_under(other, dancer) }
+  }
+
   claim every whole: Lineup {
     if @is_part_of(whole) and other.is_part_of(whole) { result.is_part_of(whole) }
   }
 
   var both = self
   for dancer in 0..@size() {
+    invariant every it in 0..8 {
+      is_taken = any taker in 0..dancer { other.place_of(taker) == @place_of(it) }
+      both.place_of(it)
+        == if it < dancer and other.place_of(it) is not none {
+          other.place_of(it)
+        } else if is_taken {
+          none
+        } else {
+          @place_of(it)
+        }
+    }
+
     if other.place_of(dancer) is some(place) { both.put(dancer, place) }
   }
 
   both
 }
 
+// A dancer whom `other` leaves out stays where they are, unless it gives their place away.
+pub spec fn Lineup.place_under(self, other: Lineup, dancer: Dancer) -> Place? {
+  if other.place_of(dancer) is some(place) { return place }
+  is_taken = any taker in 0..8 { other.place_of(taker) == @place_of(dancer) }
+  if is_taken { none } else { @place_of(dancer) }
+}
+
 // Finds someone whom `other` has in a different place, since they make for the clearest hint.
 // Failing that, it finds someone whose place `other` gives to another dancer.
 pub fn Lineup.first_misfit(self, other: Lineup) -> Dancer? {
+  claim every dancer in 0..8 {
+    if result == dancer { @is_misfit(other, dancer) }
+  }
+
+  claim if result is none {
+    not any dancer in 0..8 { @is_misfit(other, dancer) }
+  }
+
   for dancer in 0..@size() {
     place = @place_of(dancer) else continue
     if (other.place_of(dancer) else place) != place { return dancer }
@@ -109,6 +150,12 @@ pub fn Lineup.first_misfit(self, other: Lineup) -> Dancer? {
   }
 
   none
+}
+
+pub spec fn Lineup.is_misfit(self, other: Lineup, dancer: Dancer) -> Bool {
+  place = @place_of(dancer) else return false
+  other.place_of(dancer) != place
+    and (other.place_of(dancer) is not none or other.dancer_at(place) is not none)
 }
 
 // Returns the lineup after the figure, or going backward, the lineup before it.

@@ -12,6 +12,9 @@ pub Call is Json
 // Call 0 leads from column 0 to column 1, and so on.
 pub type Sheet { pub readonly columns: List<Lineup>, pub readonly calls: List<Call> }
   claim @columns.size == @calls.size + 1
+  claim every lineup in @columns { lineup.couples == @columns[0].couples }
+  // A figure is never both chosen and crossed out.
+  claim every marks in @calls { marks.is_consistent() }
 
 pub type Move =
   | put(column: Int, place: Place, dancer: Dancer)
@@ -30,6 +33,11 @@ pub fn ends_of(call: Int, direction: Direction) -> (Int, Int) {
 }
 
 pub fn Sheet.blank(clues: Clues) -> Sheet {
+  claim result.calls.size == clues.call_count and result.columns[clues.call_count] == clues.finish
+  claim clues.call_count == 0 or result.columns[0] == clues.opening()
+  claim every column in 1..clues.call_count { result.columns[column].is_empty() }
+  claim every marks in result.calls { marks == Call {} }
+
   var columns = List.filled(clues.call_count + 1, Lineup.empty(clues.finish.couples))
   columns[0] = clues.opening()
   columns[clues.call_count] = clues.finish
@@ -47,15 +55,71 @@ pub fn Sheet.apply(edit self, move: Move) {
   claim @columns.size == old @columns.size
   claim @columns.first() == (old @columns).first() and @columns.last() == (old @columns).last()
 
+  // A move does just what it says, and leaves every other mark alone.
+  claim every column, lineup in @columns {
+    every dancer in 0..8 {
+      lineup.place_of(dancer) == (old self).place_after(move, column, dancer)
+    }
+  }
+
+  claim every call, marks in @calls { marks.chosen == (old self).choice_after(move, call) }
+  claim every call, marks in @calls {
+    every figure: Figure {
+      marks.crossed_out.has(figure) == (old self).is_crossed_after(move, call, figure)
+    }
+  }
+
   match move {
     :put(column, place, dancer) => if not @is_given(column) { @columns[column].put(dancer, place) }
-    :vacate(column, places) => if not @is_given(column) {
-      for place in places { @columns[column].vacate(place) }
-    }
+    :vacate(column, places) => if not @is_given(column) { @columns[column].vacate_all(places) }
     :choose(call, figure) => @calls[call].choose(figure)
-    :cross_out(call, figures) => for figure in figures { @calls[call].cross_out(figure) }
+    :cross_out(call, figures) => @calls[call].cross_out(figures)
     :restore(call, figure) => @calls[call].crossed_out.retain(other => other != figure)
     :carry(call, direction) => @carry(call, direction)
+  }
+}
+
+spec fn Sheet.place_after(self, move: Move, column: Int, dancer: Dancer) -> Place? {
+  lineup = @columns.get(column) else return none
+  was = lineup.place_of(dancer)
+  if column == 0 or column == @calls.size { return was }
+  match move {
+    :put(at, place, newcomer) if at == column => if dancer == newcomer {
+      place
+    } else if was == place {
+      none
+    } else {
+      was
+    }
+    :vacate(at, places) if at == column => if was is some(place) and places.has(place) {
+      none
+    } else {
+      was
+    }
+    :carry(call, :forward) if call + 1 == column and @calls[call].chosen is some(figure) =>
+      lineup.place_under(@columns[call].through(figure), dancer)
+    :carry(call, :backward) if call == column and @calls[call].chosen is some(figure) =>
+      lineup.place_under(@columns[call + 1].through(figure, direction: :backward), dancer)
+    else => was
+  }
+}
+
+spec fn Sheet.choice_after(self, move: Move, call: Int) -> Figure? {
+  was = @calls.get(call)?.chosen
+  match move {
+    :choose(at, figure) if at == call => figure
+    :cross_out(at, figures) if at == call and was is some(figure) and figures.has(figure) => none
+    else => was
+  }
+}
+
+spec fn Sheet.is_crossed_after(self, move: Move, call: Int, figure: Figure) -> Bool {
+  was = @calls.get(call) is some(marks) and marks.crossed_out.has(figure)
+  match move {
+    :cross_out(at, figures) if at == call => was or figures.has(figure)
+    :choose(at, chosen) if at == call => was and chosen != figure
+    :restore(at, restored) if at == call => was and restored != figure
+    else => was
   }
 }
 
@@ -67,14 +131,26 @@ fn Sheet.carry(edit self, call: Int, direction: Direction) {
   @columns[to] = @columns[to].overlaid(@columns[from].through(figure, direction: direction))
 }
 
+spec fn Call.is_consistent(self) -> Bool {
+  not (@chosen is some(figure) and @crossed_out.has(figure))
+}
+
 fn Call.choose(edit self, figure: Figure?) {
   @chosen = figure
   @crossed_out.retain(other => other != figure)
 }
 
-fn Call.cross_out(edit self, figure: Figure) {
-  if @chosen == figure { @chosen = none }
-  if not @crossed_out.has(figure) { @crossed_out.push(figure) }
+fn Call.cross_out(edit self, figures: [Figure]) {
+  claim every it: Figure {
+    @crossed_out.has(it) == ((old @crossed_out).has(it) or figures.has(it))
+  }
+
+  claim @chosen == if old @chosen is some(it) and figures.has(it) { none } else { old @chosen }
+
+  for figure in figures {
+    if @chosen == figure { @chosen = none }
+    if not @crossed_out.has(figure) { @crossed_out.push(figure) }
+  }
 }
 
 pub fn Call.options(self, repertoire: [Figure]) -> List<Figure> {
