@@ -1,6 +1,8 @@
 // The claims about puzzles, hints and proved calls all speak of accounts. Nothing here runs.
 import ./clues { Card, Clues }
+import ./figures { Direction }
 import ./lineup { Lineup }
+import ./sheet { Move, Sheet, ends_of }
 
 // An account is one story of how the dance went, with a figure for each call and a lineup for each
 // column. It may or may not be the true one.
@@ -29,6 +31,48 @@ pub spec fn Account.is_danced(self, call: Int) -> Bool {
   0 <= call < @card.size
     and call + 1 < @lineups.size
     and @lineups[call + 1] == @lineups[call].through(@card[call])
+}
+
+// If this account is the true one, the sheet has no mistake on it.
+pub spec fn Account.agrees_with(self, sheet: Sheet) -> Bool {
+  @has_shape_of(sheet)
+    and (every column, lineup in sheet.columns { lineup.is_part_of(@lineups[column]) })
+    and every call, marks in sheet.calls {
+      (marks.chosen is none or marks.chosen == @card[call])
+        and not marks.crossed_out.has(@card[call])
+    }
+}
+
+pub spec fn Account.has_shape_of(self, sheet: Sheet) -> Bool {
+  @card.size == sheet.calls.size
+    and @lineups.size == sheet.columns.size
+    and every column, lineup in sheet.columns { lineup.couples == @lineups[column].couples }
+}
+
+// Says whether a move writes something that's true in this account. Rubbing out writes nothing.
+pub spec fn Account.bears_out(self, move: Move) -> Bool {
+  match move {
+    :put(column, place, dancer) => @lineups.get(column)?.place_of(dancer) == place
+    :choose(call, some(figure)) => @card.get(call) == figure
+    :cross_out(call, figures) => @card.get(call) is some(figure) and not figures.has(figure)
+    :carry(call, _) => @is_danced(call)
+    :choose(_, none) | :restore(_, _) | :vacate(_, _) => false
+  }
+}
+
+// Dancers who are in their true places are still in them once they're followed through a true call.
+pub proof fn stay_true(account: Account, call: Int, direction: Direction, start: Lineup) {
+  require account.is_danced(call)
+
+  spec before = account.lineups[ends_of(call, direction).0]
+  spec after = account.lineups[ends_of(call, direction).1]
+  claim if start.couples == before.couples and start.is_part_of(before) {
+    start.through(account.card[call], direction: direction).is_part_of(after)
+  }
+
+  prove before.through(account.card[call], direction: direction).is_part_of(after) by {
+    cases direction
+  }
 }
 
 // The search's own definition of a card that fits lets in every possible account.

@@ -1,8 +1,9 @@
 // Finds the next step that a person could take, using only the clues and what's on the sheet. It
 // never sees the answer.
+import ./accounts { Account, stay_true }
 import ./clues { Clues }
 import ./figures { Direction, Figure }
-import ./memories { Memory }
+import ./memories { Memory, verdict_stands }
 import ./objections { Objection, Trial }
 import ./places { Dancer, Place }
 import ./sheet { Move, Sheet }
@@ -18,7 +19,22 @@ pub type Deduction =
   | same_place(trial: Trial, dancer: Dancer, place: Place)
   | rule_out(trial: Trial, objections: List<Objection>)
 
+pub spec fn Deduction.holds_in(self, account: Account) -> Bool {
+  match self {
+    :last_figure(call, figure) => account.card.get(call) == figure
+    :carry(trial) => account.is_danced(trial.call)
+    :only_place(column, dancer, place, _) => account.lineups.get(column)?.place_of(dancer) == place
+    :same_place(trial, dancer, place) => account.lineups.get(trial.to())?.place_of(dancer) == place
+    :rule_out(trial, objections) =>
+      account.card.get(trial.call) is some(figure) and objections.all(it => it.figure != figure)
+  }
+}
+
 pub fn Deduction.move(self) -> Move {
+  claim every account: Account {
+    if @holds_in(account) { account.bears_out(result) }
+  }
+
   match self {
     :last_figure(call, figure) => :choose(call, figure)
     :carry(trial) => :carry(trial.call, trial.direction)
@@ -35,14 +51,29 @@ pub fn Deduction.looks_ahead(self) -> Bool {
 // A reasoner leaves the calls in `skipped` alone, and doesn't look across them.
 pub data Reasoner { clues: Clues, sheet: Sheet, looks_ahead: Bool = true, skipped: List<Int> = [] }
 
+// Says whether an account could be the true one, for all that the reasoner is allowed to see.
+pub spec fn Reasoner.allows(self, account: Account) -> Bool {
+  account.is_possible(@clues, @skipped) and account.agrees_with(@sheet)
+}
+
 // The easier kinds of step come first, except for `same_place`, which seldom leads anywhere.
 pub fn Reasoner.next_step(self) -> Deduction? {
+  // It never guesses: a step holds in every account that's still possible.
+  claim every account: Account {
+    if @allows(account) and result is some(step) { step.holds_in(account) }
+  }
+
   easy = @last_figure() else @carry() else @only_place() else @rule_out(looks_ahead: false)
   easy else (if @looks_ahead { @rule_out(looks_ahead: true) } else { none }) else @same_place()
 }
 
 // Takes steps until none is left, and returns them.
 pub fn Reasoner.work_through(edit self) -> List<Deduction> {
+  claim identical(self, Reasoner { ..old self, sheet: @sheet })
+  claim every account: Account {
+    if (old self).allows(account) { account.agrees_with(@sheet) }
+  }
+
   var steps = List<Deduction>()
   while @next_step() is some(step) {
     @sheet.apply(step.move())
@@ -53,6 +84,10 @@ pub fn Reasoner.work_through(edit self) -> List<Deduction> {
 }
 
 pub fn Reasoner.conclusion(take self) -> Sheet {
+  claim every account: Account {
+    if (old self).allows(account) { account.agrees_with(result) }
+  }
+
   _ = @work_through()
   @sheet
 }
@@ -66,6 +101,8 @@ fn Reasoner.options(self, call: Int) -> List<Figure> {
 }
 
 fn Reasoner.trials(self) -> List<Trial> {
+  claim every trial: Trial { result.has(trial) == @is_open(trial.call) }
+
   var trials = List<Trial>()
   for call in 0..@clues.call_count {
     if not @is_open(call) { continue }
@@ -76,6 +113,10 @@ fn Reasoner.trials(self) -> List<Trial> {
 }
 
 fn Reasoner.last_figure(self) -> Deduction? {
+  claim every account: Account {
+    if @allows(account) and result is some(step) { step.holds_in(account) }
+  }
+
   for call, marks in @sheet.calls {
     if not @is_open(call) or marks.chosen is not none { continue }
     if @options(call) is [figure] { return :last_figure(call, figure) }
@@ -85,6 +126,10 @@ fn Reasoner.last_figure(self) -> Deduction? {
 }
 
 fn Reasoner.carry(self) -> Deduction? {
+  claim every account: Account {
+    if @allows(account) and result is some(step) { step.holds_in(account) }
+  }
+
   for trial in @trials() {
     figure = @sheet.calls[trial.call].chosen else continue
     carried = @sheet.columns[trial.from()].through(figure, direction: trial.direction)
@@ -95,6 +140,10 @@ fn Reasoner.carry(self) -> Deduction? {
 }
 
 fn Reasoner.only_place(self) -> Deduction? {
+  claim every account: Account {
+    if @allows(account) and result is some(step) { step.holds_in(account) }
+  }
+
   for column, lineup in @sheet.columns {
     for dancer in 0..lineup.size() {
       if lineup.place_of(dancer) is not none { continue }
@@ -106,14 +155,35 @@ fn Reasoner.only_place(self) -> Deduction? {
 }
 
 fn Reasoner.only_place_for(self, column: Int, dancer: Dancer) -> Deduction? {
+  proved require 0 <= column < @sheet.columns.size and dancer < @sheet.columns[column].size()
+  proved require @sheet.columns[column].place_of(dancer) is none
+  claim every account: Account {
+    if @allows(account) and result is some(step) { step.holds_in(account) }
+  }
+
   pencilled = @sheet.columns[column]
   var only: Place? = none
   var reasons = List<Memory>()
   for place in 0..pencilled.size() {
+    invariant every account: Account {
+      if @allows(account)
+          and account.lineups[column].place_of(dancer) is some(truth)
+          and truth < place {
+        only == truth
+      }
+    }
+
     if pencilled.dancer_at(place) is not none { continue }
     var tried = copy pencilled
     tried.put(dancer, place)
     broken = @clues.memories.first_where(it => it.column == column and it.verdict(tried) == false)
+    prove every account: Account {
+      if @allows(account) and account.lineups[column].place_of(dancer) == place { broken is none }
+    } by {
+      prove tried.is_part_of(account.lineups[column])
+      if broken is some(memory) { verdict_stands(memory, tried, account.lineups[column]) }
+    }
+
     if broken is some(memory) {
       if not reasons.has(memory) { reasons.push(memory) }
     } else if only is none {
@@ -127,6 +197,10 @@ fn Reasoner.only_place_for(self, column: Int, dancer: Dancer) -> Deduction? {
 }
 
 fn Reasoner.same_place(self) -> Deduction? {
+  claim every account: Account {
+    if @allows(account) and result is some(step) { step.holds_in(account) }
+  }
+
   for trial in @trials() {
     start = @sheet.columns[trial.from()]
     for dancer in 0..start.size() {
@@ -134,7 +208,17 @@ fn Reasoner.same_place(self) -> Deduction? {
       place = start.place_of(dancer) else continue
       ends = @options(trial.call).map(it => it.follow(start.couples, place, trial.direction))
       end = ends.first() else continue
-      if ends.all(other => other == end) { return :same_place(trial, dancer, end) }
+      if ends.all(other => other == end) {
+        prove every account: Account {
+          if @allows(account) { account.lineups[trial.to()].place_of(dancer) == end }
+        } by {
+          stay_true(account, trial.call, trial.direction, start)
+          prove @options(trial.call).has(account.card[trial.call])
+          prove account.card[trial.call].follow(start.couples, place, trial.direction) == end
+        }
+
+        return :same_place(trial, dancer, end)
+      }
     }
   }
 
@@ -143,6 +227,10 @@ fn Reasoner.same_place(self) -> Deduction? {
 
 // Picks the trial that leaves the fewest figures standing.
 fn Reasoner.rule_out(self, looks_ahead: Bool) -> Deduction? {
+  claim every account: Account {
+    if @allows(account) and result is some(step) { step.holds_in(account) }
+  }
+
   var best: Deduction? = none
   var fewest_left = Int.max_value()
   for trial in @trials() {

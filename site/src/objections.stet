@@ -1,4 +1,5 @@
 // Tries a figure for one call, to see whether the sheet and the memories rule it out.
+import ./accounts { Account, stay_true }
 import ./clues { Clues }
 import ./figures { Direction, Figure }
 import ./lineup { Lineup }
@@ -36,8 +37,25 @@ pub fn Fault.clashes(self) -> List<Clash> {
   }
 }
 
+// Says whether an account agrees with the sheet, and with the clues on both sides of this call.
+pub spec fn Trial.is_part_of(self, account: Account, clues: Clues, sheet: Sheet) -> Bool {
+  account.agrees_with(sheet)
+    and account.is_danced(@call)
+    and clues.repertoire.has(account.card[@call])
+    and clues.is_remembered(@call, account.lineups[@call])
+    and clues.is_remembered(@call + 1, account.lineups[@call + 1])
+}
+
 // With `looks_ahead`, a figure is also ruled out if no figure can follow it.
 pub fn Trial.objections(self, clues: Clues, sheet: Sheet, looks_ahead: Bool) -> List<Objection> {
+  // There's never an objection to a figure that could have been the call.
+  claim every account: Account {
+    if @is_part_of(account, clues, sheet)
+        and (not looks_ahead or @next().is_part_of(account, clues, sheet)) {
+      every objection in result { objection.figure != account.card[@call] }
+    }
+  }
+
   var found = List<Objection>()
   for figure in sheet.calls[@call].options(clues.repertoire) {
     (lineup, clash) = @attempt(clues, sheet, sheet.columns[@from()], figure)
@@ -53,12 +71,22 @@ pub fn Trial.objections(self, clues: Clues, sheet: Sheet, looks_ahead: Bool) -> 
 
 // Returns the clash for each of the call's figures, or none if one of them can be danced.
 fn Trial.dead_end(self, clues: Clues, sheet: Sheet, start: Lineup) -> List<Clash>? {
+  claim every account: Account {
+    if @is_part_of(account, clues, sheet) and @starts_from(account, start) { result is none }
+  }
+
   var clashes = List<Clash>()
   for figure in sheet.calls[@call].options(clues.repertoire) {
     clashes.push(try @attempt(clues, sheet, start, figure).1)
   }
 
   clashes
+}
+
+spec fn Trial.starts_from(self, account: Account, start: Lineup) -> Bool {
+  account.lineups.get(@from()) is some(truth)
+    and start.couples == truth.couples
+    and start.is_part_of(truth)
 }
 
 fn Trial.attempt(
@@ -68,17 +96,31 @@ fn Trial.attempt(
   start: Lineup,
   figure: Figure,
 ) -> (Lineup, Clash?) {
+  claim every account: Account {
+    if @is_part_of(account, clues, sheet)
+        and @starts_from(account, start)
+        and figure == account.card[@call] {
+      result.1 is none
+        and result.0.couples == start.couples
+        and result.0.is_part_of(account.lineups[@to()])
+    }
+  } by {
+    stay_true(account, @call, @direction, start)
+  }
+
   arrive(clues, @to(), sheet.columns[@to()], start.through(figure, direction: @direction))
 }
 
 // Brings dancers into a column, to join those who are pencilled there.
 fn arrive(clues: Clues, column: Int, pencilled: Lineup, arriving: Lineup) -> (Lineup, Clash?) {
+  claim pencilled.couples != arriving.couples or result.0.couples == arriving.couples
+
   // There's never a clash between two parts of a lineup that bears out the memories.
   claim every truth: Lineup {
     if pencilled.is_part_of(truth)
         and arriving.is_part_of(truth)
         and clues.is_remembered(column, truth) {
-      result.1 is none
+      result.1 is none and result.0.is_part_of(truth)
     }
   }
 

@@ -1,6 +1,7 @@
 // The player's working: a grid of lineups, and a call between each column and the next.
 import json { Json }
 
+import ./accounts { Account, stay_true }
 import ./clues { Clues }
 import ./figures { Direction, Figure }
 import ./lineup { Lineup }
@@ -69,6 +70,11 @@ pub fn Sheet.apply(edit self, move: Move) {
     }
   }
 
+  // A true move never brings in a mistake.
+  claim every account: Account {
+    if account.agrees_with(old self) and account.bears_out(move) { account.agrees_with(self) }
+  }
+
   match move {
     :put(column, place, dancer) => if not @is_given(column) { @columns[column].put(dancer, place) }
     :vacate(column, places) => if not @is_given(column) { @columns[column].vacate_all(places) }
@@ -128,7 +134,16 @@ fn Sheet.carry(edit self, call: Int, direction: Direction) {
   figure = @calls[call].chosen else return
   (from, to) = ends_of(call, direction)
   if @is_given(to) { return }
-  @columns[to] = @columns[to].overlaid(@columns[from].through(figure, direction: direction))
+  carried = @columns[from].through(figure, direction: direction)
+  prove every account: Account {
+    if account.agrees_with(self) and account.is_danced(call) {
+      carried.is_part_of(account.lineups[to])
+    }
+  } by {
+    stay_true(account, call, direction, @columns[from])
+  }
+
+  @columns[to] = @columns[to].overlaid(carried)
 }
 
 spec fn Call.is_consistent(self) -> Bool {
