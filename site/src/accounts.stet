@@ -60,6 +60,22 @@ pub spec fn Account.bears_out(self, move: Move) -> Bool {
   }
 }
 
+// Says whether a move rubs out something on the sheet that's false in this account, and no more.
+pub spec fn Account.is_correction(self, sheet: Sheet, move: Move) -> Bool {
+  match move {
+    :choose(call, none) =>
+      sheet.calls.get(call)?.chosen is some(figure) and @card.get(call) != figure
+    :restore(call, figure) => sheet.calls.get(call) is some(marks)
+      and marks.crossed_out.has(figure)
+      and @card.get(call) == figure
+    :vacate(column, places) => not places.is_empty() and every place in places {
+      sheet.columns.get(column)?.dancer_at(place) is some(dancer)
+        and @lineups.get(column)?.place_of(dancer) != place
+    }
+    :choose(_, some(_)) | :cross_out(_, _) | :put(_, _, _) | :carry(_, _) => false
+  }
+}
+
 // Dancers who are in their true places are still in them once they're followed through a true call.
 pub proof fn stay_true(account: Account, call: Int, direction: Direction, start: Lineup) {
   require account.is_danced(call)

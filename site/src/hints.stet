@@ -22,6 +22,16 @@ pub data Hint {
 
 // Returns none only if the sheet is finished.
 pub fn hint_for(puzzle: Puzzle, sheet: Sheet) -> Hint? {
+  spec answer = puzzle.answer()
+
+  // On a sheet with no mistake, a hint writes something true, and rubs nothing out.
+  claim if answer.agrees_with(sheet) and result is some(hint) { answer.bears_out(hint.move) }
+
+  // On any other, there's always a hint, and it rubs out a real mistake.
+  claim if answer.has_shape_of(sheet) and not answer.agrees_with(sheet) {
+    result is some(hint) and answer.is_correction(sheet, hint.move)
+  }
+
   wrong_call(puzzle, sheet)
     else wrong_dancers(puzzle, sheet)
     else easiest_step(puzzle.clues, sheet).map(step => explain(puzzle.clues, step))
@@ -33,6 +43,13 @@ fn easiest_step(clues: Clues, sheet: Sheet) -> Deduction? {
 }
 
 fn wrong_call(puzzle: Puzzle, sheet: Sheet) -> Hint? {
+  claim if result is some(hint) { puzzle.answer().is_correction(sheet, hint.move) }
+  claim (result is none) == every call, marks in sheet.calls {
+    call < puzzle.card.size
+      and (marks.chosen is none or marks.chosen == puzzle.card[call])
+      and not marks.crossed_out.has(puzzle.card[call])
+  }
+
   for call, marks in sheet.calls {
     truth = puzzle.card[call]
     nudge = "Something’s amiss with figure {call + 1}."
@@ -50,6 +67,12 @@ fn wrong_call(puzzle: Puzzle, sheet: Sheet) -> Hint? {
 }
 
 fn wrong_dancers(puzzle: Puzzle, sheet: Sheet) -> Hint? {
+  claim if result is some(hint) { puzzle.answer().is_correction(sheet, hint.move) }
+  claim if puzzle.answer().has_shape_of(sheet) {
+    (result is none)
+      == every column, lineup in sheet.columns { lineup.is_part_of(puzzle.lineups[column]) }
+  }
+
   for column, lineup in sheet.columns {
     strays: List<Dancer> =
       lineup.placed().filter(it => lineup.place_of(it) != puzzle.lineups[column].place_of(it))

@@ -52,6 +52,26 @@ fn some_move(clues: Clues, kind: Int, a: Int, b: Int) -> Move {
   }
 }
 
+data Tally { right: Int, wrong: Int }
+
+// Counts the marks on a sheet, by whether each is true of the answer.
+fn tally(puzzle: Puzzle, sheet: Sheet) -> Tally {
+  var truths = List<Bool>()
+  for call, marks in sheet.calls {
+    if marks.chosen is some(figure) { truths.push(figure == puzzle.card[call]) }
+    for figure in marks.crossed_out { truths.push(figure != puzzle.card[call]) }
+  }
+
+  for column, lineup in sheet.columns {
+    for place in 0..lineup.size() {
+      dancer = lineup.dancer_at(place) else continue
+      truths.push(puzzle.lineups[column].dancer_at(place) == dancer)
+    }
+  }
+
+  Tally { right: truths.count(it => it), wrong: truths.count(it => not it) }
+}
+
 test "hints lead from any muddle to the whole card" (index: u8, muddle: List<(u8, u8, u8)>) {
   set_time_limit(120s)
   puzzle = all_dances[Int(index) % all_dances.size].puzzle()
@@ -61,6 +81,15 @@ test "hints lead from any muddle to the whole card" (index: u8, muddle: List<(u8
     before = copy sheet
     sheet.apply(hint.move)
     expect sheet != before and not hint.reasons.is_empty()
+
+    // The caller says that something's wrong just when it is, and each hint is a step nearer.
+    (was, now) = (tally(puzzle, before), tally(puzzle, sheet))
+    expect (hint.nudge.contains("amiss") or hint.nudge.contains("astray")) == (was.wrong > 0)
+    if was.wrong > 0 {
+      expect now.wrong < was.wrong and now.right == was.right
+    } else {
+      expect now.wrong == 0 and now.right > was.right
+    }
   }
 
   expect not proved_calls(puzzle, sheet).has(false)

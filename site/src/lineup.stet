@@ -46,7 +46,11 @@ pub fn Lineup.is_full(self) -> Bool {
   @places[..@size()].all(place => place is not none)
 }
 
-pub fn Lineup.placed(self) -> List<Dancer> { @places.filter_map(place => @dancer_at(try place)) }
+pub fn Lineup.placed(self) -> List<Dancer> {
+  claim every dancer in 0..8 { result.has(dancer) == (@place_of(dancer) is not none) }
+
+  @places.filter_map(place => @dancer_at(try place))
+}
 
 pub fn Lineup.is_empty(self) -> Bool { @places.all(place => place is none) }
 
