@@ -1,0 +1,323 @@
+// A listener takes each hint at its word, and checks what was said against a plain model of the
+// floor. The model shares only the figures with the code, and has its own names for everything
+// else.
+import random
+
+import ./figures { Figure }
+import ./hints { Hint, hint_for }
+import ./memories { Memory }
+import ./programme { all_dances }
+import ./puzzle { Puzzle }
+import ./sheet { Move, Sheet }
+
+const names: List<Text> = [
+  "Angus", "Morag", "Callum", "Isla", "Dougal", "Kirsty", "Fergus", "Rhona",
+]
+
+// A floor lists who is in each place.
+type Floor = List<Int?>
+
+// A walk crosses one call, from one column to the next or the one before.
+data Walk { from: Int, to: Int }
+
+fn Walk.call(self) -> Int { min(@from, @to) }
+fn Walk.is_forward(self) -> Bool { @to > @from }
+fn Walk.onward(self) -> Walk { Walk { from: @to, to: @to * 2 - @from } }
+
+fn Walk.follow(self, figure: Figure, floor: Floor) -> Floor {
+  var moved = List<Int?>.filled(floor.size, none)
+  for place in 0..floor.size {
+    goal = figure.destination(floor.size / 2, place)
+    if @is_forward() { moved[goal] = floor[place] } else { moved[place] = floor[goal] }
+  }
+
+  moved
+}
+
+fn place_in(floor: Floor, dancer: Int) -> Int? { floor.find_where(it => it == dancer) }
+
+fn is_broken(memory: Memory, floor: Floor) -> Bool {
+  at = place_in(floor, memory.teller) else return false
+  match memory.scrap {
+    :stood(place) => at != place
+    :in_row(row) => at / 2 != row
+    :on_side(side) => (at % 2 == 0) != (side == :window)
+    :opposite(other) => place_in(floor, other) is some(there) and there != at ^ 1
+    :held_hands(other) => place_in(floor, other) is some(there) and (there - at).abs() != 2
+  }
+}
+
+// Returns none if that would put someone in two places, or two people in one.
+fn merged(a: Floor, b: Floor) -> Floor? {
+  var both = copy a
+  for place, occupant in b {
+    dancer = occupant else continue
+    if a[place] == dancer { continue }
+    if a[place] is not none or place_in(a, dancer) is not none { return none }
+    both[place] = dancer
+  }
+
+  both
+}
+
+// Returns what stands in each gap of a pattern such as "Where was _?", if the text has that form.
+fn gaps(text: Str, pattern: Str) -> List<Text>? {
+  parts = pattern.split('_').list()
+  var rest: Text = try (try text.strip_prefix(parts[0])).strip_suffix(parts[parts.size - 1])
+  var found = List<Text>()
+  for part in parts[1..parts.size - 1] {
+    (gap, after) = rest.cut_text(part)
+    found.push(gap)
+    rest = copy try after
+  }
+
+  found + [rest]
+}
+
+fn items_in(list: Str) -> List<Text> { list.replace(" and ", ", ").split_text(", ").map(it => it) }
+fn number_in(text: Str) -> Int { text.to_int() else panic("not a number: {text}") }
+fn dancer_named(name: Str) -> Int { names.find(name) else panic("not a dancer: {name}") }
+
+fn figure_named(title: Str) -> Figure {
+  Figure.all.first_where(it => it.title == title) else panic("not a figure: {title}")
+}
+
+fn tellers_in(testimony: Str) -> List<Int> {
+  if gaps(testimony, "what _ remembers") is some([name]) { return [dancer_named(name)] }
+  some([list]) = gaps(testimony, "what _ remember") else panic("not testimony: {testimony}")
+  expect items_in(list).size > 1
+  items_in(list).map(name => dancer_named(name))
+}
+
+// `heard` collects the kinds of sentence that have been checked.
+data Listener { puzzle: Puzzle, sheet: Sheet, heard: Set<Text> = Set() }
+
+fn Listener.floor(self, column: Int) -> Floor {
+  lineup = @sheet.columns[column]
+  List.filled_by(lineup.size(), place => lineup.dancer_at(place).map(it => Int(it)))
+}
+
+fn Listener.figures_left(self, call: Int) -> List<Figure> {
+  marks = @sheet.calls[call]
+  @puzzle.clues.repertoire.filter(
+    it => (marks.chosen else it) == it and not marks.crossed_out.has(it)
+  )
+}
+
+fn Listener.place_named(self, name: Str) -> Int {
+  rows = if @floor(0).size == 6 { "top middle bottom" } else { "top second third bottom" }
+  places = rows.split(' ').list().flat_map(row => ["{row} window", "{row} door"])
+  places.find(name.replace(" row,", "").replace(" side", "")) else panic("not a place: {name}")
+}
+
+fn Listener.walk_named(self, heading: Str) -> Walk {
+  some([way, title]) = gaps(heading, "_ from “_”") else panic("not a heading: {heading}")
+  from = match title {
+    "Start" => 0
+    "Finish" => @sheet.calls.size
+    else => number_in(title.replace("After ", ""))
+  }
+
+  expect way is "forward" | "backward"
+  Walk { from, to: if way == "forward" { from + 1 } else { from - 1 } }
+}
+
+// Returns the memories that the floor goes against, of those that the hint credits and points at.
+fn Listener.broken(self, hint: Hint, tellers: [Int], column: Int, floor: Floor) -> List<Memory> {
+  @puzzle.clues.memories.filter(
+    it => hint.memories.has(it)
+      and tellers.has(it.teller)
+      and it.column == column
+      and is_broken(it, floor)
+  )
+}
+
+fn Listener.hear(edit self, hint: Hint) {
+  if gaps(hint.nudge, "Try each call for figure _, working _._") is some([number, heading, extra]) {
+    walk = @walk_named(heading)
+    expect number_in(number) == walk.call() + 1 and hint.call == walk.call()
+    struck = hint.reasons.map(reason => @hear_objection(hint, walk, reason))
+    expect hint.move == :cross_out(walk.call(), struck)
+    looks_ahead = hint.reasons.any(reason => reason.contains("and then"))
+    expect extra == if looks_ahead { " You’ll need to look one figure further." } else { "" }
+    return
+  }
+
+  [reason] = hint.reasons else panic("there should be one reason")
+  if gaps(hint.nudge, "What’s left for figure _?") is some([number]) {
+    call = number_in(number) - 1
+    [figure] = @figures_left(call) else panic("the others should be crossed out")
+    expect reason == "All the others are crossed out, so it was {figure.title}."
+    expect hint.move == :choose(call, figure) and hint.call == call
+    @heard.add("last figure")
+  } else if gaps(hint.nudge, "You know figure _. Follow it _.") is some([number, heading]) {
+    walk = @walk_named(heading)
+    expect number_in(number) == walk.call() + 1 and @sheet.calls[walk.call()].chosen is not none
+    expect hint.move == :carry(walk.call(), if walk.is_forward() { :forward } else { :backward })
+    expect hint.call == walk.call() and hint.column == walk.to
+    @note(walk, "carry")
+  } else if gaps(hint.nudge, "Follow _ _.") is some([name, heading]) {
+    @hear_same_place(hint, dancer_named(name), @walk_named(heading), reason)
+  } else if gaps(hint.nudge, "Where was _ after figure _?") is some([name, number]) {
+    @hear_only_place(hint, dancer_named(name), number_in(number), reason)
+  } else {
+    panic("not a hint: {hint.nudge}")
+  }
+}
+
+fn Listener.note(edit self, walk: Walk, kind: Str) {
+  @heard.add("{kind}, {if walk.is_forward() { "forward" } else { "backward" }}")
+}
+
+fn Listener.hear_same_place(edit self, hint: Hint, dancer: Int, walk: Walk, reason: Str) {
+  some([spot]) = gaps(reason, "Every figure that’s left leads to the _.") else panic("{reason}")
+  place = @place_named(spot)
+  left = @figures_left(walk.call())
+  expect left.size > 1 and left.all(it => walk.follow(it, @floor(walk.from))[place] == dancer)
+  expect hint.move == :put(walk.to, place, dancer)
+  expect hint.call == walk.call() and hint.column == walk.to
+  @note(walk, "same place")
+}
+
+fn Listener.hear_only_place(edit self, hint: Hint, dancer: Int, column: Int, reason: Str) {
+  some([grounds, spot]) = gaps(reason, "_, the only place left is the _.") else panic("{reason}")
+  is_bare = grounds == "Since nobody shares a place"
+  tellers: List<Int> = if is_bare { [] } else { tellers_in(grounds.replace("Going by ", "")) }
+  var free = List<Int>(), cited = List<Memory>()
+  for place, occupant in @floor(column) {
+    if occupant is not none { continue }
+    var tried = @floor(column)
+    tried[place] = dancer
+    broken = @broken(hint, tellers, column, tried)
+    if broken.is_empty() { free.push(place) }
+    cited.extend(broken)
+  }
+
+  expect free == [@place_named(spot)] and hint.move == :put(column, free[0], dancer)
+  expect tellers.all(teller => cited.any(it => it.teller == teller))
+  expect hint.memories.all(it => cited.has(it)) and hint.column == column
+  @heard.add(if is_bare { "last place" } else { "remembered place" })
+}
+
+// Checks one line of why a figure is ruled out, and returns that figure.
+fn Listener.hear_objection(edit self, hint: Hint, walk: Walk, reason: Str) -> Figure {
+  pattern = if walk.is_forward() { "_ would leave _, _." } else { "_ would need _, _." }
+  some([title, whereabouts, trouble]) = gaps(reason, pattern) else panic("{reason}")
+  figure = figure_named(title)
+  expect @figures_left(walk.call()).has(figure)
+
+  var said = List<Int?>.filled(@floor(0).size, none)
+  for item in items_in(whereabouts) {
+    some([name, spot]) = gaps(item, "_ at _") else panic("{reason}")
+    said[@place_named(spot)] = dancer_named(name)
+  }
+
+  // Going by the sheet, everyone who is named would really be there.
+  arrived = walk.follow(figure, @floor(walk.from))
+  landing = merged(@floor(walk.to), arrived) else copy arrived
+  expect every place, occupant in said { occupant is none or occupant == landing[place] }
+
+  if trouble == "but the grid says otherwise" {
+    expect merged(@floor(walk.to), said) is none
+    @note(walk, "against the grid")
+  } else if trouble.strip_prefix("against ") is some(testimony) {
+    tellers = tellers_in(testimony)
+    expect tellers.size == 1 and not @broken(hint, tellers, walk.to, said).is_empty()
+    @note(walk, "against a memory")
+  } else {
+    some([number, evidence]) = gaps(trouble, "and then no figure _ fits _") else panic("{reason}")
+    expect number_in(number) == walk.onward().call() + 1
+    @hear_dead_end(hint, walk.onward(), landing, evidence)
+  }
+
+  figure
+}
+
+// Each figure has to fail on the evidence that's named, and all of that has to play a part.
+fn Listener.hear_dead_end(edit self, hint: Hint, walk: Walk, start: Floor, evidence: Str) {
+  tellers: List<Int> = if evidence == "the grid" {
+    []
+  } else {
+    tellers_in(evidence.replace("both the grid and ", ""))
+  }
+
+  var uses_grid = false, cited = List<Memory>()
+  for figure in @figures_left(walk.call()) {
+    if merged(@floor(walk.to), walk.follow(figure, start)) is some(floor) {
+      broken = @broken(hint, tellers, walk.to, floor)
+      expect not broken.is_empty()
+      cited.extend(broken)
+    } else {
+      uses_grid = true
+    }
+  }
+
+  expect uses_grid == evidence.contains("the grid")
+  expect tellers.all(teller => cited.any(it => it.teller == teller))
+  @note(
+    walk,
+    "dead end in {if tellers.is_empty() { "grid" } else if uses_grid { "both" } else { "memories" }}",
+  )
+}
+
+// Returns a sheet on which a player has made some marks of their own, all of them true.
+fn head_start(puzzle: Puzzle, seed: Int, mark_count: Int) -> Sheet {
+  var rng = random.new(seed), marks = List<Move>()
+  for call, truth in puzzle.card {
+    for figure in puzzle.clues.repertoire {
+      marks.push(if figure == truth { :choose(call, figure) } else { :cross_out(call, [figure]) })
+    }
+
+    for dancer in 0..puzzle.clues.finish.size() {
+      if puzzle.lineups[call].place_of(dancer) is some(place) {
+        marks.push(:put(call, place, dancer))
+      }
+    }
+  }
+
+  var sheet = Sheet.blank(puzzle.clues)
+  for move in rng.sample(marks, min(mark_count, marks.size)) { sheet.apply(move) }
+  sheet
+}
+
+fn hear_all(puzzle: Puzzle, sheet: Sheet) -> Set<Text> {
+  var listener = Listener { puzzle, sheet }
+  while hint_for(puzzle, listener.sheet) is some(hint) {
+    listener.hear(hint)
+    listener.sheet.apply(hint.move)
+  }
+
+  expect listener.sheet.columns == puzzle.lineups
+  expect listener.sheet.calls.filter_map(it => it.chosen) == puzzle.card
+  listener.heard
+}
+
+test "every word of every dance's hints is true, and each kind of hint is heard" {
+  set_time_limit(120s)
+  var heard = Set<Text>()
+  for seed, dance in all_dances {
+    puzzle = dance.puzzle()
+    for mark_count in [0, 4, 20] {
+      for kind in hear_all(puzzle, head_start(puzzle, seed, mark_count)) { heard.add(kind) }
+    }
+  }
+
+  for kind in ["last figure", "last place", "remembered place"] { expect heard.has(kind) }
+  for kind in [
+    "carry",
+    "same place",
+    "against the grid",
+    "against a memory",
+    "dead end in grid",
+    "dead end in memories",
+    "dead end in both",
+  ] {
+    expect heard.has("{kind}, forward") and heard.has("{kind}, backward")
+  }
+}
+
+test "hints are true whatever the player has worked out" (index: u8, seed: Int, marks: u8) {
+  set_time_limit(120s)
+  puzzle = all_dances[Int(index) % all_dances.size].puzzle()
+  _ = hear_all(puzzle, head_start(puzzle, seed, Int(marks) % 40))
+}
