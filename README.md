@@ -19,7 +19,7 @@ It's written in Stet, whose pages are experimental, and it has been tried only i
 
 ## The rules that it keeps
 
-The brief leaves three things open, and they're settled like this. A figure may be called more than once, or never. Dancers hold hands along their own line, and not across the set. A call counts as *proved* when it and the lineups on both sides are right, and its rivals are ruled out by the memories along what you've worked out, or by your own crossings out. So a lucky try gives nothing away, though someone who crosses out every rival is taken at their word.
+The brief leaves three things open, and they're settled like this. A figure may be called more than once, or never. Dancers hold hands along their own line, and not across the set. A call counts as *proved* when it and the lineups on both sides are right, and every rival to the three of them is ruled out by the memories along what you've worked out, or by your own crossings out. What you've *worked out* is each call whose figure leads from one full lineup to the next without going against a memory, right or not. So a lucky try gives nothing away, though crossings out are taken at your word, and can be used to test a guess.
 
 **Proved,** for every input:
 

@@ -59,13 +59,23 @@ fn encouragement() -> Text {
   for call, marks in sheet.calls {
     if marks.chosen is none or game.proved[call] { continue }
     if sheet.columns[call].is_full() and sheet.columns[call + 1].is_full() {
-      return "Figure {call + 1} fits so far, but it isn’t proved. Work on from it, or cross out its rivals."
+      return "Figure {call + 1} fits so far, but it isn’t proved. {way_to_prove(call)}"
     }
 
     return "To prove figure {call + 1}, fill the lineups on both sides of it. Its arrows carry the dancers through."
   }
 
   "Follow a dancer from one known place to the next. You can work backward from the finish, too."
+}
+
+// Crossing out a call's rivals is no use while the lineups on both sides of it are still guesses.
+fn way_to_prove(call: Int) -> Text {
+  is_joined = game.proved.get(call - 1) != false or game.proved.get(call + 1) != false
+  if is_joined {
+    "Work on from it, or cross out its rivals."
+  } else {
+    "First prove the figures between it and the start, or the finish."
+  }
 }
 
 view Replies() {

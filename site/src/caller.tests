@@ -41,3 +41,23 @@ test "the caller says how things stand, and calls the whole dance when it's solv
   expect speech(tab)[1] == "Long corners, Half star, Strip the willow, Half reel."
   expect tab.texts(css(".caption")) == ["1. Long corners!"] and not tab.is_visible("Hint")
 }
+
+test "the caller says what a call that fits still needs" {
+  tab = open_tab("/?evening=kitchen&dance=11")
+  choose(tab, 0, "Under the arch")
+  carry(tab, 0, "forward")
+  choose(tab, 1, "Petronella")
+  carry(tab, 1, "forward")
+  expect speech(tab) == [
+    "0 of 4 calls proved",
+    "Figure 1 fits so far, but it isn’t proved. Work on from it, or cross out its rivals.",
+  ]
+  tab.click("Figure 1: Under the arch")
+  tab.click("Rub out")
+  expect speech(tab)[1]
+    == "Figure 2 fits so far, but it isn’t proved. First prove the figures between it and the start, or the finish."
+  tab.click("Undo")
+  tab.click("Figure 1: Under the arch")
+  tab.click("Cross out Petronella")
+  expect speech(tab)[0] == "2 of 4 calls proved"
+}

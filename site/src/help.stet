@@ -27,7 +27,7 @@ pub view Help(on.close) {
       <dt>"Prove it, and dance it"</dt>
       <dd>
         "A call is proved when it and the lineups on both sides are right, and the memories or your"
-        " crossings out leave no rival. The dancers will dance any stretch that you’ve proved."
+        " crossings out leave no rival to any of them. The dancers will dance any stretch that you’ve proved."
       </dd>
     </dl>
     <footer><button on.click={on.close()}>"Close"</button></footer>

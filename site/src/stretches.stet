@@ -1,4 +1,5 @@
 // Works out which calls the player has proved.
+import ./clues { Clues }
 import ./deductions { Reasoner }
 import ./puzzle { Puzzle }
 import ./sheet { Sheet }
@@ -13,8 +14,26 @@ fn is_right(puzzle: Puzzle, sheet: Sheet, call: Int) -> Bool {
     and sheet.columns[call + 1] == puzzle.lineups[call + 1]
 }
 
+// A call is worked out if its figure leads from one full lineup to the next, and no memory goes
+// against either. It needn't be right, and the player can see all of this for themselves.
+fn is_worked_out(clues: Clues, sheet: Sheet, call: Int) -> Bool {
+  figure = sheet.calls[call].chosen else return false
+  (before, after) = (sheet.columns[call], sheet.columns[call + 1])
+  before.is_full()
+    and before.through(figure) == after
+    and clues.is_remembered(call, before)
+    and clues.is_remembered(call + 1, after)
+}
+
+fn is_filled_in(sheet: Sheet, call: Int) -> Bool {
+  sheet.calls[call].chosen is not none
+    and sheet.columns[call].is_full()
+    and sheet.columns[call + 1].is_full()
+}
+
 // Being right isn't enough, or a lucky try would give the answer away. The memories along what the
-// player has worked out, and their own crossings out, also have to leave no other figure.
+// player has worked out, and their own crossings out, also have to leave no other figure, and no
+// other lineup on either side of it.
 pub fn proved_calls(puzzle: Puzzle, sheet: Sheet) -> List<Bool> {
   claim result.size == puzzle.card.size
 
@@ -34,16 +53,17 @@ pub fn proved_calls(puzzle: Puzzle, sheet: Sheet) -> List<Bool> {
 
   right = List.filled_by(puzzle.card.size, call => is_right(puzzle, sheet, call))
   if not right.has(false) { return right }
-  forced = follow_evidence(puzzle, sheet, right)
-  List.filled_by(right.size, call => right[call] and forced.calls[call].chosen is not none)
+  forced = follow_evidence(puzzle, sheet)
+  List.filled_by(right.size, call => right[call] and is_filled_in(forced, call))
 }
 
-// Starts again from the player's sound crossings out, and reasons across only the right calls.
-fn follow_evidence(puzzle: Puzzle, sheet: Sheet, right: [Bool]) -> Sheet {
+// Starts again from the player's sound crossings out, and reasons across the calls that they've
+// worked out. If it crossed only the right ones, how far it got would show which those were.
+fn follow_evidence(puzzle: Puzzle, sheet: Sheet) -> Sheet {
   var reasoner = Reasoner { clues: puzzle.clues, sheet: Sheet.blank(puzzle.clues) }
   for call, marks in sheet.calls {
     reasoner.sheet.apply(:cross_out(call, marks.crossed_out.filter(it => it != puzzle.card[call])))
-    if not right[call] { reasoner.skipped.push(call) }
+    if not is_worked_out(puzzle.clues, sheet, call) { reasoner.skipped.push(call) }
   }
 
   reasoner.conclusion()
