@@ -11,14 +11,17 @@ pub data Account { card: Card, lineups: List<Lineup> }
 // Says whether the clues leave an account possible. The calls in `skipped` aren't looked at, so the
 // dancers may cross those in any way at all.
 pub spec fn Account.is_possible(self, clues: Clues, skipped: [Int]) -> Bool {
+  @has_plausible_lineups(clues) and every call, figure in @card {
+    skipped.has(call) or (clues.repertoire.has(figure) and @is_danced(call))
+  }
+}
+
+pub spec fn Account.has_plausible_lineups(self, clues: Clues) -> Bool {
   @card.size == clues.call_count
     and @lineups.size == clues.call_count + 1
     and @lineups[0] == clues.opening()
     and @lineups[clues.call_count] == clues.finish
-    and (every column, lineup in @lineups { is_plausible(clues, column, lineup) })
-    and every call, figure in @card {
-      skipped.has(call) or (clues.repertoire.has(figure) and @is_danced(call))
-    }
+    and every column, lineup in @lineups { is_plausible(clues, column, lineup) }
 }
 
 pub spec fn is_plausible(clues: Clues, column: Int, lineup: Lineup) -> Bool {
@@ -89,6 +92,15 @@ pub proof fn stay_true(account: Account, call: Int, direction: Direction, start:
   prove before.through(account.card[call], direction: direction).is_part_of(after) by {
     cases direction
   }
+}
+
+// The calls decide the lineups.
+pub proof fn same_lineups(clues: Clues, a: Account, b: Account, column: Size) {
+  require a.is_possible(clues, []) and b.is_possible(clues, []) and a.card == b.card
+  require column <= clues.call_count
+  claim a.lineups[column] == b.lineups[column]
+
+  if column > 0 { same_lineups(clues, a, b, column - 1) }
 }
 
 // The search's own definition of a card that fits lets in every possible account.

@@ -61,6 +61,12 @@ pub fn Lineup.is_part_of(self, whole: Lineup) -> Bool {
   }
 }
 
+// A full lineup is part of no other lineup of its set.
+pub proof fn full_is_whole(part: Lineup, whole: Lineup) {
+  require part.is_full() and part.couples == whole.couples and part.is_part_of(whole)
+  claim part == whole
+}
+
 // Puts a dancer in a place. They leave the place that they had, and whoever was there steps out.
 pub fn Lineup.put(edit self, dancer: Dancer, place: Place) {
   require dancer < @size() and place < @size()

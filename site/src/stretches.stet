@@ -1,6 +1,8 @@
 // Works out which calls the player has proved.
+import ./accounts { Account, same_lineups }
 import ./clues { Clues }
 import ./deductions { Reasoner }
+import ./lineup { full_is_whole }
 import ./puzzle { Puzzle }
 import ./sheet { Sheet }
 
@@ -17,6 +19,8 @@ fn is_right(puzzle: Puzzle, sheet: Sheet, call: Int) -> Bool {
 // A call is worked out if its figure leads from one full lineup to the next, and no memory goes
 // against either. It needn't be right, and the player can see all of this for themselves.
 fn is_worked_out(clues: Clues, sheet: Sheet, call: Int) -> Bool {
+  claim result == shows_working(clues, sheet, call)
+
   figure = sheet.calls[call].chosen else return false
   (before, after) = (sheet.columns[call], sheet.columns[call + 1])
   before.is_full()
@@ -25,10 +29,37 @@ fn is_worked_out(clues: Clues, sheet: Sheet, call: Int) -> Bool {
     and clues.is_remembered(call + 1, after)
 }
 
+// This says the same for the claims, a dancer and a memory at a time.
+spec fn shows_working(clues: Clues, sheet: Sheet, call: Int) -> Bool {
+  figure = sheet.calls.get(call)?.chosen else return false
+  (before, after) = (sheet.columns[call], sheet.columns[call + 1])
+  is_danced = every dancer in 0..before.size() {
+    before.place_of(dancer) is some(place)
+      and after.place_of(dancer) == figure.destination(before.couples, place)
+  }
+
+  is_danced and every memory in clues.memories {
+    (memory.column != call or memory.is_true_of(before))
+      and (memory.column != call + 1 or memory.is_true_of(after))
+  }
+}
+
 fn is_filled_in(sheet: Sheet, call: Int) -> Bool {
   sheet.calls[call].chosen is not none
     and sheet.columns[call].is_full()
     and sheet.columns[call + 1].is_full()
+}
+
+// Says whether someone who has made this sheet could still believe an account. It has to bear out
+// the memories and their crossings out, but needs to be danceable only where they've worked it out.
+spec fn is_believable(account: Account, clues: Clues, sheet: Sheet) -> Bool {
+  account.has_plausible_lineups(clues)
+    and account.has_shape_of(sheet)
+    and every call, marks in sheet.calls {
+      not marks.crossed_out.has(account.card[call])
+        and (not shows_working(clues, sheet, call)
+          or (clues.repertoire.has(account.card[call]) and account.is_danced(call)))
+    }
 }
 
 // Being right isn't enough, or a lucky try would give the answer away. The memories along what the
@@ -45,6 +76,18 @@ pub fn proved_calls(puzzle: Puzzle, sheet: Sheet) -> List<Bool> {
     }
   }
 
+  // Nor are they told anything that they could still doubt.
+  claim every account: Account {
+    if is_believable(account, puzzle.clues, sheet) {
+      every call, is_proved in result {
+        if is_proved {
+          sheet.calls[call].chosen == account.card[call]
+            and every column in call..=call + 1 { sheet.columns[column] == account.lineups[column] }
+        }
+      }
+    }
+  }
+
   // However someone found the whole answer, it counts.
   claim if sheet.columns == puzzle.lineups
       and every call, figure in puzzle.card { sheet.calls[call].chosen == figure } {
@@ -52,16 +95,63 @@ pub fn proved_calls(puzzle: Puzzle, sheet: Sheet) -> List<Bool> {
   }
 
   right = List.filled_by(puzzle.card.size, call => is_right(puzzle, sheet, call))
-  if not right.has(false) { return right }
+  if not right.has(false) {
+    prove every account: Account {
+      if is_believable(account, puzzle.clues, sheet) {
+        account.card == puzzle.card and account.lineups == puzzle.lineups
+      }
+    } by {
+      prove every call in 0..right.size { right[call] and shows_working(puzzle.clues, sheet, call) }
+      prove account.is_possible(puzzle.clues, [])
+      prove every column in 0..=right.size {
+        account.lineups[column] == puzzle.lineups[column]
+      } by {
+        same_lineups(puzzle.clues, account, puzzle.answer(), column)
+      }
+    }
+
+    return right
+  }
+
   forced = follow_evidence(puzzle, sheet)
+  prove every account: Account {
+    if is_believable(account, puzzle.clues, sheet) {
+      every column, lineup in forced.columns {
+        if lineup.is_full() { account.lineups[column] == puzzle.lineups[column] }
+      }
+    }
+  } by {
+    prove every column, lineup in forced.columns {
+      if lineup.is_full() { account.lineups[column] == puzzle.lineups[column] }
+    } by {
+      full_is_whole(lineup, account.lineups[column])
+      full_is_whole(lineup, puzzle.lineups[column])
+    }
+  }
+
   List.filled_by(right.size, call => right[call] and is_filled_in(forced, call))
 }
 
 // Starts again from the player's sound crossings out, and reasons across the calls that they've
 // worked out. If it crossed only the right ones, how far it got would show which those were.
 fn follow_evidence(puzzle: Puzzle, sheet: Sheet) -> Sheet {
+  claim puzzle.answer().agrees_with(result)
+  claim every account: Account {
+    if is_believable(account, puzzle.clues, sheet) { account.agrees_with(result) }
+  }
+
   var reasoner = Reasoner { clues: puzzle.clues, sheet: Sheet.blank(puzzle.clues) }
   for call, marks in sheet.calls {
+    invariant reasoner.clues == puzzle.clues
+    invariant puzzle.answer().agrees_with(reasoner.sheet)
+    invariant every it in 0..sheet.calls.size {
+      reasoner.skipped.has(it) == (it < call and not shows_working(puzzle.clues, sheet, it))
+    }
+
+    invariant every account: Account {
+      if is_believable(account, puzzle.clues, sheet) { account.agrees_with(reasoner.sheet) }
+    }
+
     reasoner.sheet.apply(:cross_out(call, marks.crossed_out.filter(it => it != puzzle.card[call])))
     if not is_worked_out(puzzle.clues, sheet, call) { reasoner.skipped.push(call) }
   }
