@@ -56,8 +56,41 @@ pub spec fn Reasoner.allows(self, account: Account) -> Bool {
   account.is_possible(@clues, @skipped) and account.agrees_with(@sheet)
 }
 
+// Says that none of the three plainest steps is left to take at a call.
+pub spec fn Reasoner.has_exhausted(self, trial: Trial) -> Bool {
+  @is_chosen_if_alone(trial.call) and @is_carried(trial) and @is_weeded(trial)
+}
+
+spec fn Reasoner.is_left(self, call: Int, figure: Figure) -> Bool {
+  marks = @sheet.calls.get(call) else return false
+  marks.chosen is none and @clues.repertoire.has(figure) and not marks.crossed_out.has(figure)
+}
+
+spec fn Reasoner.is_chosen_if_alone(self, call: Int) -> Bool {
+  marks = @sheet.calls.get(call) else return true
+  marks.chosen is not none or @clues.repertoire.count(it => not marks.crossed_out.has(it)) != 1
+}
+
+spec fn Reasoner.is_carried(self, trial: Trial) -> Bool {
+  figure = @sheet.calls.get(trial.call)?.chosen else return true
+  @sheet.columns[trial.from()].through(figure, direction: trial.direction)
+    .is_part_of(@sheet.columns[trial.to()])
+}
+
+spec fn Reasoner.is_weeded(self, trial: Trial) -> Bool {
+  every figure in @clues.repertoire {
+    not (@is_left(trial.call, figure) and trial.is_blocked(@clues, @sheet, figure))
+  }
+}
+
+pub spec fn Reasoner.is_done(self) -> Bool {
+  every trial: Trial { not @is_open(trial.call) or @has_exhausted(trial) }
+}
+
 // The easier kinds of step come first, except for `same_place`, which seldom leads anywhere.
 pub fn Reasoner.next_step(self) -> Deduction? {
+  claim if result is none { @is_done() }
+
   // It never guesses: a step holds in every account that's still possible.
   claim every account: Account {
     if @allows(account) and result is some(step) { step.holds_in(account) }
@@ -70,8 +103,11 @@ pub fn Reasoner.next_step(self) -> Deduction? {
 // Takes steps until none is left, and returns them.
 pub fn Reasoner.work_through(edit self) -> List<Deduction> {
   claim identical(self, Reasoner { ..old self, sheet: @sheet })
+  claim @is_done()
   claim every account: Account {
-    if (old self).allows(account) { account.agrees_with(@sheet) }
+    if (old self).allows(account) {
+      account.agrees_with(@sheet) and @sheet.keeps_marks_of(old @sheet)
+    }
   }
 
   var steps = List<Deduction>()
@@ -84,8 +120,11 @@ pub fn Reasoner.work_through(edit self) -> List<Deduction> {
 }
 
 pub fn Reasoner.conclusion(take self) -> Sheet {
+  claim Reasoner { ..old self, sheet: result }.is_done()
   claim every account: Account {
-    if (old self).allows(account) { account.agrees_with(result) }
+    if (old self).allows(account) {
+      account.agrees_with(result) and result.keeps_marks_of(old @sheet)
+    }
   }
 
   _ = @work_through()
@@ -113,6 +152,10 @@ fn Reasoner.trials(self) -> List<Trial> {
 }
 
 fn Reasoner.last_figure(self) -> Deduction? {
+  claim if result is none {
+    every call in 0..@sheet.calls.size { not @is_open(call) or @is_chosen_if_alone(call) }
+  }
+
   claim every account: Account {
     if @allows(account) and result is some(step) { step.holds_in(account) }
   }
@@ -126,6 +169,10 @@ fn Reasoner.last_figure(self) -> Deduction? {
 }
 
 fn Reasoner.carry(self) -> Deduction? {
+  claim if result is none {
+    every trial: Trial { not @is_open(trial.call) or @is_carried(trial) }
+  }
+
   claim every account: Account {
     if @allows(account) and result is some(step) { step.holds_in(account) }
   }
@@ -227,13 +274,22 @@ fn Reasoner.same_place(self) -> Deduction? {
 
 // Picks the trial that leaves the fewest figures standing.
 fn Reasoner.rule_out(self, looks_ahead: Bool) -> Deduction? {
+  claim if result is none and not looks_ahead {
+    every trial: Trial { not @is_open(trial.call) or @is_weeded(trial) }
+  }
+
   claim every account: Account {
     if @allows(account) and result is some(step) { step.holds_in(account) }
   }
 
   var best: Deduction? = none
   var fewest_left = Int.max_value()
-  for trial in @trials() {
+  trials = @trials()
+  for tried, trial in trials {
+    invariant if best is none and not looks_ahead {
+      fewest_left == Int.max_value() and every it in trials[..tried] { @is_weeded(it) }
+    }
+
     if looks_ahead and not @is_open(trial.next().call) { continue }
     if @sheet.columns[trial.from()].is_empty() { continue }
     objections = trial.objections(@clues, @sheet, looks_ahead)

@@ -46,6 +46,20 @@ pub spec fn Trial.is_part_of(self, account: Account, clues: Clues, sheet: Sheet)
     and clues.is_remembered(@call + 1, account.lineups[@call + 1])
 }
 
+// Says whether a figure takes a full lineup to one that the grid or a memory goes against.
+pub spec fn Trial.is_blocked(self, clues: Clues, sheet: Sheet, figure: Figure) -> Bool {
+  start = sheet.columns.get(@from()) else return false
+  pencilled = sheet.columns.get(@to()) else return false
+  start.is_full()
+    and is_refused(clues, @to(), pencilled, start.through(figure, direction: @direction))
+}
+
+spec fn is_refused(clues: Clues, column: Int, pencilled: Lineup, arriving: Lineup) -> Bool {
+  not pencilled.is_part_of(arriving) or any memory in clues.memories {
+    memory.column == column and memory.verdict(arriving) == false
+  }
+}
+
 // With `looks_ahead`, a figure is also ruled out if no figure can follow it.
 pub fn Trial.objections(self, clues: Clues, sheet: Sheet, looks_ahead: Bool) -> List<Objection> {
   // There's never an objection to a figure that could have been the call.
@@ -54,6 +68,11 @@ pub fn Trial.objections(self, clues: Clues, sheet: Sheet, looks_ahead: Bool) -> 
         and (not looks_ahead or @next().is_part_of(account, clues, sheet)) {
       every objection in result { objection.figure != account.card[@call] }
     }
+  }
+
+  // There's always one to a figure that goes straight against the grid or a memory.
+  claim every figure in sheet.calls[@call].options(clues.repertoire) {
+    if @is_blocked(clues, sheet, figure) { not result.is_empty() }
   }
 
   var found = List<Objection>()
@@ -114,6 +133,12 @@ fn Trial.attempt(
 // Brings dancers into a column, to join those who are pencilled there.
 fn arrive(clues: Clues, column: Int, pencilled: Lineup, arriving: Lineup) -> (Lineup, Clash?) {
   claim pencilled.couples != arriving.couples or result.0.couples == arriving.couples
+
+  claim if arriving.is_full()
+      and arriving.couples == pencilled.couples
+      and is_refused(clues, column, pencilled, arriving) {
+    result.1 is not none
+  }
 
   // There's never a clash between two parts of a lineup that bears out the memories.
   claim every truth: Lineup {

@@ -51,6 +51,16 @@ pub fn Sheet.is_complete(self) -> Bool {
   @calls.all(call => call.chosen is not none) and @columns.all(lineup => lineup.is_full())
 }
 
+// Says whether this has another sheet's given lineups, and all of its crossings out.
+pub spec fn Sheet.keeps_marks_of(self, earlier: Sheet) -> Bool {
+  @calls.size == earlier.calls.size
+    and @columns[0] == earlier.columns[0]
+    and @columns[@calls.size] == earlier.columns[@calls.size]
+    and every call, marks in earlier.calls {
+      every figure in marks.crossed_out { @calls[call].crossed_out.has(figure) }
+    }
+}
+
 pub fn Sheet.apply(edit self, move: Move) {
   // No move disturbs the opening lineup or the final one.
   claim @columns.size == old @columns.size
@@ -72,7 +82,9 @@ pub fn Sheet.apply(edit self, move: Move) {
 
   // A true move never brings in a mistake.
   claim every account: Account {
-    if account.agrees_with(old self) and account.bears_out(move) { account.agrees_with(self) }
+    if account.agrees_with(old self) and account.bears_out(move) {
+      account.agrees_with(self) and @keeps_marks_of(old self)
+    }
   }
 
   match move {

@@ -2,7 +2,11 @@
 import ./accounts { Account, same_lineups }
 import ./clues { Clues }
 import ./deductions { Reasoner }
+import ./doubts {
+  is_believable, is_known, is_settled, is_unrivaled, shows_working, unrivaled_is_forced,
+}
 import ./lineup { full_is_whole }
+import ./objections { Trial }
 import ./puzzle { Puzzle }
 import ./sheet { Sheet }
 
@@ -29,37 +33,10 @@ fn is_worked_out(clues: Clues, sheet: Sheet, call: Int) -> Bool {
     and clues.is_remembered(call + 1, after)
 }
 
-// This says the same for the claims, a dancer and a memory at a time.
-spec fn shows_working(clues: Clues, sheet: Sheet, call: Int) -> Bool {
-  figure = sheet.calls.get(call)?.chosen else return false
-  (before, after) = (sheet.columns[call], sheet.columns[call + 1])
-  is_danced = every dancer in 0..before.size() {
-    before.place_of(dancer) is some(place)
-      and after.place_of(dancer) == figure.destination(before.couples, place)
-  }
-
-  is_danced and every memory in clues.memories {
-    (memory.column != call or memory.is_true_of(before))
-      and (memory.column != call + 1 or memory.is_true_of(after))
-  }
-}
-
 fn is_filled_in(sheet: Sheet, call: Int) -> Bool {
   sheet.calls[call].chosen is not none
     and sheet.columns[call].is_full()
     and sheet.columns[call + 1].is_full()
-}
-
-// Says whether someone who has made this sheet could still believe an account. It has to bear out
-// the memories and their crossings out, but needs to be danceable only where they've worked it out.
-spec fn is_believable(account: Account, clues: Clues, sheet: Sheet) -> Bool {
-  account.has_plausible_lineups(clues)
-    and account.has_shape_of(sheet)
-    and every call, marks in sheet.calls {
-      not marks.crossed_out.has(account.card[call])
-        and (not shows_working(clues, sheet, call)
-          or (clues.repertoire.has(account.card[call]) and account.is_danced(call)))
-    }
 }
 
 // Being right isn't enough, or a lucky try would give the answer away. The memories along what the
@@ -85,6 +62,14 @@ pub fn proved_calls(puzzle: Puzzle, sheet: Sheet) -> List<Bool> {
             and every column in call..=call + 1 { sheet.columns[column] == account.lineups[column] }
         }
       }
+    }
+  }
+
+  // Working in from either end, or on from a proved call, a call with no rival counts at once.
+  claim every trial: Trial {
+    if is_unrivaled(puzzle, sheet, trial)
+        and result.get(trial.call - trial.direction.step) != false {
+      result[trial.call]
     }
   }
 
@@ -129,6 +114,12 @@ pub fn proved_calls(puzzle: Puzzle, sheet: Sheet) -> List<Bool> {
     }
   }
 
+  prove every trial: Trial {
+    if is_unrivaled(puzzle, sheet, trial) and is_known(forced, trial.from()) {
+      is_settled(forced, trial.call)
+    }
+  }
+
   List.filled_by(right.size, call => right[call] and is_filled_in(forced, call))
 }
 
@@ -136,6 +127,13 @@ pub fn proved_calls(puzzle: Puzzle, sheet: Sheet) -> List<Bool> {
 // worked out. If it crossed only the right ones, how far it got would show which those were.
 fn follow_evidence(puzzle: Puzzle, sheet: Sheet) -> Sheet {
   claim puzzle.answer().agrees_with(result)
+  claim result.columns[0].is_full() and result.columns[puzzle.card.size].is_full()
+  claim every trial: Trial {
+    if is_unrivaled(puzzle, sheet, trial) and is_known(result, trial.from()) {
+      is_settled(result, trial.call)
+    }
+  }
+
   claim every account: Account {
     if is_believable(account, puzzle.clues, sheet) { account.agrees_with(result) }
   }
@@ -144,6 +142,15 @@ fn follow_evidence(puzzle: Puzzle, sheet: Sheet) -> Sheet {
   for call, marks in sheet.calls {
     invariant reasoner.clues == puzzle.clues
     invariant puzzle.answer().agrees_with(reasoner.sheet)
+    invariant reasoner.sheet.columns[0].is_full()
+      and reasoner.sheet.columns[puzzle.card.size].is_full()
+    invariant every it in 0..call {
+      every figure in sheet.calls[it].crossed_out {
+        it < puzzle.card.size
+          and (figure == puzzle.card[it] or reasoner.sheet.calls[it].crossed_out.has(figure))
+      }
+    }
+
     invariant every it in 0..sheet.calls.size {
       reasoner.skipped.has(it) == (it < call and not shows_working(puzzle.clues, sheet, it))
     }
@@ -156,7 +163,19 @@ fn follow_evidence(puzzle: Puzzle, sheet: Sheet) -> Sheet {
     if not is_worked_out(puzzle.clues, sheet, call) { reasoner.skipped.push(call) }
   }
 
-  reasoner.conclusion()
+  spec start = reasoner
+  forced = reasoner.conclusion()
+  prove every trial: Trial {
+    if is_unrivaled(puzzle, sheet, trial) and is_known(forced, trial.from()) {
+      is_settled(forced, trial.call)
+    }
+  } by {
+    prove shows_working(puzzle.clues, sheet, trial.call)
+    prove Reasoner { ..start, sheet: forced }.has_exhausted(trial)
+    unrivaled_is_forced(puzzle, sheet, Reasoner { ..start, sheet: forced }, trial)
+  }
+
+  forced
 }
 
 // Joins proved calls that are next to each other.
