@@ -191,6 +191,15 @@ pub fn join_up(proved: [Bool]) -> List<Stretch> {
     }
   }
 
+  // They're in order, with an unproved call between each and the next, so none overlap or touch.
+  claim every later, stretch in result {
+    every earlier in result[..later] { earlier.to < stretch.from }
+  }
+
+  claim every stretch in result {
+    proved.get(stretch.from - 1) != true and proved.get(stretch.to) != true
+  }
+
   var stretches = List<Stretch>()
   for call, is_proved in proved {
     if not is_proved { continue }
