@@ -1,10 +1,13 @@
-// What the page tests share. Most of them play the first dance, which goes like this:
+// What the tests share. Most page tests play the first dance, which goes like this:
 //
 //     Start  corners  After 1  star  After 2  willow  After 3  reel  Finish
 //      A M              K M            I C              M K            C I
 //      C I              C I            M K              D A            D A
 //      D K              D A            D A              C I            M K
 import test_tabs { BrowserTab, css }
+
+import ./clues { Clues }
+import ./sheet { Move }
 
 // Reads a column from the top, as in "AM CI D.", where a dot is an empty place.
 pub fn read_column(tab: BrowserTab, column: Int) -> Text {
@@ -41,4 +44,16 @@ pub fn solve_first_dance(tab: BrowserTab) {
   }
 
   choose(tab, 3, "Half reel")
+}
+
+// Turns any three numbers into a move that the page could make.
+pub fn some_move(clues: Clues, kind: Int, a: Int, b: Int) -> Move {
+  (call, size) = (a % clues.call_count, clues.finish.size())
+  figure = clues.repertoire[b % clues.repertoire.size]
+  match kind % 4 {
+    0 => :put(call, b % size, kind / 4 % size)
+    1 => :choose(call, figure)
+    2 => :cross_out(call, [figure])
+    else => :carry(call, if b % 2 == 0 { :forward } else { :backward })
+  }
 }

@@ -1,3 +1,4 @@
+import ./helpers { some_move }
 import ./programme { Dance, all_dances }
 import ./stretches { proved_calls }
 
@@ -38,18 +39,6 @@ test "a hint follows the dancer who is in the grid, through one figure or two" {
     == "Cast off would leave Fergus at third window, and then no figure 2 fits the grid."
   expect hint_after(dance, known + [:choose(0, :reel), :carry(0, :forward)]).reasons[0]
     == "Cast off would leave Fergus at bottom window, but the grid says otherwise."
-}
-
-// Turns any three numbers into a move that the page could make.
-fn some_move(clues: Clues, kind: Int, a: Int, b: Int) -> Move {
-  (call, size) = (a % clues.call_count, clues.finish.size())
-  figure = clues.repertoire[b % clues.repertoire.size]
-  match kind % 4 {
-    0 => :put(call, b % size, kind / 4 % size)
-    1 => :choose(call, figure)
-    2 => :cross_out(call, [figure])
-    else => :carry(call, if b % 2 == 0 { :forward } else { :backward })
-  }
 }
 
 data Tally { right: Int, wrong: Int }

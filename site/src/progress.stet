@@ -21,6 +21,15 @@ pub fn Progress.has_solved(self, dance: Dance) -> Bool {
 }
 
 pub fn Progress.save(edit self, dance: Dance, sheet: Sheet, is_solved: Bool) {
+  // Saving one dance never touches another's sheet, and never takes a tick away.
+  claim every other: Dance {
+    other == dance or @sheets.get(key_of(other)) == (old @sheets).get(key_of(other))
+  }
+
+  claim every other: Dance {
+    @has_solved(other) == ((old self).has_solved(other) or (other == dance and is_solved))
+  }
+
   columns = sheet.columns.map(lineup => List.filled_by(lineup.size(), it => lineup.dancer_at(it)))
   was_solved = is_solved or @has_solved(dance)
   @sheets[key_of(dance)] = SavedSheet { columns, calls: sheet.calls, was_solved }
@@ -29,6 +38,8 @@ pub fn Progress.save(edit self, dance: Dance, sheet: Sheet, is_solved: Bool) {
 
 // Saved text may have been changed by hand, so only the marks that belong on this sheet are copied.
 pub fn Progress.sheet_for(self, dance: Dance, clues: Clues) -> Sheet {
+  claim clues.call_count == 0 or result.is_for(clues)
+
   var sheet = Sheet.blank(clues)
   saved = @sheets.get(key_of(dance)) else return sheet
   for call, marks in saved.calls[..min(saved.calls.size, clues.call_count)] {

@@ -1,6 +1,6 @@
 import test_tabs { open_tab, wait }
 
-import ./helpers { carry, choose, read_column }
+import ./helpers { carry, choose, read_column, some_move }
 
 test "whatever was saved, the sheet has the puzzle's shape and its given lineups" (
   saved: SavedSheet,
@@ -14,6 +14,18 @@ test "whatever was saved, the sheet has the puzzle's shape and its given lineups
     and sheet.columns[4] == clues.finish
   progress.save(Dance {}, sheet, false)
   expect progress.sheet_for(Dance {}, clues) == sheet
+}
+
+test "every mark on a sheet comes back from its saved text" (
+  marks: List<(u8, u8, u8)>,
+  is_large: Bool,
+) {
+  dance = Dance { evening: if is_large { :wedding } else { :kitchen } }
+  clues = dance.puzzle().clues
+  var sheet = Sheet.blank(clues), progress = Progress {}
+  for (kind, a, b) in marks { sheet.apply(some_move(clues, kind, a, b)) }
+  progress.save(dance, sheet, false)
+  expect json.decode<Progress>(json.encode(progress)).sheet_for(dance, clues) == sheet
 }
 
 test "the sheet outlasts a reload" with test_tabs {

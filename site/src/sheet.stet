@@ -45,6 +45,16 @@ pub fn Sheet.blank(clues: Clues) -> Sheet {
   Sheet { columns, calls: List.filled(clues.call_count, Call {}) }
 }
 
+// A sheet is for a puzzle if it has that puzzle's given lineups, and calls only its figures.
+pub spec fn Sheet.is_for(self, clues: Clues) -> Bool {
+  @calls.size == clues.call_count
+    and @columns[0] == clues.opening()
+    and @columns[clues.call_count] == clues.finish
+    and every marks in @calls {
+      marks.chosen is none or any figure in clues.repertoire { marks.chosen == figure }
+    }
+}
+
 pub fn Sheet.is_given(self, column: Int) -> Bool { column == 0 or column == @calls.size }
 
 pub fn Sheet.is_complete(self) -> Bool {
