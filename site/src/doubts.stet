@@ -1,6 +1,6 @@
 // What a player could still doubt, and what they couldn't. The claims about proved calls speak of
 // these. Nothing here runs.
-import ./accounts { Account }
+import ./accounts { Account, is_plausible }
 import ./clues { Clues }
 import ./deductions { Reasoner }
 import ./figures { Figure }
@@ -25,29 +25,45 @@ pub spec fn shows_working(clues: Clues, sheet: Sheet, call: Int) -> Bool {
 }
 
 // Says whether someone who has made this sheet could still believe an account. It has to bear out
-// the memories and their crossings out, but needs to be danceable only where they've worked it out.
-pub spec fn is_believable(account: Account, clues: Clues, sheet: Sheet) -> Bool {
+// the memories and their sound crossings out, but needs to be danceable only where they've worked
+// it out.
+pub spec fn is_believable(account: Account, puzzle: Puzzle, sheet: Sheet) -> Bool {
+  clues = puzzle.clues
   account.has_plausible_lineups(clues)
     and account.has_shape_of(sheet)
     and every call, marks in sheet.calls {
-      not marks.crossed_out.has(account.card[call])
+      (account.card[call] == puzzle.card[call] or not marks.crossed_out.has(account.card[call]))
         and (not shows_working(clues, sheet, call)
           or (clues.repertoire.has(account.card[call]) and account.is_danced(call)))
     }
 }
 
-// Says whether a call is right, and each of its rivals is crossed out, or would lead straight into
-// a memory, or to the wrong lineup at the end of the card.
+// Says whether two sheets have the same crossings out, and the same calls worked out.
+pub spec fn are_alike(clues: Clues, a: Sheet, b: Sheet) -> Bool {
+  a.is_for(clues) and b.is_for(clues) and every call in 0..clues.call_count {
+    a.calls[call].crossed_out == b.calls[call].crossed_out
+      and shows_working(clues, a, call) == shows_working(clues, b, call)
+  }
+}
+
 pub spec fn is_unrivaled(puzzle: Puzzle, sheet: Sheet, trial: Trial) -> Bool {
+  is_as_danced(puzzle, sheet, trial.call)
+    and has_no_rival(puzzle, sheet.calls[trial.call].crossed_out, trial)
+}
+
+pub spec fn is_as_danced(puzzle: Puzzle, sheet: Sheet, call: Int) -> Bool {
+  truth = puzzle.card.get(call) else return false
+  sheet.calls.get(call)?.chosen == truth
+    and every column in call..=call + 1 { sheet.columns[column] == puzzle.lineups[column] }
+}
+
+// Says whether each of the true figure's rivals is crossed out, or would lead straight into a
+// memory, or to the wrong lineup at the end of the card.
+pub spec fn has_no_rival(puzzle: Puzzle, crossed_out: [Figure], trial: Trial) -> Bool {
   truth = puzzle.card.get(trial.call) else return false
-  marks = sheet.calls.get(trial.call) else return false
-  marks.chosen == truth
-    and (every column in trial.call..=trial.call + 1 {
-      sheet.columns[column] == puzzle.lineups[column]
-    })
-    and puzzle.clues.repertoire.count(figure => figure == truth) == 1
+  puzzle.clues.repertoire.count(figure => figure == truth) == 1
     and every rival in puzzle.clues.repertoire {
-      rival == truth or marks.crossed_out.has(rival) or is_refuted(puzzle, trial, rival)
+      rival == truth or crossed_out.has(rival) or is_refuted(puzzle, trial, rival)
     }
 }
 
@@ -69,15 +85,20 @@ pub spec fn is_known(sheet: Sheet, column: Int) -> Bool {
 }
 
 // Once the reasoner knows the lineup on one side of a call with no rival, it fills in the rest.
-pub proof fn unrivaled_is_forced(puzzle: Puzzle, sheet: Sheet, reasoner: Reasoner, trial: Trial) {
+pub proof fn unrivaled_is_forced(
+  puzzle: Puzzle,
+  crossed_out: [Figure],
+  reasoner: Reasoner,
+  trial: Trial,
+) {
   spec forced = reasoner.sheet
 
-  require is_unrivaled(puzzle, sheet, trial) and puzzle.answer().agrees_with(forced)
+  require has_no_rival(puzzle, crossed_out, trial) and puzzle.answer().agrees_with(forced)
   require reasoner.clues == puzzle.clues and reasoner.has_exhausted(trial)
   require forced.columns[0].is_full() and forced.columns[puzzle.card.size].is_full()
   require forced.columns[trial.from()].is_full()
-  require every figure in sheet.calls[trial.call].crossed_out {
-    forced.calls[trial.call].crossed_out.has(figure)
+  require every figure in crossed_out {
+    figure == puzzle.card[trial.call] or forced.calls[trial.call].crossed_out.has(figure)
   }
 
   claim is_settled(forced, trial.call)
@@ -94,4 +115,13 @@ pub proof fn unrivaled_is_forced(puzzle: Puzzle, sheet: Sheet, reasoner: Reasone
   }
 
   prove marks.chosen == truth
+}
+
+pub proof fn right_is_worked_out(puzzle: Puzzle, sheet: Sheet, call: Int) {
+  require is_as_danced(puzzle, sheet, call)
+  claim shows_working(puzzle.clues, sheet, call)
+
+  prove sheet.columns[call + 1] == sheet.columns[call].through(puzzle.card[call])
+  prove is_plausible(puzzle.clues, call, sheet.columns[call])
+    and is_plausible(puzzle.clues, call + 1, sheet.columns[call + 1])
 }

@@ -3,12 +3,16 @@ import ./accounts { Account, same_lineups }
 import ./clues { Clues }
 import ./deductions { Reasoner }
 import ./doubts {
-  is_believable, is_known, is_settled, is_unrivaled, shows_working, unrivaled_is_forced,
+  are_alike, has_no_rival, right_is_worked_out, is_believable, is_known, is_settled, is_unrivaled,
+  shows_working, unrivaled_is_forced,
 }
+import ./figures { Figure }
 import ./lineup { full_is_whole }
 import ./objections { Trial }
 import ./puzzle { Puzzle }
 import ./sheet { Sheet }
+
+part proofs/stretches
 
 // A stretch of the dance runs from one column to a later one.
 pub data Stretch { from: Int, to: Int }
@@ -33,6 +37,22 @@ fn is_worked_out(clues: Clues, sheet: Sheet, call: Int) -> Bool {
     and clues.is_remembered(call + 1, after)
 }
 
+// This is all that's taken from the sheet to reason with. It doesn't say which figure was chosen.
+data Evidence { crossed_out: List<Figure>, is_worked_out: Bool }
+
+fn evidence_on(clues: Clues, sheet: Sheet) -> List<Evidence> {
+  claim result.size == clues.call_count and every call, marks in result {
+    call < sheet.calls.size
+      and marks.crossed_out == sheet.calls[call].crossed_out
+      and marks.is_worked_out == shows_working(clues, sheet, call)
+  }
+
+  List.filled_by(clues.call_count, call => Evidence {
+    crossed_out: sheet.calls[call].crossed_out,
+    is_worked_out: is_worked_out(clues, sheet, call),
+  })
+}
+
 fn is_filled_in(sheet: Sheet, call: Int) -> Bool {
   sheet.calls[call].chosen is not none
     and sheet.columns[call].is_full()
@@ -55,7 +75,7 @@ pub fn proved_calls(puzzle: Puzzle, sheet: Sheet) -> List<Bool> {
 
   // Nor are they told anything that they could still doubt.
   claim every account: Account {
-    if is_believable(account, puzzle.clues, sheet) {
+    if is_believable(account, puzzle, sheet) {
       every call, is_proved in result {
         if is_proved {
           sheet.calls[call].chosen == account.card[call]
@@ -82,11 +102,14 @@ pub fn proved_calls(puzzle: Puzzle, sheet: Sheet) -> List<Bool> {
   right = List.filled_by(puzzle.card.size, call => is_right(puzzle, sheet, call))
   if not right.has(false) {
     prove every account: Account {
-      if is_believable(account, puzzle.clues, sheet) {
+      if is_believable(account, puzzle, sheet) {
         account.card == puzzle.card and account.lineups == puzzle.lineups
       }
     } by {
-      prove every call in 0..right.size { right[call] and shows_working(puzzle.clues, sheet, call) }
+      prove every call in 0..right.size { shows_working(puzzle.clues, sheet, call) } by {
+        right_is_worked_out(puzzle, sheet, call)
+      }
+
       prove account.is_possible(puzzle.clues, [])
       prove every column in 0..=right.size {
         account.lineups[column] == puzzle.lineups[column]
@@ -98,9 +121,20 @@ pub fn proved_calls(puzzle: Puzzle, sheet: Sheet) -> List<Bool> {
     return right
   }
 
-  forced = follow_evidence(puzzle, sheet)
+  evidence = evidence_on(puzzle.clues, sheet)
+  forced = follow_evidence(puzzle, evidence)
   prove every account: Account {
-    if is_believable(account, puzzle.clues, sheet) {
+    if is_believable(account, puzzle, sheet) { heeds(account, puzzle, evidence) }
+  }
+
+  prove every trial: Trial {
+    if is_unrivaled(puzzle, sheet, trial) { is_decisive(puzzle, evidence, trial) }
+  } by {
+    right_is_worked_out(puzzle, sheet, trial.call)
+  }
+
+  prove every account: Account {
+    if is_believable(account, puzzle, sheet) {
       every column, lineup in forced.columns {
         if lineup.is_full() { account.lineups[column] == puzzle.lineups[column] }
       }
@@ -125,57 +159,75 @@ pub fn proved_calls(puzzle: Puzzle, sheet: Sheet) -> List<Bool> {
 
 // Starts again from the player's sound crossings out, and reasons across the calls that they've
 // worked out. If it crossed only the right ones, how far it got would show which those were.
-fn follow_evidence(puzzle: Puzzle, sheet: Sheet) -> Sheet {
+fn follow_evidence(puzzle: Puzzle, evidence: [Evidence]) -> Sheet {
+  proved require evidence.size == puzzle.card.size
   claim puzzle.answer().agrees_with(result)
-  claim result.columns[0].is_full() and result.columns[puzzle.card.size].is_full()
+  claim is_known(result, 0) and is_known(result, puzzle.card.size)
+  claim every account: Account {
+    if heeds(account, puzzle, evidence) { account.agrees_with(result) }
+  }
+
   claim every trial: Trial {
-    if is_unrivaled(puzzle, sheet, trial) and is_known(result, trial.from()) {
+    if is_decisive(puzzle, evidence, trial) and is_known(result, trial.from()) {
       is_settled(result, trial.call)
     }
   }
 
-  claim every account: Account {
-    if is_believable(account, puzzle.clues, sheet) { account.agrees_with(result) }
-  }
-
   var reasoner = Reasoner { clues: puzzle.clues, sheet: Sheet.blank(puzzle.clues) }
-  for call, marks in sheet.calls {
+  for call, marks in evidence {
     invariant reasoner.clues == puzzle.clues
     invariant puzzle.answer().agrees_with(reasoner.sheet)
-    invariant reasoner.sheet.columns[0].is_full()
-      and reasoner.sheet.columns[puzzle.card.size].is_full()
+    invariant is_known(reasoner.sheet, 0) and is_known(reasoner.sheet, puzzle.card.size)
     invariant every it in 0..call {
-      every figure in sheet.calls[it].crossed_out {
-        it < puzzle.card.size
-          and (figure == puzzle.card[it] or reasoner.sheet.calls[it].crossed_out.has(figure))
+      every figure in evidence[it].crossed_out {
+        figure == puzzle.card[it] or reasoner.sheet.calls[it].crossed_out.has(figure)
       }
     }
 
-    invariant every it in 0..sheet.calls.size {
-      reasoner.skipped.has(it) == (it < call and not shows_working(puzzle.clues, sheet, it))
+    invariant every it in 0..evidence.size {
+      reasoner.skipped.has(it) == (it < call and not evidence[it].is_worked_out)
     }
 
     invariant every account: Account {
-      if is_believable(account, puzzle.clues, sheet) { account.agrees_with(reasoner.sheet) }
+      if heeds(account, puzzle, evidence) { account.agrees_with(reasoner.sheet) }
     }
 
     reasoner.sheet.apply(:cross_out(call, marks.crossed_out.filter(it => it != puzzle.card[call])))
-    if not is_worked_out(puzzle.clues, sheet, call) { reasoner.skipped.push(call) }
+    if not marks.is_worked_out { reasoner.skipped.push(call) }
   }
 
   spec start = reasoner
   forced = reasoner.conclusion()
   prove every trial: Trial {
-    if is_unrivaled(puzzle, sheet, trial) and is_known(forced, trial.from()) {
+    if is_decisive(puzzle, evidence, trial) and is_known(forced, trial.from()) {
       is_settled(forced, trial.call)
     }
   } by {
-    prove shows_working(puzzle.clues, sheet, trial.call)
     prove Reasoner { ..start, sheet: forced }.has_exhausted(trial)
-    unrivaled_is_forced(puzzle, sheet, Reasoner { ..start, sheet: forced }, trial)
+    unrivaled_is_forced(
+      puzzle,
+      evidence[trial.call].crossed_out,
+      Reasoner { ..start, sheet: forced },
+      trial,
+    )
   }
 
   forced
+}
+
+// A lucky try gives nothing away. If two players have crossed out the same figures, and worked out
+// the same calls in any way at all, they're told that the same calls are proved.
+pub proof fn luck_is_hidden(puzzle: Puzzle, a: Sheet, b: Sheet) {
+  require are_alike(puzzle.clues, a, b)
+  claim if proved_calls(puzzle, a) returns told_a {
+    if proved_calls(puzzle, b) returns told_b { told_a == told_b }
+  } by {
+    right_for_both(puzzle, a, b)
+    right_for_both(puzzle, b, a)
+    prove if evidence_on(puzzle.clues, a) returns x {
+      if evidence_on(puzzle.clues, b) returns y { identical(x, y) }
+    }
+  }
 }
 
 // Joins proved calls that are next to each other.

@@ -1,0 +1,67 @@
+part of stretches
+
+// These two say of the evidence what `is_believable` and `is_unrivaled` say of the sheet.
+spec fn heeds(account: Account, puzzle: Puzzle, evidence: [Evidence]) -> Bool {
+  account.has_plausible_lineups(puzzle.clues)
+    and evidence.size == puzzle.card.size
+    and every call, marks in evidence {
+      figure = account.card[call]
+      (figure == puzzle.card[call] or not marks.crossed_out.has(figure))
+        and (not marks.is_worked_out
+          or (puzzle.clues.repertoire.has(figure) and account.is_danced(call)))
+    }
+}
+
+spec fn is_decisive(puzzle: Puzzle, evidence: [Evidence], trial: Trial) -> Bool {
+  evidence.get(trial.call) is some(marks)
+    and marks.is_worked_out
+    and has_no_rival(puzzle, marks.crossed_out, trial)
+}
+
+// What's proved on one sheet is right on the other, or that would tell a rival story.
+proof fn right_for_both(puzzle: Puzzle, a: Sheet, b: Sheet) {
+  require are_alike(puzzle.clues, a, b)
+  claim if proved_calls(puzzle, a) returns told {
+    every call, is_proved in told { not is_proved or is_right(puzzle, b, call) }
+  }
+
+  spec story = story_on(puzzle, b)
+  prove is_believable(story, puzzle, a)
+  prove every call in 0..puzzle.card.size {
+    if is_right(puzzle, a, call) { shows_working(puzzle.clues, a, call) }
+  } by {
+    right_is_worked_out(puzzle, a, call)
+  }
+}
+
+// This is what a sheet says where it's been worked out, and the truth everywhere else. Only
+// proofs call it.
+fn story_on(puzzle: Puzzle, sheet: Sheet) -> Account {
+  proved require sheet.is_for(puzzle.clues)
+  claim is_believable(result, puzzle, sheet)
+  claim every call, marks in sheet.calls {
+    if shows_working(puzzle.clues, sheet, call) {
+      marks.chosen == result.card[call]
+        and every column in call..=call + 1 { sheet.columns[column] == result.lineups[column] }
+    }
+  }
+
+  card = List.filled_by(puzzle.card.size, call => {
+    if is_worked_out(puzzle.clues, sheet, call) and sheet.calls[call].chosen is some(figure) {
+      figure
+    } else {
+      puzzle.card[call]
+    }
+  })
+
+  lineups = List.filled_by(puzzle.lineups.size, column => {
+    lineup = sheet.columns[column]
+    if lineup.is_full() and puzzle.clues.is_remembered(column, lineup) {
+      lineup
+    } else {
+      puzzle.lineups[column]
+    }
+  })
+
+  Account { card, lineups }
+}
