@@ -1,7 +1,7 @@
 // The claims about puzzles, hints and proved calls all speak of accounts. Nothing here runs.
 import ./clues { Card, Clues }
 import ./figures { Direction }
-import ./lineup { Lineup }
+import ./lineup { Lineup, going_back_undoes }
 import ./sheet { Move, Sheet, ends_of }
 
 // An account is one story of how the dance went, with a figure for each call and a lineup for each
@@ -89,6 +89,8 @@ pub proof fn stay_true(account: Account, call: Int, direction: Direction, start:
     start.through(account.card[call], direction: direction).is_part_of(after)
   }
 
+  // This is for going backward.
+  going_back_undoes(account.lineups[call], account.card[call])
   prove before.through(account.card[call], direction: direction).is_part_of(after) by {
     cases direction
   }

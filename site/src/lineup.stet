@@ -61,6 +61,13 @@ pub fn Lineup.is_part_of(self, whole: Lineup) -> Bool {
   }
 }
 
+// Many claims rest on `is_part_of`, so this says what it means again, a place at a time.
+pub proof fn part_has_same_places(part: Lineup, whole: Lineup) {
+  claim part.is_part_of(whole) == every place in 0..8 {
+    part.dancer_at(place) is none or part.dancer_at(place) == whole.dancer_at(place)
+  }
+}
+
 // A full lineup is part of no other lineup of its set.
 pub proof fn full_is_whole(part: Lineup, whole: Lineup) {
   require part.is_full() and part.couples == whole.couples and part.is_part_of(whole)
@@ -182,6 +189,12 @@ pub fn Lineup.through(self, figure: Figure, direction: Direction = :forward) -> 
   }
 
   Lineup { couples: @couples, places }
+}
+
+// Following a figure one way and then the other leaves everyone where they were.
+pub proof fn going_back_undoes(lineup: Lineup, figure: Figure) {
+  claim lineup.through(figure).through(figure, direction: :backward) == lineup
+  claim lineup.through(figure, direction: :backward).through(figure) == lineup
 }
 
 // Returns the opening lineup, and then the lineup after each call.

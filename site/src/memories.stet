@@ -8,6 +8,11 @@ pub type Scrap = stood(Place) | in_row(Int) | on_side(Side) | opposite(Dancer) |
 pub data Memory { column: Int, teller: Dancer, scrap: Scrap }
 
 pub fn Memory.dancers(self) -> List<Dancer> {
+  claim every dancer in 0..8 {
+    result.has(dancer)
+      == (dancer == @teller or @scrap == :opposite(dancer) or @scrap == :held_hands(dancer))
+  }
+
   match @scrap {
     :opposite(other) | :held_hands(other) => [@teller, other]
     :stood(_) | :in_row(_) | :on_side(_) => [@teller]

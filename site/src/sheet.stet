@@ -197,6 +197,20 @@ pub fn Call.options(self, repertoire: [Figure]) -> List<Figure> {
 
 // Says whether a call's chosen figure disagrees with the dancers on either side of it.
 pub fn Sheet.is_at_odds(self, call: Int) -> Bool {
+  // A sheet with no mistake is never told that it doesn't fit.
+  claim every account: Account {
+    if account.agrees_with(self) and account.is_danced(call) { not result }
+  } by {
+    stay_true(account, call, :forward, @columns[call])
+  }
+
+  // Between two full lineups, every figure that doesn't lead from one to the other is marked.
+  claim if @calls[call].chosen is some(it)
+      and @columns[call].is_full()
+      and @columns[call + 1].is_full() {
+    result == (@columns[call].through(it) != @columns[call + 1])
+  }
+
   figure = @calls[call].chosen else return false
   @columns[call].through(figure).first_misfit(@columns[call + 1]) is not none
 }
