@@ -72,3 +72,12 @@ test "changes can be undone and redone, and so can starting over" {
   tab.click("Redo")
   expect read_column(tab, 1) == "A. .. .."
 }
+
+test "Redo has a shortcut, and a browser's own shortcut isn't taken for an initial" {
+  tab = open_tab("/")
+  tab.focus(css("#cell-1-0"))
+  for key in ["m", "ctrl+z", "ctrl+c", "alt+d", "meta+a"] { tab.press(key) }
+  expect read_column(tab, 1) == ".. .. .."
+  tab.press("ctrl+shift+z")
+  expect read_column(tab, 1) == "M. .. .."
+}

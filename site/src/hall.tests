@@ -76,3 +76,24 @@ test "a set of four couples stands in four rows" {
   tab = open_tab("/?evening=wedding&dance=1")
   expect read_floor(tab, heights: [138, 195, 252, 309]) == "AM CI DK FR"
 }
+
+test "someone who asks for less motion isn't danced at until they ask for it" {
+  tab = open_hall()
+  tab.set_reduced_motion(true)
+  helpers.solve_first_dance(tab)
+  expect tab.texts(css(".caption")) == ["Start"]
+  tab.click("Dance it all")
+  expect tab.texts(css(".caption")) == ["1. Long corners!"]
+}
+
+test "each end's stretch has its own button, and the unproved calls between them have none" {
+  tab = open_hall()
+  choose(tab, 0, "Long corners")
+  carry(tab, 0, "forward")
+  choose(tab, 3, "Half reel")
+  carry(tab, 3, "backward")
+  expect tab.texts(css(".controls button")) == ["Dance figure 1"]
+  tab.click("Figure 4: Half reel")
+  tab.click("Cross out Long corners")
+  expect tab.texts(css(".controls button")) == ["Dance figure 1", "Dance figure 4"]
+}
