@@ -91,9 +91,6 @@ pub proof fn stay_true(account: Account, call: Int, direction: Direction, start:
 
   // This is for going backward.
   going_back_undoes(account.lineups[call], account.card[call])
-  prove before.through(account.card[call], direction: direction).is_part_of(after) by {
-    cases direction
-  }
 }
 
 // The calls decide the lineups.

@@ -1,6 +1,6 @@
 // What a player could still doubt, and what they couldn't. The claims about proved calls speak of
 // these. Nothing here runs.
-import ./accounts { Account, is_plausible }
+import ./accounts { Account }
 import ./clues { Clues }
 import ./deductions { Reasoner }
 import ./figures { Figure }
@@ -46,12 +46,13 @@ pub spec fn are_alike(clues: Clues, a: Sheet, b: Sheet) -> Bool {
   }
 }
 
+// A call is unrivaled if it's right, and no other figure is left for it.
 pub spec fn is_unrivaled(puzzle: Puzzle, sheet: Sheet, trial: Trial) -> Bool {
   is_as_danced(puzzle, sheet, trial.call)
     and has_no_rival(puzzle, sheet.calls[trial.call].crossed_out, trial)
 }
 
-pub spec fn is_as_danced(puzzle: Puzzle, sheet: Sheet, call: Int) -> Bool {
+spec fn is_as_danced(puzzle: Puzzle, sheet: Sheet, call: Int) -> Bool {
   truth = puzzle.card.get(call) else return false
   sheet.calls.get(call)?.chosen == truth
     and every column in call..=call + 1 { sheet.columns[column] == puzzle.lineups[column] }
@@ -120,8 +121,4 @@ pub proof fn unrivaled_is_forced(
 pub proof fn right_is_worked_out(puzzle: Puzzle, sheet: Sheet, call: Int) {
   require is_as_danced(puzzle, sheet, call)
   claim shows_working(puzzle.clues, sheet, call)
-
-  prove sheet.columns[call + 1] == sheet.columns[call].through(puzzle.card[call])
-  prove is_plausible(puzzle.clues, call, sheet.columns[call])
-    and is_plausible(puzzle.clues, call + 1, sheet.columns[call + 1])
 }

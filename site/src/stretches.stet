@@ -111,6 +111,8 @@ pub fn proved_calls(puzzle: Puzzle, sheet: Sheet) -> List<Bool> {
       }
 
       prove account.is_possible(puzzle.clues, [])
+
+      // Only one card is possible, and it decides the lineups.
       prove every column in 0..=right.size {
         account.lineups[column] == puzzle.lineups[column]
       } by {
@@ -127,12 +129,6 @@ pub fn proved_calls(puzzle: Puzzle, sheet: Sheet) -> List<Bool> {
     if is_believable(account, puzzle, sheet) { heeds(account, puzzle, evidence) }
   }
 
-  prove every trial: Trial {
-    if is_unrivaled(puzzle, sheet, trial) { is_decisive(puzzle, evidence, trial) }
-  } by {
-    right_is_worked_out(puzzle, sheet, trial.call)
-  }
-
   prove every account: Account {
     if is_believable(account, puzzle, sheet) {
       every column, lineup in forced.columns {
@@ -145,12 +141,6 @@ pub fn proved_calls(puzzle: Puzzle, sheet: Sheet) -> List<Bool> {
     } by {
       full_is_whole(lineup, account.lineups[column])
       full_is_whole(lineup, puzzle.lineups[column])
-    }
-  }
-
-  prove every trial: Trial {
-    if is_unrivaled(puzzle, sheet, trial) and is_known(forced, trial.from()) {
-      is_settled(forced, trial.call)
     }
   }
 

@@ -29,8 +29,6 @@ proof fn right_for_both(puzzle: Puzzle, a: Sheet, b: Sheet) {
   prove is_believable(story, puzzle, a)
   prove every call in 0..puzzle.card.size {
     if is_right(puzzle, a, call) { shows_working(puzzle.clues, a, call) }
-  } by {
-    right_is_worked_out(puzzle, a, call)
   }
 }
 
