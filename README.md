@@ -25,17 +25,30 @@ The brief leaves three things open, and they're settled like this. A figure may 
 
 - Each figure is one fixed rearrangement of the set. It never brings two dancers to one place, and following it backward undoes it.
 - Nobody shares a place in any lineup, including those that the player pencils in.
+- Each kind of memory is judged as it's defined, by rows and sides, once everyone in it is placed. Placing more dancers never changes the verdict.
 - Exactly one card fits a puzzle's memories and final lineup, and the answer's lineups are what that card dances. A search that's proved to miss no card checks this each time that a puzzle is made. That the setter's puzzles pass the check is only tested.
-- A call is never counted as proved unless it and its two lineups are the true ones, and a wholly right sheet always counts. Which calls count on a partly filled sheet is only tested.
-- The stretches on offer hold only proved calls, and every proved call is in one.
-- No move changes the opening or the final lineup.
+- Each move does just what it's defined to, and leaves every other mark alone. None changes the opening or the final lineup. A figure is never both chosen and crossed out, and a sheet with no mistake never has a call marked "doesn't fit".
+- The reasoner never guesses. Each step holds in every version of the dance that the clues and the sheet still allow.
+- On a sheet with no mistake, any hint's move writes something true. On a sheet with one, there's always a hint, and its move rubs out only what's false. These are about the move, and not the words.
+- A call is counted as proved only if it and its two lineups are the true ones, and the player's working allows no others.
+- A lucky try gives nothing away: two sheets with the same crossings out, and the same calls worked out, have the same calls counted, whichever figures they chose. A hint does show whether a guess is wrong, as it's meant to.
+- A wholly right sheet always counts. So does a right call at either end of the card or next to a proved one, once each rival is crossed out or, followed from there, leads straight into a memory or the wrong start or finish. That supposes that the figure is on offer only once. Calls that take longer reasoning are only tested to count.
+- The stretches on offer hold only proved calls, and every proved call is in one. They're in order, never overlap, and each is as long as it can be.
+- Saving a dance leaves the others' sheets alone, and never takes a tick away. Whatever was saved, the sheet that's loaded has its puzzle's size and given lineups, and chooses only that puzzle's figures.
+
+The proofs stop at the rules. That the page hands them the right puzzle and sheet, and shows what they answer, is only tested. They also say nothing about a call that panics or never ends.
 
 **Only tested:**
 
-- Each figure moves people as its description says, and each kind of memory means what its words say.
+- Each figure moves people as its description says, and each memory is put into the right words.
+- The 48 dances, with their titles and addresses, are the ones that were published, in the browser too. A game saved by the first release still opens.
 - Where two cards would end alike, the setter adds a memory from between them. All 48 dances are checked against a separate, plain search.
-- Every dance can be solved without guessing, looking at most two figures ahead or back. Hints lead from any sheet to the answer, and may reason backward from the final lineup. (One piece is proved: dancers who are all in their true places are never said to clash with each other or with a memory.)
-- All that's drawn, said and saved: the grid, the diagrams, the dance floor, undo, addresses and storage. No test listens to the music.
+- Every dance can be solved without guessing, looking at most two figures ahead or back. Hints lead from any sheet to the answer, each one a step nearer, and may reason backward from the final lineup.
+- What a hint says is true. A listener reads the words of each kind of deduction, forward and backward, in all 48 dances, and checks them against a plain model of the floor. The words that point out a mistake are checked in a few examples.
+- The reasoner solves every Kitchen dance one figure at a time. It can't do that for any dance of the Wedding or Hogmanay, or for nine of the Village Hall's twelve.
+- All that's drawn, said and saved: the grid, the diagrams, the dance floor, undo, addresses, and that every mark comes back from storage. No test listens to the music.
+
+**Open for the owner:** Village Hall dances 2, 3 and 7 have a longer way round that needs no looking ahead. The evening only says that you "may have to", and replacing them would spoil saved sheets, so they stay.
 
 ## The code
 
@@ -46,10 +59,11 @@ It's all in site/src.
 | The dance | places, figures, lineup, memories, routes |
 | Puzzles | clues, puzzle, setter, programme |
 | Solving | sheet, objections, deductions, stretches, hints, progress |
+| What the claims speak of, which never runs | accounts, doubts, proofs/ |
 | Names, words and the tune | cast, words, tune |
 | State | game, advice, performance |
 | Views | app, card, grid, call_slots, scraps, diagrams, caller, hall, scenery, portraits, chooser, help, music |
 
-Puzzles are made in the browser from fixed seeds. A change to the setter, the reasoner or the list of figures changes the dances, and sheets that people have saved will no longer match them.
+Puzzles are made in the browser from fixed seeds. A change to the setter, the reasoner or the list of figures changes the dances, and sheets that people have saved will no longer match them. So pinned.tests compares them all with golden/dances.txt. If it fails, undo the change, and leave that file alone.
 
 It uses Stet's look, icons, dialog, menus, tooltips, shortcuts and extra/undo. It leaves extra/data_table's table and grid, since the card isn't rows of records: it's a chain of small floor plans with calls between them, which turns on its side on a phone. The arrow keys do use that package's `cells`. It leaves toasts too, since the caller's words have to stay while they're read.
