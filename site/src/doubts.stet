@@ -38,6 +38,12 @@ pub spec fn is_believable(account: Account, puzzle: Puzzle, sheet: Sheet) -> Boo
     }
 }
 
+// A rival account has another figure for the call, or another lineup on either side of it.
+pub spec fn is_rival(account: Account, puzzle: Puzzle, call: Int) -> Bool {
+  account.card.get(call) != puzzle.card.get(call)
+    or any column in call..=call + 1 { account.lineups.get(column) != puzzle.lineups.get(column) }
+}
+
 // Says whether two sheets have the same crossings out, and the same calls worked out.
 pub spec fn are_alike(clues: Clues, a: Sheet, b: Sheet) -> Bool {
   a.is_for(clues) and b.is_for(clues) and every call in 0..clues.call_count {
@@ -52,7 +58,7 @@ pub spec fn is_unrivaled(puzzle: Puzzle, sheet: Sheet, trial: Trial) -> Bool {
     and has_no_rival(puzzle, sheet.calls[trial.call].crossed_out, trial)
 }
 
-spec fn is_as_danced(puzzle: Puzzle, sheet: Sheet, call: Int) -> Bool {
+pub spec fn is_as_danced(puzzle: Puzzle, sheet: Sheet, call: Int) -> Bool {
   truth = puzzle.card.get(call) else return false
   sheet.calls.get(call)?.chosen == truth
     and every column in call..=call + 1 { sheet.columns[column] == puzzle.lineups[column] }

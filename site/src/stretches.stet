@@ -3,8 +3,8 @@ import ./accounts { Account, same_lineups }
 import ./clues { Clues }
 import ./deductions { Reasoner }
 import ./doubts {
-  are_alike, has_no_rival, right_is_worked_out, is_believable, is_known, is_settled, is_unrivaled,
-  shows_working, unrivaled_is_forced,
+  are_alike, has_no_rival, is_as_danced, is_rival, right_is_worked_out, is_believable, is_known,
+  is_settled, is_unrivaled, shows_working, unrivaled_is_forced,
 }
 import ./figures { Figure }
 import ./lineup { full_is_whole }
@@ -81,6 +81,15 @@ pub fn proved_calls(puzzle: Puzzle, sheet: Sheet) -> List<Bool> {
           sheet.calls[call].chosen == account.card[call]
             and every column in call..=call + 1 { sheet.columns[column] == account.lineups[column] }
         }
+      }
+    }
+  }
+
+  // And a right call that they can no longer doubt always counts, however long the reasoning.
+  claim if sheet.is_for(puzzle.clues) {
+    every call, is_proved in result {
+      is_proved or not is_as_danced(puzzle, sheet, call) or any account: Account {
+        is_believable(account, puzzle, sheet) and is_rival(account, puzzle, call)
       }
     }
   }

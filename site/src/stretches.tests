@@ -1,9 +1,12 @@
+import random { Rng }
+
 import ./clues { Clues }
 import ./figures { Direction, Figure }
-import ./lineup { dance_through }
+import ./lineup { Lineup, dance_through }
 import ./memories { Memory }
 import ./programme { Dance, all_dances }
 import ./sheet { ends_of }
+import ./places { Couples }
 
 expect join_up([]) == []
 
@@ -119,5 +122,132 @@ test "in every dance, a lucky try is marked just as an unlucky one is" {
       expect is_proved or not is_settled
       expect not is_proved or rivals.all(it => it[step] == rivals[0][step])
     }
+  }
+}
+
+// A way is one version of some neighboring calls, with the lineups around them.
+data Way { figures: List<Figure>, lineups: List<Lineup> }
+
+// Lists every way to stand the set's first few dancers.
+fn arrangements(couples: Couples, dancers: Int) -> List<Lineup> {
+  if dancers == 0 { return [Lineup.empty(couples)] }
+  var all = List<Lineup>()
+  for others in arrangements(couples, dancers - 1) {
+    for place in 0..couples * 2 {
+      if others.dancer_at(place) is not none { continue }
+      var lineup = copy others
+      lineup.put(dancers - 1, place)
+      all.push(lineup)
+    }
+  }
+
+  all
+}
+
+// This slow model lists all the ways through a run of worked-out calls that the memories and the
+// crossings out leave.
+fn ways_through(puzzle: Puzzle, sheet: Sheet, run: Stretch) -> List<Way> {
+  clues = puzzle.clues
+  couples = clues.finish.couples
+  starts: List<Lineup> = if run.from == 0 {
+    [clues.opening()]
+  } else if run.to == clues.call_count {
+    leading_to_finish(clues, run.from)
+  } else {
+    arrangements(couples, couples * 2)
+  }
+
+  var ways = starts
+    .filter(it => clues.is_remembered(run.from, it))
+    .map(it => Way { figures: [], lineups: [it] })
+  for call in run.from..run.to {
+    left = clues.repertoire.filter(
+      it => it == puzzle.card[call] or not sheet.calls[call].crossed_out.has(it)
+    )
+    ways = ways.flat_map(way => left.filter_map(figure => {
+      next = way.lineups[way.figures.size].through(figure)
+      if not clues.is_remembered(call + 1, next) { return none }
+      if call + 1 == clues.call_count and next != clues.finish { return none }
+      Way { figures: way.figures + [figure], lineups: way.lineups + [next] }
+    }))
+  }
+
+  ways
+}
+
+fn leading_to_finish(clues: Clues, column: Int) -> List<Lineup> {
+  if column == clues.call_count { return [clues.finish] }
+  var found = Set<Lineup>()
+  for after in leading_to_finish(clues, column + 1) {
+    if not clues.is_remembered(column + 1, after) { continue }
+    for figure in clues.repertoire { found.add(after.through(figure, direction: :backward)) }
+  }
+
+  var lineups = List<Lineup>()
+  for lineup in found { lineups.push(lineup) }
+  lineups
+}
+
+fn pencil_in(edit sheet: Sheet, run: Stretch, way: Way) {
+  for step, figure in way.figures { sheet.apply(:choose(run.from + step, figure)) }
+  for step, lineup in way.lineups {
+    for dancer in 0..lineup.size() {
+      place = lineup.place_of(dancer) else panic("a way places everyone")
+      sheet.apply(:put(run.from + step, place, dancer))
+    }
+  }
+}
+
+// Works out each run in any way that fits, right or not. A call should count just when all the ways
+// agree on it and its two lineups.
+fn expect_as_model(edit rng: Rng, puzzle: Puzzle, runs: [Stretch], crossed_in_ten: Int) {
+  var sheet = Sheet.blank(puzzle.clues)
+  for call in 0..puzzle.card.size {
+    crossed = puzzle.clues.repertoire.filter(_ => rng.below(10) < crossed_in_ten)
+    sheet.apply(:cross_out(call, crossed))
+  }
+
+  var expected = List.filled(puzzle.card.size, false)
+  for run in runs {
+    ways = ways_through(puzzle, sheet, run)
+    taken = ways[rng.below(ways.size)]
+    pencil_in(edit sheet, run, taken)
+    for step, figure in taken.figures {
+      expected[run.from + step] = ways.all(
+        it => it.figures[step] == figure
+          and it.lineups[step..step + 2] == taken.lineups[step..step + 2]
+      )
+    }
+  }
+
+  expect proved_calls(puzzle, sheet) == expected
+}
+
+fn is_in_middle(puzzle: Puzzle, run: Stretch) -> Bool { 0 < run.from and run.to < puzzle.card.size }
+
+test "in every dance, whichever calls are worked out, just those with no rival count" {
+  set_time_limit(120s)
+  index = each(0..48)
+  puzzle = all_dances[index].puzzle()
+  var rng = random.new(index)
+  for bits in 0..1 << puzzle.card.size {
+    runs = join_up(List.filled_by(puzzle.card.size, call => ((bits >> call) & 1) == 1))
+
+    // The model is slow to stand eight dancers in every way, so the next test samples these.
+    if puzzle.clues.finish.couples == 4 and runs.any(run => is_in_middle(puzzle, run)) { continue }
+    for crossed_in_ten in [0, 3, 7, 10] { expect_as_model(edit rng, puzzle, runs, crossed_in_ten) }
+  }
+}
+
+test "with four couples, so do those in the middle of the card" {
+  set_time_limit(120s)
+  index = each(24..48)
+  puzzle = all_dances[index].puzzle()
+  var rng = random.new(index)
+  last = puzzle.card.size - 1
+  from = 1 + rng.below(last - 1)
+  expect_as_model(edit rng, puzzle, [Stretch { from, to: from + 1 + rng.below(last - from) }], 3)
+  for crossed_in_ten in [7, 10] {
+    expect_as_model(edit rng, puzzle, [Stretch { from: 1, to: last }], crossed_in_ten)
   }
 }
