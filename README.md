@@ -19,7 +19,7 @@ It's written in Stet, whose pages are experimental, and it has been tried only i
 
 ## The rules that it keeps
 
-The brief leaves three things open, and they're settled like this. A figure may be called more than once, or never. Dancers hold hands along their own line, and not across the set. A call counts as *proved* when it and the lineups on both sides are right, and every rival to the three of them is ruled out by the memories along what you've worked out, or by your own crossings out. What you've *worked out* is each call whose figure leads from one full lineup to the next without going against a memory, right or not. So a lucky try gives nothing away, though crossings out are taken at your word, and can be used to test a guess.
+The brief leaves three things open, and they're settled like this. A figure may be called more than once, or never. Dancers hold hands along their own line, and not across the set. A call counts as *proved* exactly when it and the lineups on both sides are right, and every rival to the three of them is ruled out by the memories along what you've worked out, or by your own crossings out. What you've *worked out* is each call whose figure leads from one full lineup to the next without going against a memory, right or not. However many of those it takes to rule out the rivals, they all count, forward, backward or in the middle of the card, and a call that isn't worked out rules nothing out. So a lucky try gives nothing away, though crossings out are taken at your word, and can be used to test a guess. Crossing out the true figure rules nothing out.
 
 **Proved,** for every input:
 
@@ -30,9 +30,9 @@ The brief leaves three things open, and they're settled like this. A figure may 
 - Each move does just what it's defined to, and leaves every other mark alone. None changes the opening or the final lineup. A figure is never both chosen and crossed out, and a sheet with no mistake never has a call marked "doesn't fit".
 - The reasoner never guesses. Each step holds in every version of the dance that the clues and the sheet still allow.
 - On a sheet with no mistake, any hint's move writes something true. On a sheet with one, there's always a hint, and its move rubs out only what's false. These are about the move, and not the words.
-- A call is counted as proved only if it and its two lineups are the true ones, and the player's working allows no others.
+- A call is counted as proved exactly when it and its two lineups are the true ones, and the player's working and crossings out allow no others.
 - A lucky try gives nothing away: two sheets with the same crossings out, and the same calls worked out, have the same calls counted, whichever figures they chose. A hint does show whether a guess is wrong, as it's meant to.
-- A wholly right sheet always counts. So does a right call at either end of the card or next to a proved one, once each rival is crossed out or, followed from there, leads straight into a memory or the wrong start or finish. That supposes that the figure is on offer only once. Calls that take longer reasoning are only tested to count.
+- A wholly right sheet always counts. So does a right call at either end of the card or next to a proved one, once each rival is crossed out or, followed from there, leads straight into a memory or the wrong start or finish. That supposes that the figure is on offer only once.
 - The stretches on offer hold only proved calls, and every proved call is in one. They're in order, never overlap, and each is as long as it can be.
 - Saving a dance leaves the others' sheets alone, and never takes a tick away. Whatever was saved, the sheet that's loaded has its puzzle's size and given lineups, and chooses only that puzzle's figures.
 
@@ -46,9 +46,8 @@ The proofs stop at the rules. That the page hands them the right puzzle and shee
 - Every dance can be solved without guessing, looking at most two figures ahead or back. Hints lead from any sheet to the answer, each one a step nearer, and may reason backward from the final lineup.
 - What a hint says is true. A listener reads the words of each kind of deduction, forward and backward, in all 48 dances, and checks them against a plain model of the floor. The words that point out a mistake are checked in a few examples.
 - The reasoner solves every Kitchen dance one figure at a time. It can't do that for any dance of the Wedding or Hogmanay, or for nine of the Village Hall's twelve.
+- The search for a call's rivals ends, and agrees with a slow model that lists every way through the worked-out calls, in all 48 dances. Its speed was measured by hand.
 - All that's drawn, said and saved: the grid, the diagrams, the dance floor, undo, addresses, and that every mark comes back from storage. No test listens to the music.
-
-**Open for the owner:** Village Hall dances 2, 3 and 7 have a longer way round that needs no looking ahead. The evening only says that you "may have to", and replacing them would spoil saved sheets, so they stay.
 
 ## The code
 
@@ -58,8 +57,8 @@ It's all in site/src.
 |-|-|
 | The dance | places, figures, lineup, memories, routes |
 | Puzzles | clues, puzzle, setter, programme |
-| Solving | sheet, objections, deductions, stretches, hints, progress |
-| What the claims speak of, which never runs | accounts, doubts, proofs/ |
+| Solving | sheet, objections, deductions, rivals, stretches, hints, progress |
+| What the claims speak of | accounts, doubts, proofs/ |
 | Names, words and the tune | cast, words, tune |
 | State | game, advice, performance |
 | Views | app, card, grid, call_slots, scraps, diagrams, caller, hall, scenery, portraits, chooser, help, music |

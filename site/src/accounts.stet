@@ -1,4 +1,4 @@
-// The claims about puzzles, hints and proved calls all speak of accounts. Nothing here runs.
+// The claims about puzzles, hints and proved calls all speak of accounts.
 import ./clues { Card, Clues }
 import ./figures { Direction }
 import ./lineup { Lineup, going_back_undoes }

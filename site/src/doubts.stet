@@ -2,9 +2,8 @@
 // these. Nothing here runs.
 import ./accounts { Account }
 import ./clues { Clues }
-import ./deductions { Reasoner }
 import ./figures { Figure }
-import ./lineup { full_is_whole }
+import ./lineup { going_back_undoes }
 import ./objections { Trial }
 import ./puzzle { Puzzle }
 import ./sheet { Sheet }
@@ -83,45 +82,27 @@ spec fn is_refuted(puzzle: Puzzle, trial: Trial, rival: Figure) -> Bool {
   }
 }
 
-pub spec fn is_settled(sheet: Sheet, call: Int) -> Bool {
-  sheet.calls.get(call)?.chosen is not none and is_known(sheet, call) and is_known(sheet, call + 1)
-}
-
-pub spec fn is_known(sheet: Sheet, column: Int) -> Bool {
-  sheet.columns.get(column) is some(lineup) and lineup.is_full()
-}
-
-// Once the reasoner knows the lineup on one side of a call with no rival, it fills in the rest.
-pub proof fn unrivaled_is_forced(
+// From the true lineup on one side of a call with no rival, an account can only follow the truth.
+pub proof fn no_rival_follows(
   puzzle: Puzzle,
   crossed_out: [Figure],
-  reasoner: Reasoner,
+  account: Account,
   trial: Trial,
 ) {
-  spec forced = reasoner.sheet
+  require has_no_rival(puzzle, crossed_out, trial)
+  require account.has_plausible_lineups(puzzle.clues) and account.is_danced(trial.call)
+  require account.lineups[trial.from()] == puzzle.lineups[trial.from()]
 
-  require has_no_rival(puzzle, crossed_out, trial) and puzzle.answer().agrees_with(forced)
-  require reasoner.clues == puzzle.clues and reasoner.has_exhausted(trial)
-  require forced.columns[0].is_full() and forced.columns[puzzle.card.size].is_full()
-  require forced.columns[trial.from()].is_full()
-  require every figure in crossed_out {
-    figure == puzzle.card[trial.call] or forced.calls[trial.call].crossed_out.has(figure)
-  }
+  spec figure = account.card[trial.call]
 
-  claim is_settled(forced, trial.call)
+  require puzzle.clues.repertoire.has(figure)
+  require figure == puzzle.card[trial.call] or not crossed_out.has(figure)
 
-  spec truth = puzzle.card[trial.call]
-  spec marks = forced.calls[trial.call]
-  full_is_whole(forced.columns[trial.from()], puzzle.lineups[trial.from()])
-  prove every rival in puzzle.clues.repertoire {
-    if is_refuted(puzzle, trial, rival) { trial.is_blocked(puzzle.clues, forced, rival) }
-  }
+  claim not is_rival(account, puzzle, trial.call)
 
-  prove if marks.chosen is none {
-    every figure in puzzle.clues.repertoire { marks.crossed_out.has(figure) == (figure != truth) }
-  }
-
-  prove marks.chosen == truth
+  going_back_undoes(account.lineups[trial.call], figure)
+  going_back_undoes(puzzle.lineups[trial.call], puzzle.card[trial.call])
+  prove not is_refuted(puzzle, trial, figure)
 }
 
 pub proof fn right_is_worked_out(puzzle: Puzzle, sheet: Sheet, call: Int) {

@@ -52,6 +52,19 @@ pub fn Lineup.placed(self) -> List<Dancer> {
   @places.filter_map(place => @dancer_at(try place))
 }
 
+pub fn Lineup.free_places(self) -> List<Place> {
+  claim every place in 0..8 {
+    result.has(place) == (place < @size() and @dancer_at(place) is none)
+  }
+
+  var free = List<Place>()
+  for place in 0..@size() {
+    if @dancer_at(place) is none { free.push(place) }
+  }
+
+  free
+}
+
 pub fn Lineup.is_empty(self) -> Bool { @places.all(place => place is none) }
 
 // Says whether everyone who is placed here has the same place in `whole`.

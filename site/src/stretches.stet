@@ -1,15 +1,15 @@
 // Works out which calls the player has proved.
 import ./accounts { Account, same_lineups }
 import ./clues { Clues }
-import ./deductions { Reasoner }
 import ./doubts {
-  are_alike, has_no_rival, is_as_danced, is_rival, right_is_worked_out, is_believable, is_known,
-  is_settled, is_unrivaled, shows_working, unrivaled_is_forced,
+  are_alike, no_rival_follows, is_as_danced, is_rival, right_is_worked_out, is_believable,
+  is_unrivaled, shows_working,
 }
 import ./figures { Figure }
 import ./lineup { full_is_whole }
 import ./objections { Trial }
 import ./puzzle { Puzzle }
+import ./rivals { Evidence, heeds, unrivaled_calls }
 import ./sheet { Sheet }
 
 part proofs/stretches
@@ -37,9 +37,6 @@ fn is_worked_out(clues: Clues, sheet: Sheet, call: Int) -> Bool {
     and clues.is_remembered(call + 1, after)
 }
 
-// This is all that's taken from the sheet to reason with. It doesn't say which figure was chosen.
-data Evidence { crossed_out: List<Figure>, is_worked_out: Bool }
-
 fn evidence_on(clues: Clues, sheet: Sheet) -> List<Evidence> {
   claim result.size == clues.call_count and every call, marks in result {
     call < sheet.calls.size
@@ -51,12 +48,6 @@ fn evidence_on(clues: Clues, sheet: Sheet) -> List<Evidence> {
     crossed_out: sheet.calls[call].crossed_out,
     is_worked_out: is_worked_out(clues, sheet, call),
   })
-}
-
-fn is_filled_in(sheet: Sheet, call: Int) -> Bool {
-  sheet.calls[call].chosen is not none
-    and sheet.columns[call].is_full()
-    and sheet.columns[call + 1].is_full()
 }
 
 // Being right isn't enough, or a lucky try would give the answer away. The memories along what the
@@ -133,85 +124,37 @@ pub fn proved_calls(puzzle: Puzzle, sheet: Sheet) -> List<Bool> {
   }
 
   evidence = evidence_on(puzzle.clues, sheet)
-  forced = follow_evidence(puzzle, evidence)
   prove every account: Account {
     if is_believable(account, puzzle, sheet) { heeds(account, puzzle, evidence) }
   }
 
   prove every account: Account {
-    if is_believable(account, puzzle, sheet) {
-      every column, lineup in forced.columns {
-        if lineup.is_full() { account.lineups[column] == puzzle.lineups[column] }
-      }
-    }
-  } by {
-    prove every column, lineup in forced.columns {
-      if lineup.is_full() { account.lineups[column] == puzzle.lineups[column] }
-    } by {
-      full_is_whole(lineup, account.lineups[column])
-      full_is_whole(lineup, puzzle.lineups[column])
+    if sheet.is_for(puzzle.clues) and heeds(account, puzzle, evidence) {
+      is_believable(account, puzzle, sheet)
     }
   }
 
-  List.filled_by(right.size, call => right[call] and is_filled_in(forced, call))
-}
-
-// Starts again from the player's sound crossings out, and reasons across the calls that they've
-// worked out. If it crossed only the right ones, how far it got would show which those were.
-fn follow_evidence(puzzle: Puzzle, evidence: [Evidence]) -> Sheet {
-  proved require evidence.size == puzzle.card.size
-  claim puzzle.answer().agrees_with(result)
-  claim is_known(result, 0) and is_known(result, puzzle.card.size)
-  claim every account: Account {
-    if heeds(account, puzzle, evidence) { account.agrees_with(result) }
+  prove every call in 0..right.size { not right[call] or evidence[call].is_worked_out } by {
+    if right[call] { right_is_worked_out(puzzle, sheet, call) }
   }
 
-  claim every trial: Trial {
-    if is_decisive(puzzle, evidence, trial) and is_known(result, trial.from()) {
-      is_settled(result, trial.call)
-    }
-  }
-
-  var reasoner = Reasoner { clues: puzzle.clues, sheet: Sheet.blank(puzzle.clues) }
-  for call, marks in evidence {
-    invariant reasoner.clues == puzzle.clues
-    invariant puzzle.answer().agrees_with(reasoner.sheet)
-    invariant is_known(reasoner.sheet, 0) and is_known(reasoner.sheet, puzzle.card.size)
-    invariant every it in 0..call {
-      every figure in evidence[it].crossed_out {
-        figure == puzzle.card[it] or reasoner.sheet.calls[it].crossed_out.has(figure)
-      }
-    }
-
-    invariant every it in 0..evidence.size {
-      reasoner.skipped.has(it) == (it < call and not evidence[it].is_worked_out)
-    }
-
-    invariant every account: Account {
-      if heeds(account, puzzle, evidence) { account.agrees_with(reasoner.sheet) }
-    }
-
-    reasoner.sheet.apply(:cross_out(call, marks.crossed_out.filter(it => it != puzzle.card[call])))
-    if not marks.is_worked_out { reasoner.skipped.push(call) }
-  }
-
-  spec start = reasoner
-  forced = reasoner.conclusion()
+  unrivaled = unrivaled_calls(puzzle, evidence)
+  proved = List.filled_by(right.size, call => right[call] and unrivaled[call])
   prove every trial: Trial {
-    if is_decisive(puzzle, evidence, trial) and is_known(forced, trial.from()) {
-      is_settled(forced, trial.call)
+    if is_unrivaled(puzzle, sheet, trial)
+        and proved.get(trial.call - trial.direction.step) != false {
+      proved[trial.call]
     }
   } by {
-    prove Reasoner { ..start, sheet: forced }.has_exhausted(trial)
-    unrivaled_is_forced(
-      puzzle,
-      evidence[trial.call].crossed_out,
-      Reasoner { ..start, sheet: forced },
-      trial,
-    )
+    prove every account: Account {
+      if heeds(account, puzzle, evidence) { not is_rival(account, puzzle, trial.call) }
+    } by {
+      prove account.lineups[trial.from()] == puzzle.lineups[trial.from()]
+      no_rival_follows(puzzle, evidence[trial.call].crossed_out, account, trial)
+    }
   }
 
-  forced
+  proved
 }
 
 // A lucky try gives nothing away. If two players have crossed out the same figures, and worked out

@@ -251,3 +251,22 @@ test "with four couples, so do those in the middle of the card" {
     expect_as_model(edit rng, puzzle, [Stretch { from: 1, to: last }], crossed_in_ten)
   }
 }
+
+test "a call in the middle counts alone, if the memories leave nobody anywhere else to stand" {
+  truth = dance_through(3, [:cast, :corners, :star])
+  pins = [(1, 0), (1, 1), (1, 2), (1, 3), (2, 0), (2, 4)].map(((column, teller)) => {
+    place = truth[column].place_of(teller) else panic("a true lineup has everyone")
+    Memory { column, teller, scrap: :stood(place) }
+  })
+
+  // Without the last memory, dancers 4 and 5 could swap.
+  (count, is_proved) = each((6, true), (5, false))
+  puzzle = example(pins[..count])
+  var sheet = Sheet.blank(puzzle.clues)
+  pencil_in(
+    edit sheet,
+    Stretch { from: 1, to: 2 },
+    Way { figures: [:corners], lineups: truth[1..3] },
+  )
+  expect proved_calls(puzzle, sheet) == [false, is_proved, false]
+}

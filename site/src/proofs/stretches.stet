@@ -1,23 +1,5 @@
 part of stretches
 
-// These two say of the evidence what `is_believable` and `is_unrivaled` say of the sheet.
-spec fn heeds(account: Account, puzzle: Puzzle, evidence: [Evidence]) -> Bool {
-  account.has_plausible_lineups(puzzle.clues)
-    and evidence.size == puzzle.card.size
-    and every call, marks in evidence {
-      figure = account.card[call]
-      (figure == puzzle.card[call] or not marks.crossed_out.has(figure))
-        and (not marks.is_worked_out
-          or (puzzle.clues.repertoire.has(figure) and account.is_danced(call)))
-    }
-}
-
-spec fn is_decisive(puzzle: Puzzle, evidence: [Evidence], trial: Trial) -> Bool {
-  evidence.get(trial.call) is some(marks)
-    and marks.is_worked_out
-    and has_no_rival(puzzle, marks.crossed_out, trial)
-}
-
 // What's proved on one sheet is right on the other, or that would tell a rival story.
 proof fn right_for_both(puzzle: Puzzle, a: Sheet, b: Sheet) {
   require are_alike(puzzle.clues, a, b)
