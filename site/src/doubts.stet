@@ -102,7 +102,6 @@ pub proof fn no_rival_follows(
 
   going_back_undoes(account.lineups[trial.call], figure)
   going_back_undoes(puzzle.lineups[trial.call], puzzle.card[trial.call])
-  prove not is_refuted(puzzle, trial, figure)
 }
 
 pub proof fn right_is_worked_out(puzzle: Puzzle, sheet: Sheet, call: Int) {

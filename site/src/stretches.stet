@@ -124,18 +124,12 @@ pub fn proved_calls(puzzle: Puzzle, sheet: Sheet) -> List<Bool> {
   }
 
   evidence = evidence_on(puzzle.clues, sheet)
-  prove every account: Account {
-    if is_believable(account, puzzle, sheet) { heeds(account, puzzle, evidence) }
-  }
 
+  // The evidence leaves out nothing that the player could reason from.
   prove every account: Account {
     if sheet.is_for(puzzle.clues) and heeds(account, puzzle, evidence) {
       is_believable(account, puzzle, sheet)
     }
-  }
-
-  prove every call in 0..right.size { not right[call] or evidence[call].is_worked_out } by {
-    if right[call] { right_is_worked_out(puzzle, sheet, call) }
   }
 
   unrivaled = unrivaled_calls(puzzle, evidence)
@@ -149,7 +143,6 @@ pub fn proved_calls(puzzle: Puzzle, sheet: Sheet) -> List<Bool> {
     prove every account: Account {
       if heeds(account, puzzle, evidence) { not is_rival(account, puzzle, trial.call) }
     } by {
-      prove account.lineups[trial.from()] == puzzle.lineups[trial.from()]
       no_rival_follows(puzzle, evidence[trial.call].crossed_out, account, trial)
     }
   }

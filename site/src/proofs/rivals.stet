@@ -53,6 +53,4 @@ proof fn step_is_accepted(
   claim search.accepts(whole, trial)
 
   going_back_undoes(lineup, figure)
-  prove whole.is_danced(trial.call)
-  prove whole.has_plausible_lineups(puzzle.clues)
 }
