@@ -8,12 +8,10 @@ import ./sheet { Move, Sheet, ends_of }
 // column. It may or may not be the true one.
 pub data Account { card: Card, lineups: List<Lineup> }
 
-// Says whether the clues leave an account possible. The calls in `skipped` aren't looked at, so the
-// dancers may cross those in any way at all.
-pub spec fn Account.is_possible(self, clues: Clues, skipped: [Int]) -> Bool {
-  @has_plausible_lineups(clues) and every call, figure in @card {
-    skipped.has(call) or (clues.repertoire.has(figure) and @is_danced(call))
-  }
+// Says whether the clues leave an account possible.
+pub spec fn Account.is_possible(self, clues: Clues) -> Bool {
+  @has_plausible_lineups(clues)
+    and every call, figure in @card { clues.repertoire.has(figure) and @is_danced(call) }
 }
 
 pub spec fn Account.has_plausible_lineups(self, clues: Clues) -> Bool {
@@ -95,7 +93,7 @@ pub proof fn stay_true(account: Account, call: Int, direction: Direction, start:
 
 // The calls decide the lineups.
 pub proof fn same_lineups(clues: Clues, a: Account, b: Account, column: Size) {
-  require a.is_possible(clues, []) and b.is_possible(clues, []) and a.card == b.card
+  require a.is_possible(clues) and b.is_possible(clues) and a.card == b.card
   require column <= clues.call_count
   claim a.lineups[column] == b.lineups[column]
 
@@ -104,7 +102,7 @@ pub proof fn same_lineups(clues: Clues, a: Account, b: Account, column: Size) {
 
 // The search's own definition of a card that fits lets in every possible account.
 pub proof fn possible_fits(clues: Clues, account: Account, column: Size) {
-  require account.is_possible(clues, []) and column <= clues.call_count
+  require account.is_possible(clues) and column <= clues.call_count
   claim clues.fits_from(column, account.lineups[column], account.card[column..])
   decreases clues.call_count - column
 

@@ -48,12 +48,11 @@ pub fn Deduction.looks_ahead(self) -> Bool {
   self is :rule_out(_, objections) and objections.any(it => it.fault is :dead_end(_))
 }
 
-// A reasoner leaves the calls in `skipped` alone, and doesn't look across them.
-pub data Reasoner { clues: Clues, sheet: Sheet, looks_ahead: Bool = true, skipped: List<Int> = [] }
+pub data Reasoner { clues: Clues, sheet: Sheet, looks_ahead: Bool = true }
 
 // Says whether an account could be the true one, for all that the reasoner is allowed to see.
 pub spec fn Reasoner.allows(self, account: Account) -> Bool {
-  account.is_possible(@clues, @skipped) and account.agrees_with(@sheet)
+  account.is_possible(@clues) and account.agrees_with(@sheet)
 }
 
 // Says that none of the three plainest steps is left to take at a call.
@@ -84,7 +83,7 @@ spec fn Reasoner.is_weeded(self, trial: Trial) -> Bool {
 }
 
 pub spec fn Reasoner.is_done(self) -> Bool {
-  every trial: Trial { not @is_open(trial.call) or @has_exhausted(trial) }
+  every trial: Trial { not @has_call(trial.call) or @has_exhausted(trial) }
 }
 
 // The easier kinds of step come first, except for `same_place`, which seldom leads anywhere.
@@ -131,20 +130,17 @@ pub fn Reasoner.conclusion(take self) -> Sheet {
   @sheet
 }
 
-fn Reasoner.is_open(self, call: Int) -> Bool {
-  0 <= call < @clues.call_count and not @skipped.has(call)
-}
+fn Reasoner.has_call(self, call: Int) -> Bool { 0 <= call < @clues.call_count }
 
 fn Reasoner.options(self, call: Int) -> List<Figure> {
   @sheet.calls[call].options(@clues.repertoire)
 }
 
 fn Reasoner.trials(self) -> List<Trial> {
-  claim every trial: Trial { result.has(trial) == @is_open(trial.call) }
+  claim every trial: Trial { result.has(trial) == @has_call(trial.call) }
 
   var trials = List<Trial>()
   for call in 0..@clues.call_count {
-    if not @is_open(call) { continue }
     for direction in Direction.all { trials.push(Trial { call, direction }) }
   }
 
@@ -153,7 +149,7 @@ fn Reasoner.trials(self) -> List<Trial> {
 
 fn Reasoner.last_figure(self) -> Deduction? {
   claim if result is none {
-    every call in 0..@sheet.calls.size { not @is_open(call) or @is_chosen_if_alone(call) }
+    every call in 0..@sheet.calls.size { @is_chosen_if_alone(call) }
   }
 
   claim every account: Account {
@@ -161,7 +157,7 @@ fn Reasoner.last_figure(self) -> Deduction? {
   }
 
   for call, marks in @sheet.calls {
-    if not @is_open(call) or marks.chosen is not none { continue }
+    if marks.chosen is not none { continue }
     if @options(call) is [figure] { return :last_figure(call, figure) }
   }
 
@@ -170,7 +166,7 @@ fn Reasoner.last_figure(self) -> Deduction? {
 
 fn Reasoner.carry(self) -> Deduction? {
   claim if result is none {
-    every trial: Trial { not @is_open(trial.call) or @is_carried(trial) }
+    every trial: Trial { not @has_call(trial.call) or @is_carried(trial) }
   }
 
   claim every account: Account {
@@ -275,7 +271,7 @@ fn Reasoner.same_place(self) -> Deduction? {
 // Picks the trial that leaves the fewest figures standing.
 fn Reasoner.rule_out(self, looks_ahead: Bool) -> Deduction? {
   claim if result is none and not looks_ahead {
-    every trial: Trial { not @is_open(trial.call) or @is_weeded(trial) }
+    every trial: Trial { not @has_call(trial.call) or @is_weeded(trial) }
   }
 
   claim every account: Account {
@@ -290,7 +286,7 @@ fn Reasoner.rule_out(self, looks_ahead: Bool) -> Deduction? {
       fewest_left == Int.max_value() and every it in trials[..tried] { @is_weeded(it) }
     }
 
-    if looks_ahead and not @is_open(trial.next().call) { continue }
+    if looks_ahead and not @has_call(trial.next().call) { continue }
     if @sheet.columns[trial.from()].is_empty() { continue }
     objections = trial.objections(@clues, @sheet, looks_ahead)
     left = @options(trial.call).size - objections.size

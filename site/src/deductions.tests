@@ -39,9 +39,8 @@ test "a dancer is placed if every figure that's left agrees" {
   expect narrowed.next_step() == :same_place(Trial { call: 0, direction: :forward }, 2, 0)
 }
 
-test "with no memories it has to look ahead, but not across a call that it skips" {
+test "with no memories it has to look ahead" {
   expect reasoner([]).next_step() is none
   patient = Reasoner { ..reasoner([]), looks_ahead: true }
-  expect Reasoner { ..patient, skipped: [1] }.next_step() is none
   expect patient.conclusion().calls.map(it => it.chosen) == [:cast, :star]
 }

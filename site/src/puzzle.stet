@@ -16,9 +16,9 @@ pub type Puzzle {
   claim @lineups.size == @card.size + 1 and @lineups[0] == @clues.opening()
   claim every call, figure in @card { @lineups[call + 1] == @lineups[call].through(figure) }
   // The same goes in plain terms, column by column, and not just as the search sees it.
-  claim Account { card: @card, lineups: @lineups }.is_possible(@clues, [])
+  claim Account { card: @card, lineups: @lineups }.is_possible(@clues)
   claim every other: Account {
-    if other.is_possible(@clues, []) { other.card == @card }
+    if other.is_possible(@clues) { other.card == @card }
   }
 
 pub spec fn Puzzle.answer(self) -> Account { Account { card: @card, lineups: @lineups } }
@@ -39,7 +39,7 @@ pub fn Puzzle.of(clues: Clues) -> Puzzle? {
   }
 
   prove every other: Account {
-    if other.is_possible(clues, []) { other.card == card }
+    if other.is_possible(clues) { other.card == card }
   } by {
     possible_fits(clues, other, 0)
   }

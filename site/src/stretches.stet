@@ -110,7 +110,7 @@ pub fn proved_calls(puzzle: Puzzle, sheet: Sheet) -> List<Bool> {
         right_is_worked_out(puzzle, sheet, call)
       }
 
-      prove account.is_possible(puzzle.clues, [])
+      prove account.is_possible(puzzle.clues)
 
       // Only one card is possible, and it decides the lineups.
       prove every column in 0..=right.size {
