@@ -141,6 +141,8 @@ fn Reasoner.trials(self) -> List<Trial> {
 
   var trials = List<Trial>()
   for call in 0..@clues.call_count {
+    invariant every trial: Trial { trials.has(trial) == (0 <= trial.call < call) }
+
     for direction in Direction.all { trials.push(Trial { call, direction }) }
   }
 

@@ -5,7 +5,7 @@ import ./clues { Clues }
 import ./doubts { is_rival }
 import ./figures { Figure }
 import ./lineup { Lineup, full_is_whole, going_back_undoes }
-import ./memories { verdict_stands }
+import ./memories { Memory }
 import ./objections { Trial }
 import ./places { Dancer }
 import ./puzzle { Puzzle }
@@ -80,41 +80,8 @@ fn find_rival(puzzle: Puzzle, evidence: [Evidence], call: Int) -> Account? {
   }
 }
 
+// `call` is the one in question. The terms of its methods' claims are in proofs/rivals.stet.
 data Search { puzzle: read Puzzle, evidence: [Evidence], call: Int }
-
-spec fn Search.can_start(self, trial: Trial, lineup: Lineup) -> Bool {
-  @evidence.size == @puzzle.card.size
-    and 0 <= @call < @evidence.size
-    and 0 <= trial.from() <= @evidence.size
-    and lineup.couples == @puzzle.clues.finish.couples
-}
-
-// Says whether an account is a rival that has these dancers where the trial starts.
-spec fn Search.wants(self, account: Account, trial: Trial, lineup: Lineup) -> Bool {
-  heeds(account, @puzzle, @evidence)
-    and is_rival(account, @puzzle, @call)
-    and account.lineups.get(trial.from()) is some(start)
-    and lineup.is_part_of(start)
-}
-
-// Says whether an account heeds all but the call that's just behind a trial, and is a rival if the
-// worked-out calls lead from there to the one in question.
-spec fn Search.accepts(self, account: Account, trial: Trial) -> Bool {
-  (first, last) = if trial.direction == :forward {
-    (trial.call, @call)
-  } else {
-    (@call, trial.call)
-  }
-
-  is_reached = first <= last
-    and every call in first..=last { @evidence.get(call)?.is_worked_out == true }
-  account.has_plausible_lineups(@puzzle.clues)
-    and (not is_reached or is_rival(account, @puzzle, @call))
-    and every call, marks in @evidence {
-      is_behind = call == trial.call - trial.direction.step
-      heeds_call(account, @puzzle, call, marks.crossed_out, marks.is_worked_out and not is_behind)
-    }
-}
 
 // In the middle of the card, the dancers could start anywhere. This places them one at a time, and
 // backs out as soon as those who are placed can't dance on.
@@ -136,10 +103,7 @@ fn Search.fill_and_dance_on(self, trial: Trial, lineup: Lineup) -> Account? {
       account.lineups[trial.from()].place_of(dancer) is some(place) and places.has(place)
     }
   } by {
-    prove is_plausible(@puzzle.clues, trial.from(), account.lineups[trial.from()])
-    if account.lineups[trial.from()].place_of(dancer) is some(place) {
-      prove place < lineup.size() and lineup.dancer_at(place) is none
-    }
+    rival_has_free_place(self, account, trial, lineup, dancer)
   }
 
   for tried, place in places {
@@ -151,12 +115,6 @@ fn Search.fill_and_dance_on(self, trial: Trial, lineup: Lineup) -> Account? {
 
     var fuller = copy lineup
     fuller.put(dancer, place)
-    prove every account: Account {
-      if @wants(account, trial, lineup)
-          and account.lineups[trial.from()].place_of(dancer) == place {
-        @wants(account, trial, fuller)
-      }
-    }
 
     if @fill_and_dance_on(trial, fuller) is some(rival) { return rival }
   }
@@ -241,6 +199,12 @@ fn could_stand(puzzle: Puzzle, column: Int, lineup: Lineup) -> Bool {
     if account.has_plausible_lineups(puzzle.clues) and lineup.is_part_of(account.lineups[column]) {
       result
     }
+  }
+
+  prove every memory in puzzle.clues.memories {
+    if memory.column == column and lineup.is_full() { memory.verdict(lineup) is not none }
+  } by {
+    full_has_verdict(puzzle, memory, lineup)
   }
 
   is_given = column == 0 or column == puzzle.card.size

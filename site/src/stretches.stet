@@ -2,11 +2,10 @@
 import ./accounts { Account, same_lineups }
 import ./clues { Clues }
 import ./doubts {
-  are_alike, no_rival_follows, is_as_danced, is_rival, right_is_worked_out, is_believable,
-  is_unrivaled, shows_working,
+  are_alike, is_as_danced, is_believable, is_rival, is_unrivaled, no_rival_follows,
+  right_is_worked_out, shows_working,
 }
 import ./figures { Figure }
-import ./lineup { full_is_whole }
 import ./objections { Trial }
 import ./puzzle { Puzzle }
 import ./rivals { Evidence, heeds, unrivaled_calls }
