@@ -15,7 +15,7 @@ It's written in Stet, whose pages are experimental, and it has been tried only i
 - Pick a dotted box to choose a call or cross some out. A chosen call's arrows carry the dancers through it, forward or backward, over whatever was pencilled there.
 - A proved stretch gets a Dance button below the hall. Music is off until you turn it on.
 - A hint says where to look, then why, and then offers to pencil it in. If there's a mistake on the card, it points that out first.
-- Each dance has its own address, and the browser keeps your work on it.
+- Each dance has its own address, and the browser keeps your work on it. It has its own Undo too, which lasts until the page is reloaded or another tab changes that dance.
 
 ## The rules that it keeps
 
@@ -57,7 +57,7 @@ It's all in site/src.
 |-|-|
 | The dance | places, figures, lineup, memories, routes |
 | Puzzles | clues, puzzle, setter, programme |
-| Solving | sheet, objections, deductions, rivals, stretches, hints, progress |
+| Solving | sheet, trail, objections, deductions, rivals, stretches, hints, progress |
 | What the claims speak of | accounts, doubts, proofs/ |
 | Names, words and the tune | cast, words, tune |
 | State | game, advice, performance |

@@ -28,14 +28,10 @@ pub view Card() {
 
 view Tools() {
   <div class="tools">
-    <button class="ghost small" disabled={not game.history.can_undo()} on.click={game.step_back()}>
+    <button class="ghost small" disabled={not game.can_undo} on.click={game.step_back()}>
       <Icon name={icons.undo_2}/>"Undo"
     </button>
-    <button
-      class="ghost small"
-      disabled={not game.history.can_redo()}
-      on.click={game.step_forward()}
-    >
+    <button class="ghost small" disabled={not game.can_redo} on.click={game.step_forward()}>
       <Icon name={icons.redo_2}/>"Redo"
     </button>
     <button class="ghost small" disabled={game.is_blank} on.click={game.start_over()}>

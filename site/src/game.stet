@@ -1,15 +1,15 @@
 // The dance that's being solved, and the player's sheet for it.
 import router
 import storage
-import extra/undo
 
 import ./programme { Dance, Evening, Number }
 import ./progress { Progress }
 import ./sheet { Move, Sheet }
 import ./stretches
+import ./trail { Trail }
 
-// Undo would erase what another tab has done, so its changes end the history.
-live saved = storage.slot("lost-card", Progress {}, on.outside_change: @history.clear())
+live saved = storage.slot("lost-card", Progress {})
+var trails = Map<Dance, Trail>()
 
 // This is read once, so that playing in another tab doesn't change the dance in this one.
 var resumed = @saved.value.latest
@@ -22,7 +22,8 @@ pub live working = @saved.value.sheet_for(@dance, @clues)
 pub live is_blank = @working == Sheet.blank(@clues)
 pub live proved = stretches.proved_calls(@puzzle, @working)
 pub live is_solved = not @proved.has(false)
-pub var history = undo.History<Sheet>.new()
+pub live can_undo = @trails.get(@dance)?.can_undo(@working) == true
+pub live can_redo = @trails.get(@dance)?.can_redo(@working) == true
 
 fn dance_in_address() -> Dance? {
   evening = try Evening.from_name(try router.query("evening"))
@@ -35,12 +36,6 @@ pub fn open(other: Dance) {
 
 pub fn has_solved(other: Dance) -> Bool { @saved.value.has_solved(other) }
 
-task forget_history {
-  restart on @dance
-
-  @history.clear()
-}
-
 pub fn play(move: Move) {
   var sheet = copy @working
   sheet.apply(move)
@@ -51,18 +46,18 @@ pub fn start_over() { change_to(Sheet.blank(@clues)) }
 
 fn change_to(sheet: Sheet) {
   if sheet == @working { return }
-  @history.record(@working)
+  @trails.get_or_insert(@dance, Trail()).record(@working, sheet)
   keep(sheet)
 }
 
 pub fn step_back() {
   var sheet = copy @working
-  if @history.undo(edit sheet) { keep(sheet) }
+  if edit @trails.get(@dance) is some(trail) and trail.undo(edit sheet) { keep(sheet) }
 }
 
 pub fn step_forward() {
   var sheet = copy @working
-  if @history.redo(edit sheet) { keep(sheet) }
+  if edit @trails.get(@dance) is some(trail) and trail.redo(edit sheet) { keep(sheet) }
 }
 
 fn keep(sheet: Sheet) {

@@ -93,7 +93,7 @@ test "Undo and Redo retrace each dance's own steps, until another tab changes th
       }
     }
 
-    wait(1s)
+    wait(50ms)
     expect (read_column(tab, 1) + read_column(tab, 2)).replace(" ", "") == models[shown].marks
     expect tab.is_disabled("Undo") == models[shown].earlier.is_empty()
     expect tab.is_disabled("Redo") == models[shown].later.is_empty()
