@@ -26,6 +26,24 @@ test "starting over can be undone after a look at another dance" {
   expect read_column(tab, 1) == "A. .. .."
 }
 
+test "a tab that hasn't heard of another's work doesn't write over it, and catches up" {
+  other = open_tab("/", browser: "elsewhere")
+  other.press_in(css("#cell-2-0"), "i")
+  tab = open_tab("/")
+  for key in ["a", "m", "ctrl+z"] { tab.press_in(css("#cell-1-0"), key) }
+  tab.store(:local, "lost-card", other.stored(:local, "lost-card"), is_heard: false)
+
+  match each("c", "ctrl+z", "ctrl+shift+z", "Start over") {
+    "Start over" => tab.click("Start over")
+    key => tab.press(key)
+  }
+
+  expect read_column(tab, 2) == "I. .. .." and tab.is_disabled("Undo") and tab.is_disabled("Redo")
+  tab.press_in(css("#cell-2-1"), "c")
+  tab.reload()
+  expect read_column(tab, 2) == "IC .. .."
+}
+
 // In these sessions each dancer is only ever pencilled into their own opening place. This tab
 // writes in column 1, and the others in column 2.
 type Step = pencil | start_over | undo | redo | change_dance | pencil_elsewhere
