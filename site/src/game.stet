@@ -61,7 +61,7 @@ pub fn step_forward() {
 }
 
 fn keep(sheet: Sheet) {
-  current = @dance
+  (current, given, seen) = (@dance, @clues, @working)
   is_finished = not stretches.proved_calls(@puzzle, sheet).has(false)
-  @saved.change(it => it.save(current, sheet, is_finished))
+  _ = @saved.change(it => it.save(current, given, seen, sheet, is_finished))
 }

@@ -20,20 +20,34 @@ pub fn Progress.has_solved(self, dance: Dance) -> Bool {
   @sheets.get(key_of(dance))?.was_solved == true
 }
 
-pub fn Progress.save(edit self, dance: Dance, sheet: Sheet, is_solved: Bool) {
+// Puts `sheet` in place of `seen`. Returns false if another tab has saved something else since.
+pub fn Progress.save(
+  edit self,
+  dance: Dance,
+  clues: Clues,
+  seen: Sheet,
+  sheet: Sheet,
+  is_solved: Bool,
+) -> Bool {
+  // A save never replaces work that the player hasn't seen, and is refused for no other reason.
+  claim if (old self).sheet_for(dance, clues) returns newest { result == (newest == seen) }
+  claim result or identical(self, old self)
+
   // Saving one dance never touches another's sheet, and never takes a tick away.
   claim every other: Dance {
     other == dance or @sheets.get(key_of(other)) == (old @sheets).get(key_of(other))
   }
 
   claim every other: Dance {
-    @has_solved(other) == ((old self).has_solved(other) or (other == dance and is_solved))
+    @has_solved(other)
+      == ((old self).has_solved(other) or (result and other == dance and is_solved))
   }
 
   columns = sheet.columns.map(lineup => List.filled_by(lineup.size(), it => lineup.dancer_at(it)))
   was_solved = is_solved or @has_solved(dance)
   @sheets[key_of(dance)] = SavedSheet { columns, calls: sheet.calls, was_solved }
   @latest = dance
+  true
 }
 
 // Saved text may have been changed by hand, so only the marks that belong on this sheet are copied.

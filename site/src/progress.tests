@@ -12,7 +12,7 @@ test "whatever was saved, the sheet has the puzzle's shape and its given lineups
   expect sheet.calls.size == 4
     and sheet.columns[0] == clues.opening()
     and sheet.columns[4] == clues.finish
-  progress.save(Dance {}, sheet, false)
+  expect progress.save(Dance {}, clues, sheet, sheet, false)
   expect progress.sheet_for(Dance {}, clues) == sheet
 }
 
@@ -24,7 +24,7 @@ test "every mark on a sheet comes back from its saved text" (
   clues = dance.puzzle().clues
   var sheet = Sheet.blank(clues), progress = Progress {}
   for (kind, a, b) in marks { sheet.apply(some_move(clues, kind, a, b)) }
-  progress.save(dance, sheet, false)
+  expect progress.save(dance, clues, Sheet.blank(clues), sheet, false)
   expect json.decode<Progress>(json.encode(progress)).sheet_for(dance, clues) == sheet
 }
 
