@@ -15,7 +15,7 @@ It's written in Stet, whose pages are experimental, and it has been tried only i
 - Pick a dotted box to choose a call or cross some out. A chosen call's arrows carry the dancers through it, forward or backward, over whatever was pencilled there.
 - A proved stretch gets a Dance button below the hall. Music is off until you turn it on.
 - A hint says where to look, then why, and then offers to pencil it in. If there's a mistake on the card, it points that out first.
-- Each dance has its own address, and the browser keeps your work on it. It has its own Undo too, which lasts until the page is reloaded or another tab changes that dance.
+- Each dance has its own address, and the browser keeps your work on it. It has its own Undo too, which lasts until the page is reloaded or another tab changes that dance. If a tab has missed what another did, its next move only brings it up to date.
 
 ## The rules that it keeps
 
@@ -34,7 +34,7 @@ The brief leaves three things open, and they're settled like this. A figure may 
 - A lucky try gives nothing away: two sheets with the same crossings out, and the same calls worked out, have the same calls counted, whichever figures they chose. A hint does show whether a guess is wrong, as it's meant to.
 - A wholly right sheet always counts. So does a right call at either end of the card or next to a proved one, once each rival is crossed out or, followed from there, leads straight into a memory or the wrong start or finish. That supposes that the figure is on offer only once.
 - The stretches on offer hold only proved calls, and every proved call is in one. They're in order, never overlap, and each is as long as it can be.
-- Saving a dance leaves the others' sheets alone, and never takes a tick away. Whatever was saved, the sheet that's loaded has its puzzle's size and given lineups, and chooses only that puzzle's figures.
+- Saving a dance leaves the others' sheets alone, and never takes a tick away. It's refused exactly when the saved sheet isn't the one that the player was looking at. Whatever was saved, the sheet that's loaded has its puzzle's size and given lineups, and chooses only that puzzle's figures.
 
 The proofs stop at the rules. That the page hands them the right puzzle and sheet, and shows what they answer, is only tested. They also say nothing about a call that panics or never ends.
 

@@ -45,23 +45,26 @@ pub fn play(move: Move) {
 pub fn start_over() { change_to(Sheet.blank(@clues)) }
 
 fn change_to(sheet: Sheet) {
-  if sheet == @working { return }
-  @trails.get_or_insert(@dance, Trail()).record(@working, sheet)
-  keep(sheet)
+  before = copy @working
+  if sheet != before and keep(sheet) {
+    @trails.get_or_insert(@dance, Trail()).record(before, sheet)
+  }
 }
 
 pub fn step_back() {
   var sheet = copy @working
-  if edit @trails.get(@dance) is some(trail) and trail.undo(edit sheet) { keep(sheet) }
+  if edit @trails.get(@dance) is some(trail) and trail.undo(edit sheet) { _ = keep(sheet) }
 }
 
 pub fn step_forward() {
   var sheet = copy @working
-  if edit @trails.get(@dance) is some(trail) and trail.redo(edit sheet) { keep(sheet) }
+  if edit @trails.get(@dance) is some(trail) and trail.redo(edit sheet) { _ = keep(sheet) }
 }
 
-fn keep(sheet: Sheet) {
+// Returns false if another tab has changed the sheet unheard. This one then shows that change
+// instead.
+fn keep(sheet: Sheet) -> Bool {
   (current, given, seen) = (@dance, @clues, @working)
   is_finished = not stretches.proved_calls(@puzzle, sheet).has(false)
-  _ = @saved.change(it => it.save(current, given, seen, sheet, is_finished))
+  @saved.change(it => it.save(current, given, seen, sheet, is_finished))
 }

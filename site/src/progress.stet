@@ -43,6 +43,7 @@ pub fn Progress.save(
       == ((old self).has_solved(other) or (result and other == dance and is_solved))
   }
 
+  if @sheet_for(dance, clues) != seen { return false }
   columns = sheet.columns.map(lineup => List.filled_by(lineup.size(), it => lineup.dancer_at(it)))
   was_solved = is_solved or @has_solved(dance)
   @sheets[key_of(dance)] = SavedSheet { columns, calls: sheet.calls, was_solved }

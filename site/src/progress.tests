@@ -1,4 +1,4 @@
-import test_tabs { open_tab, wait }
+import test_tabs { css, open_tab, wait }
 
 import ./helpers { carry, choose, read_column, some_move }
 
@@ -52,4 +52,17 @@ test "the game can be played when storage is damaged and full" with test_tabs {
   choose(tab, 0, "Long corners")
   carry(tab, 0, "forward")
   expect read_column(tab, 1) == "KM CI DA"
+}
+
+test "moves that couldn't be stored aren't taken for another tab's, and are stored later"
+    with test_tabs {
+  tab = open_tab("/")
+  tab.press_in(css("#cell-1-0"), "a")
+  tab.set_storage_full(true)
+  for key in ["right", "m", "down", "i", "ctrl+z", "k"] { tab.press(key) }
+  expect read_column(tab, 1) == "AM .K .."
+  tab.set_storage_full(false)
+  tab.press_in(css("#cell-1-4"), "d")
+  tab.reload()
+  expect read_column(tab, 1) == "AM .K D."
 }
