@@ -81,3 +81,17 @@ test "Redo has a shortcut, and a browser's own shortcut isn't taken for an initi
   tab.press("ctrl+shift+z")
   expect read_column(tab, 1) == "M. .. .."
 }
+
+test "the dancer in the square that has the focus is ringed in every column" {
+  tab = open_tab("/")
+  tab.focus(css("#cell-0-0"))
+  expect tab.texts(css(".traced")) == ["A", "A"]
+}
+
+test "the rings move to a dancer who is typed in under the pointer" {
+  tab = open_tab("/")
+  tab.press_in(css("#cell-1-0"), "a")
+  tab.hover(css("#cell-1-0"))
+  tab.press("m")
+  expect tab.texts(css(".traced")) == ["M", "M", "M"]
+}
