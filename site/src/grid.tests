@@ -1,3 +1,4 @@
+import random
 import test_tabs { css, open_tab, role }
 
 import ./helpers { put, read_column }
@@ -94,4 +95,33 @@ test "the rings move to a dancer who is typed in under the pointer" {
   tab.hover(css("#cell-1-0"))
   tab.press("m")
   expect tab.texts(css(".traced")) == ["M", "M", "M"]
+}
+
+test "the rings are always on whoever is in the square that was last pointed at or focused" {
+  set_time_limit(120s)
+  var rng = random.new(each(0..3))
+  tab = open_tab("/")
+  var hovered = "", focused = "", latest = "#nothing"
+  for _ in 0..40 {
+    cell = "#cell-{rng.below(3)}-{rng.below(2)}"
+    match rng.below(4) {
+      0 => if cell != hovered {
+        tab.hover(css(cell))
+        (hovered, latest) = (cell, cell)
+      }
+      1 => if cell != focused {
+        tab.focus(css(cell))
+        (focused, latest) = (cell, cell)
+      }
+      else => tab.press(["a", "m", "k", "backspace", "ctrl+z"][rng.below(5)])
+    }
+
+    initial = tab.texts(css(latest)).join("")
+    expect tab.texts(css(".traced"))
+      == tab.texts(css(".cell")).filter(it => it != "" and it == initial)
+  }
+
+  tab.hover("Hint")
+  tab.focus("Hint")
+  expect tab.count(css(".traced")) == 0
 }
