@@ -11,7 +11,7 @@ It's written in Stet, whose pages are experimental, and it has been tried only i
 
 ## Playing
 
-- Pick a square to put a dancer there, or use the arrow keys and type initials.
+- Pick a square to put a dancer there, or use the arrow keys and type initials. The dancer under the pointer or the focus is ringed in every column.
 - Pick a dotted box to choose a call or cross some out. A chosen call's arrows carry the dancers through it, forward or backward, over whatever was pencilled there.
 - A proved stretch gets a Dance button below the hall. Music is off until you turn it on.
 - A hint says where to look, then why, and then offers to pencil it in. If there's a mistake on the card, it points that out first.

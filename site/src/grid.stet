@@ -14,8 +14,19 @@ data Spot { column: Size, place: Place }
 
 var menu_spot: Spot? = none
 
-// The dancer under the pointer is ringed in every column, to show their path through the dance.
-var traced: Dancer? = none
+// Whoever is in the square that was last pointed at or focused is ringed in every column, to show
+// their path through the dance. A change of dance may have taken that square away.
+var trace_spot: Spot? = none
+
+live traced = if @trace_spot is some(spot) {
+  game.working.columns.get(spot.column)?.dancer_at(spot.place)
+} else {
+  none
+}
+
+fn stop_tracing(spot: Spot) {
+  if @trace_spot == spot { @trace_spot = none }
+}
 
 pub view Column(column: Int) {
   <div class="column" class.hinted={advice.hint?.column == column} id="column-{column}">
@@ -49,8 +60,10 @@ view Cell(spot: Spot) {
     aria-haspopup={if not @is_given { "menu" }}
     on.click={if not @is_given { @menu_spot = spot }}
     on.keydown={press(spot, event)}
-    on.pointerenter={@traced = @occupant}
-    on.pointerleave={@traced = none}
+    on.pointerenter={@trace_spot = spot}
+    on.pointerleave={stop_tracing(spot)}
+    on.focus={@trace_spot = spot}
+    on.blur={stop_tracing(spot)}
   >
     if @occupant is some(dancer) { <Counter dancer={dancer}/> }
   </button>
