@@ -61,3 +61,18 @@ test "the caller says what a call that fits still needs" {
   tab.click("Cross out Petronella")
   expect speech(tab)[0] == "2 of 4 calls proved"
 }
+
+// On a narrow screen, a hint stays at the top of the window.
+fn expect_focus_below_hint(tab: BrowserTab) {
+  hint = tab.bounding_box(css(".hinting"))
+  expect tab.bounding_box(css(":focus")).y >= hint.y + hint.height
+}
+
+test "a hint doesn't cover the square that the arrow keys move to" {
+  tab = open_tab("/?evening=hogmanay&dance=2")
+  tab.resize(900, 600)
+  tab.click("Hint")
+  tab.focus(css("#cell-5-0"))
+  tab.press("left")
+  expect_focus_below_hint(tab)
+}
