@@ -62,10 +62,10 @@ test "the caller says what a call that fits still needs" {
   expect speech(tab)[0] == "2 of 4 calls proved"
 }
 
-// On a narrow screen, a hint stays at the top of the window.
-fn expect_focus_below_hint(tab: BrowserTab) {
-  hint = tab.bounding_box(css(".hinting"))
-  expect tab.bounding_box(css(":focus")).y >= hint.y + hint.height
+// On a narrow screen, a hint stays at the top of the window. Scrolling is rounded to a pixel.
+fn expect_focus_in_sight(tab: BrowserTab, window_height: Int) {
+  (hint, focused) = (tab.bounding_box(css(".hinting")), tab.bounding_box(css(":focus")))
+  expect hint.y + hint.height <= focused.y and focused.y + focused.height < F64(window_height + 1)
 }
 
 test "a hint doesn't cover the square that the arrow keys move to" {
@@ -74,5 +74,27 @@ test "a hint doesn't cover the square that the arrow keys move to" {
   tab.click("Hint")
   tab.focus(css("#cell-5-0"))
   tab.press("left")
-  expect_focus_below_hint(tab)
+  expect_focus_in_sight(tab, 600)
+}
+
+test "with the longest kind of hint, whatever the keyboard reaches on the card is in sight" {
+  set_time_limit(120s)
+  (width, height) = each((360, 640), (740, 360), (999, 700))
+  tab = open_tab("/?evening=hogmanay&dance=7")
+  tab.resize(width, height)
+  tab.press_in(css("#cell-2-0"), "f")
+  tab.press_in(css("#cell-4-0"), "r")
+  tab.click("Hint")
+  tab.click("Tell me more")
+  expect tab.count(css(".speech li")) > 2
+
+  tab.focus(css("#cell-0-0"))
+  for (key, presses) in [("tab", 12), ("left", 12), ("down", 3), ("right", 12), ("shift+tab", 15)] {
+    for _ in 0..presses {
+      tab.press(key)
+      expect_focus_in_sight(tab, height)
+    }
+  }
+
+  expect tab.is_focused("Undo")
 }
