@@ -14,6 +14,8 @@ li { margin: 0 }
 /* On a narrow screen, a hint follows the player down the card. */
 @media (max-width: 999.9px) {
   .hinting { position: sticky; top: 0; z-index: 1 }
+  /* Whatever gets the focus is scrolled clear of the hint at its tallest. */
+  .hinting ~ :global(*) :global(button) { scroll-margin-top: calc(32dvh + 4.5rem) }
 }
 
 @media (min-width: 1000px) {
