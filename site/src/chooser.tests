@@ -45,3 +45,13 @@ test "going Back to a smaller set closes the dancers' menu" {
   tab.back()
   expect tab.count(test_tabs.role(:menuitem)) == 0
 }
+
+test "a menu that was open in a longer dance doesn't come back with Forward" {
+  tab = open_tab("/")
+  tab.click("Programme")
+  tab.click("Hogmanay, dance 1")
+  tab.click(css("#cell-5-0"))
+  tab.back()
+  tab.forward()
+  expect tab.is_visible("Hogmanay, dance 1") and tab.count(test_tabs.role(:menuitem)) == 0
+}
