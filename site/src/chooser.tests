@@ -55,3 +55,21 @@ test "a menu that was open in a longer dance doesn't come back with Forward" {
   tab.forward()
   expect tab.is_visible("Hogmanay, dance 1") and tab.count(test_tabs.role(:menuitem)) == 0
 }
+
+test "whatever was open on the card, it stays closed once the dance has changed" {
+  set_time_limit(120s)
+  tab = open_tab("/")
+  tab.click("Programme")
+  tab.click("Hogmanay, dance 1")
+  squares = List.filled_by(5, it => "#cell-{it + 1}-{it % 2 * 7}")
+  slots = List.filled_by(6, call => "#call-{call} .slot")
+  popups = css("[role=menu], [role=dialog], .cell.open")
+  for opener in squares + slots {
+    tab.click(css(opener))
+    expect tab.count(popups) > 0
+    tab.back()
+    expect tab.count(popups) == 0
+    tab.forward()
+    expect tab.count(popups) == 0
+  }
+}
