@@ -12,8 +12,6 @@ import ./words
 
 data Spot { column: Size, place: Place }
 
-var menu_spot: Spot? = none
-
 // Whoever is in the square that was last pointed at or focused is ringed in every column, to show
 // their path through the dance. A change of dance may have taken that square away.
 var trace_spot: Spot? = none
@@ -29,13 +27,18 @@ fn stop_tracing(spot: Spot) {
 }
 
 pub view Column(column: Int) {
+  var menu_spot: Spot? = none
+
   <div class="column" class.hinted={advice.hint?.column == column} id="column-{column}">
     <h3>{words.column_title(game.clues.call_count, column)}</h3>
     <small aria-hidden="true">"window"</small>
     <small aria-hidden="true">"door"</small>
-    for place in 0..game.couples * 2 { <Cell spot={Spot { column, place }}/> }
+    for place in 0..game.couples * 2 {
+      spot = Spot { column, place }
+      <Cell spot={spot} is_open={@menu_spot == spot} on.open={@menu_spot = spot}/>
+    }
   </div>
-  if @menu_spot is some(spot) and spot.column == column { <DancerMenu spot={spot}/> }
+  if @menu_spot is some(spot) { <DancerMenu spot={spot} on.close={@menu_spot = none}/> }
 }
 
 pub view RowNames() {
@@ -44,7 +47,7 @@ pub view RowNames() {
   </div>
 }
 
-view Cell(spot: Spot) {
+view Cell(spot: Spot, is_open: Bool, on.open) {
   live occupant = game.working.columns[spot.column].dancer_at(spot.place)
   live is_given = game.working.is_given(spot.column)
 
@@ -54,11 +57,11 @@ view Cell(spot: Spot) {
     class="cell plain"
     class.given={@is_given}
     class.traced={@occupant is not none and @occupant == @traced}
-    class.open={@menu_spot == spot}
+    class.open={is_open}
     tabindex={if spot.place == 0 { 0 } else { -1 }}
     aria-label="{spot.label()}: {@occupant.map(name_of) else "empty"}"
     aria-haspopup={if not @is_given { "menu" }}
-    on.click={if not @is_given { @menu_spot = spot }}
+    on.click={if not @is_given { on.open() }}
     on.keydown={press(spot, event)}
     on.pointerenter={@trace_spot = spot}
     on.pointerleave={stop_tracing(spot)}
@@ -69,13 +72,13 @@ view Cell(spot: Spot) {
   </button>
 }
 
-view DancerMenu(spot: Spot) {
+view DancerMenu(spot: Spot, on.close) {
   live lineup = game.working.columns[spot.column]
 
   <menus.ContextMenu
     anchor={:element("#{spot.id()}")}
     popup_label={spot.label()}
-    on.close={@menu_spot = none}
+    on.close={on.close()}
   >
     for dancer in 0..@lineup.size() {
       <menus.MenuItem
