@@ -62,6 +62,16 @@ test "the caller says what a call that fits still needs" {
   expect speech(tab)[0] == "2 of 4 calls proved"
 }
 
+test "the caller doesn't ask for rivals to be crossed out when they all are" {
+  tab = open_tab("/?evening=kitchen&dance=11")
+  tab.click("Figure 1: choose")
+  for figure in tab.texts(css(".pick")) { tab.click("Cross out {figure}") }
+  tab.click(css(".pick", text: "Petronella"))
+  carry(tab, 0, "forward")
+  expect speech(tab)[1]
+    == "Figure 1 fits so far, but it isn’t proved. Look again at what you’ve crossed out for it."
+}
+
 // On a narrow screen, a hint stays at the top of the window. Scrolling is rounded to a pixel.
 fn expect_focus_in_sight(tab: BrowserTab, window_height: Int) {
   (hint, focused) = (tab.bounding_box(css(".hinting")), tab.bounding_box(css(":focus")))
