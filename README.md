@@ -57,7 +57,7 @@ It's all in site/src.
 |-|-|
 | The dance | places, figures, lineup, memories, routes |
 | Puzzles | clues, puzzle, setter, programme |
-| Solving | sheet, trail, objections, deductions, rivals, stretches, hints, progress |
+| Solving | sheet, trail, objections, deductions, rivals, stretches, hints, encouragement, progress |
 | What the claims speak of | accounts, doubts, proofs/ |
 | Names, words and the tune | cast, words, tune |
 | State | game, advice, performance |

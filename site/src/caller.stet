@@ -2,7 +2,7 @@
 import icons { Icon }
 
 import ./advice
-import ./cast
+import ./encouragement { encouragement }
 import ./game
 
 live proved_count = game.proved.count(is_proved => is_proved)
@@ -39,42 +39,7 @@ view Speech() {
     </p>
   } else {
     <h2>"{@proved_count} of {game.clues.call_count} calls proved"</h2>
-    <p>{encouragement()}</p>
-  }
-}
-
-fn encouragement() -> Text {
-  sheet = game.working
-  if game.clues.memories.first_where(it => it.verdict(sheet.columns[it.column]) == false)
-      is some(memory) {
-    return "That’s not how {cast.name_of(memory.teller)} remembers it after figure {memory.column}."
-  }
-
-  for call in 0..sheet.calls.size {
-    if sheet.is_at_odds(call) {
-      return "Figure {call + 1} doesn’t fit the dancers on either side of it."
-    }
-  }
-
-  for call, marks in sheet.calls {
-    if marks.chosen is none or game.proved[call] { continue }
-    if sheet.columns[call].is_full() and sheet.columns[call + 1].is_full() {
-      return "Figure {call + 1} fits so far, but it isn’t proved. {way_to_prove(call)}"
-    }
-
-    return "To prove figure {call + 1}, fill the lineups on both sides of it. Its arrows carry the dancers through."
-  }
-
-  "Follow a dancer from one known place to the next. You can work backward from the finish, too."
-}
-
-// Crossing out a call's rivals is no use while the lineups on both sides of it are still guesses.
-fn way_to_prove(call: Int) -> Text {
-  is_joined = game.proved.get(call - 1) != false or game.proved.get(call + 1) != false
-  if is_joined {
-    "Work on from it, or cross out its rivals."
-  } else {
-    "First prove the figures between it and the start, or the finish."
+    <p>{encouragement(game.clues, game.working, game.proved)}</p>
   }
 }
 

@@ -1,0 +1,38 @@
+// What the caller says between hints. It goes only by what the player can see.
+import ./cast
+import ./clues { Clues }
+import ./sheet { Sheet }
+
+pub fn encouragement(clues: Clues, sheet: Sheet, proved: [Bool]) -> Text {
+  if clues.memories.first_where(it => it.verdict(sheet.columns[it.column]) == false)
+      is some(memory) {
+    return "That’s not how {cast.name_of(memory.teller)} remembers it after figure {memory.column}."
+  }
+
+  for call in 0..sheet.calls.size {
+    if sheet.is_at_odds(call) {
+      return "Figure {call + 1} doesn’t fit the dancers on either side of it."
+    }
+  }
+
+  for call, marks in sheet.calls {
+    if marks.chosen is none or proved[call] { continue }
+    if sheet.columns[call].is_full() and sheet.columns[call + 1].is_full() {
+      return "Figure {call + 1} fits so far, but it isn’t proved. {way_to_prove(proved, call)}"
+    }
+
+    return "To prove figure {call + 1}, fill the lineups on both sides of it. Its arrows carry the dancers through."
+  }
+
+  "Follow a dancer from one known place to the next. You can work backward from the finish, too."
+}
+
+// Crossing out a call's rivals is no use while the lineups on both sides of it are still guesses.
+fn way_to_prove(proved: [Bool], call: Int) -> Text {
+  is_joined = proved.get(call - 1) != false or proved.get(call + 1) != false
+  if is_joined {
+    "Work on from it, or cross out its rivals."
+  } else {
+    "First prove the figures between it and the start, or the finish."
+  }
+}
