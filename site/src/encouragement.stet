@@ -1,7 +1,7 @@
 // What the caller says between hints. It goes only by what the player can see.
 import ./cast
 import ./clues { Clues }
-import ./sheet { Sheet }
+import ./sheet { Call, Sheet }
 
 pub fn encouragement(clues: Clues, sheet: Sheet, proved: [Bool]) -> Text {
   if clues.memories.first_where(it => it.verdict(sheet.columns[it.column]) == false)
@@ -18,7 +18,7 @@ pub fn encouragement(clues: Clues, sheet: Sheet, proved: [Bool]) -> Text {
   for call, marks in sheet.calls {
     if marks.chosen is none or proved[call] { continue }
     if sheet.columns[call].is_full() and sheet.columns[call + 1].is_full() {
-      return "Figure {call + 1} fits so far, but it isn’t proved. {way_to_prove(proved, call)}"
+      return "Figure {call + 1} fits so far, but it isn’t proved. {way_to_prove(clues, marks, proved, call)}"
     }
 
     return "To prove figure {call + 1}, fill the lineups on both sides of it. Its arrows carry the dancers through."
@@ -28,11 +28,15 @@ pub fn encouragement(clues: Clues, sheet: Sheet, proved: [Bool]) -> Text {
 }
 
 // Crossing out a call's rivals is no use while the lineups on both sides of it are still guesses.
-fn way_to_prove(proved: [Bool], call: Int) -> Text {
+fn way_to_prove(clues: Clues, marks: Call, proved: [Bool], call: Int) -> Text {
   is_joined = proved.get(call - 1) != false or proved.get(call + 1) != false
-  if is_joined {
-    "Work on from it, or cross out its rivals."
+  if not is_joined {
+    return "First prove the figures between it and the start, or the finish."
+  }
+
+  if clues.repertoire.all(it => it == marks.chosen or marks.crossed_out.has(it)) {
+    "Look again at what you’ve crossed out for it."
   } else {
-    "First prove the figures between it and the start, or the finish."
+    "Work on from it, or cross out its rivals."
   }
 }
