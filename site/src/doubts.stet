@@ -43,11 +43,12 @@ pub spec fn is_rival(account: Account, puzzle: Puzzle, call: Int) -> Bool {
     or any column in call..=call + 1 { account.lineups.get(column) != puzzle.lineups.get(column) }
 }
 
-// Says whether two sheets have the same crossings out, and the same calls worked out.
+// Says whether two sheets have the same crossings out, in any order, and the same calls worked out.
 pub spec fn are_alike(clues: Clues, a: Sheet, b: Sheet) -> Bool {
   a.is_for(clues) and b.is_for(clues) and every call in 0..clues.call_count {
-    a.calls[call].crossed_out == b.calls[call].crossed_out
-      and shows_working(clues, a, call) == shows_working(clues, b, call)
+    shows_working(clues, a, call) == shows_working(clues, b, call) and every figure: Figure {
+      a.calls[call].crossed_out.has(figure) == b.calls[call].crossed_out.has(figure)
+    }
   }
 }
 

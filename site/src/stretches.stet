@@ -158,8 +158,8 @@ pub proof fn luck_is_hidden(puzzle: Puzzle, a: Sheet, b: Sheet) {
   } by {
     right_for_both(puzzle, a, b)
     right_for_both(puzzle, b, a)
-    prove if evidence_on(puzzle.clues, a) returns x {
-      if evidence_on(puzzle.clues, b) returns y { identical(x, y) }
+    prove every account: Account {
+      is_believable(account, puzzle, a) == is_believable(account, puzzle, b)
     }
   }
 }
