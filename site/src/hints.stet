@@ -162,10 +162,10 @@ fn whereabouts(objection: Objection, clashes: [Clash]) -> Text {
   })
 
   if involved.is_empty() {
-    "the wrong places free"
-  } else {
-    words.list(involved[..min(involved.size, 2)])
+    panic("with no mistake on the sheet, a clash involves someone who moved")
   }
+
+  words.list(involved[..min(involved.size, 2)])
 }
 
 fn evidence(clashes: [Clash]) -> Text {
