@@ -80,3 +80,18 @@ test "it can take five worked-out calls to prove the first two" {
   work_out(tab, 4, "Under the arch", "forward")
   expect shown(tab) == ("2 of 6 calls proved", [1, 2], ["Dance figures 1–2"])
 }
+
+// README.md asks the owner about this. Half star is the true figure 3, and the rival to figure 4
+// goes through it.
+test "a rival still stands if all that rules it out is crossing out a true figure" {
+  tab = open_tab("/?evening=hall&dance=7")
+  work_out(tab, 4, "Long corners", "backward")
+  work_out(tab, 3, "Half reel", "backward")
+  work_out(tab, 2, "Long corners", "backward")
+  tab.click("Figure 3: Long corners")
+  for figure in tab.texts(css(".pick")) {
+    if figure != "Long corners" { tab.click("Cross out {figure}") }
+  }
+
+  expect shown(tab) == ("1 of 5 calls proved", [5], ["Dance figure 5"])
+}
