@@ -9,6 +9,13 @@ It's written in Stet, whose pages are experimental, and it has been tried only i
     stet prove          # proves the claims
     stet release        # writes the site to site/dist
 
+## Questions for the owner
+
+1. **Should crossing out a true figure be taken at the player's word too?** Today it rules nothing out. In Village Hall 7, work backward with Long corners, Half reel and Long corners, and cross out all of figure 3's other choices. Figure 4 is right, and by those marks it has no rival, but it doesn't count, since figure 3 was really a Half star. Counting it would reward a right call that rests on a mistake.
+2. **Should Start over ask first?** Today it doesn't, and Undo brings the sheet back only until the page is reloaded.
+3. **Should the plain address turn into the dance's own?** Today it stays plain, and opens whichever dance was last worked on. That suits a bookmark, but a reload or a shared link may show another dance.
+4. **Should saves be harder to lose?** All 48 sheets are one saved text. If any of it can't be read, which takes a change by hand or by another version of the page, every sheet and tick starts afresh, and the old text is only set aside. A browser that's killed can also lose its last minute. A record for each dance would mend both, but saved games would have to be moved over.
+
 ## Playing
 
 - Pick a square to put a dancer there, or use the arrow keys and type initials. The dancer under the pointer or the focus is ringed in every column.
@@ -29,9 +36,9 @@ The brief leaves three things open, and they're settled like this. A figure may 
 - Exactly one card fits a puzzle's memories and final lineup, and the answer's lineups are what that card dances. A search that's proved to miss no card checks this each time that a puzzle is made. That the setter's puzzles pass the check is only tested.
 - Each move does just what it's defined to, and leaves every other mark alone. None changes the opening or the final lineup. A figure is never both chosen and crossed out, and a sheet with no mistake never has a call marked "doesn't fit".
 - The reasoner never guesses. Each step holds in every version of the dance that the clues and the sheet still allow.
-- On a sheet with no mistake, any hint's move writes something true. On a sheet with one, there's always a hint, and its move rubs out only what's false. These are about the move, and not the words.
+- On a sheet with no mistake, a hint's move writes nothing false. That there is a hint, and that it adds something, is only tested. On a sheet with a mistake, there's always a hint, and its move rubs out only what's false. These are about the move, and not the words.
 - A call is counted as proved exactly when it and its two lineups are the true ones, and the player's working and crossings out allow no others.
-- A lucky try gives nothing away: two sheets with the same crossings out, and the same calls worked out, have the same calls counted, whichever figures they chose. A hint does show whether a guess is wrong, as it's meant to.
+- A lucky try gives nothing away: two sheets with the same crossings out, in any order, and the same calls worked out, have the same calls counted, whichever figures they chose. A hint does show whether a guess is wrong, as it's meant to.
 - A wholly right sheet always counts. So does a right call at either end of the card or next to a proved one, once each rival is crossed out or, followed from there, leads straight into a memory or the wrong start or finish. That supposes that the figure is on offer only once.
 - The stretches on offer hold only proved calls, and every proved call is in one. They're in order, never overlap, and each is as long as it can be.
 - Saving a dance leaves the others' sheets alone, and never takes a tick away. It's refused exactly when the saved sheet isn't the one that the player was looking at. Whatever was saved, the sheet that's loaded has its puzzle's size and given lineups, and chooses only that puzzle's figures.
@@ -45,9 +52,12 @@ The proofs stop at the rules. That the page hands them the right puzzle and shee
 - Where two cards would end alike, the setter adds a memory from between them. All 48 dances are checked against a separate, plain search.
 - Every dance can be solved without guessing, looking at most two figures ahead or back. Hints lead from any sheet to the answer, each one a step nearer, and may reason backward from the final lineup.
 - What a hint says is true. A listener reads the words of each kind of deduction, forward and backward, in all 48 dances, and checks them against a plain model of the floor. The words that point out a mistake are checked in a few examples.
+- What the caller advises between hints can be done, and crossing out a right call's rivals when told to proves it.
 - The reasoner solves every Kitchen dance one figure at a time. It can't do that for any dance of the Wedding or Hogmanay, or for nine of the Village Hall's twelve.
 - The search for a call's rivals ends, and agrees with a slow model that lists every way through the worked-out calls, in all 48 dances. Its speed was measured by hand.
-- All that's drawn, said and saved: the grid, the diagrams, the dance floor, undo, addresses, and that every mark comes back from storage. No test listens to the music.
+- Undo and Redo agree with a model, in sessions with two dances and three tabs.
+- A hint doesn't cover the part of the card that has the focus.
+- All that's drawn, said and saved: the grid, the diagrams, the dance floor, addresses, and that every mark comes back from storage. No test listens to the music.
 
 ## The code
 

@@ -26,8 +26,9 @@ pub view Help(on.close) {
       </dd>
       <dt>"Prove it, and dance it"</dt>
       <dd>
-        "A call is proved when it and the lineups on both sides are right, and the memories or your"
-        " crossings out leave no rival to any of them. The dancers will dance any stretch that you’ve proved."
+        "A call is proved when it and the lineups on both sides are right, and the memories along"
+        " what you’ve worked out, or your crossings out, leave no rival to any of them. The dancers"
+        " will dance any stretch that you’ve proved."
       </dd>
     </dl>
     <footer><button on.click={on.close()}>"Close"</button></footer>

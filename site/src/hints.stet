@@ -24,7 +24,7 @@ pub data Hint {
 pub fn hint_for(puzzle: Puzzle, sheet: Sheet) -> Hint? {
   spec answer = puzzle.answer()
 
-  // On a sheet with no mistake, a hint writes something true, and rubs nothing out.
+  // On a sheet with no mistake, a hint writes nothing false, and rubs nothing out.
   claim if answer.agrees_with(sheet) and result is some(hint) { answer.bears_out(hint.move) }
 
   // On any other, there's always a hint, and it rubs out a real mistake.
