@@ -9,13 +9,6 @@ It's written in Stet, whose pages are experimental, and it has been tried only i
     stet prove          # proves the claims
     stet release        # writes the site to site/dist
 
-## Questions for the owner
-
-1. **Should crossing out a true figure be taken at the player's word too?** Today it rules nothing out. In Village Hall 7, work backward with Long corners, Half reel and Long corners, and cross out all of figure 3's other choices. Figure 4 is right, and by those marks it has no rival, but it doesn't count, since figure 3 was really a Half star. Counting it would reward a right call that rests on a mistake.
-2. **Should Start over ask first?** Today it doesn't, and Undo brings the sheet back only until the page is reloaded.
-3. **Should the plain address turn into the dance's own?** Today it stays plain, and opens whichever dance was last worked on. That suits a bookmark, but a reload or a shared link may show another dance.
-4. **Should saves be harder to lose?** All 48 sheets are one saved text. If any of it can't be read, which takes a change by hand or by another version of the page, every sheet and tick starts afresh, and the old text is only set aside. A browser that's killed can also lose its last minute. A record for each dance would mend both, but saved games would have to be moved over.
-
 ## Playing
 
 - Pick a square to put a dancer there, or use the arrow keys and type initials. The dancer under the pointer or the focus is ringed in every column.
@@ -23,6 +16,25 @@ It's written in Stet, whose pages are experimental, and it has been tried only i
 - A proved stretch gets a Dance button below the hall. Music is off until you turn it on.
 - A hint says where to look, then why, and then offers to pencil it in. If there's a mistake on the card, it points that out first.
 - Each dance has its own address, and the browser keeps your work on it. It has its own Undo too, which lasts until the page is reloaded or another tab changes that dance. If a tab has missed what another did, its next move only brings it up to date.
+
+## Walk-throughs
+
+- **Walking.** The footprints above a column begin a walk-through there, forward or backward, with whoever is pencilled in it. Gaps stay gaps. Add any of the dance's figures, even a crossed-out one, as far as the card's end, or take the last one back. Each step shows its lineup, and the dancers walk it on the floor.
+- **Clashes.** A step clashes if it puts a dancer where that column has someone else, or if the column has that dancer elsewhere. Otherwise the column's dancers fill their gaps and walk on with the rest, and the step clashes if it then breaks a memory of that column. The page says who is in the way, or shows every broken memory. Nothing can be added after a clash, and a step with no clash is never called right or proved.
+- **Dead ends.** A figure that you've tried is marked as failed if it clashes, or if every figure still open for the next call has been tried after it and failed. Open means the chosen figure, or else all that aren't crossed out. So if they're all crossed out, any figure before them is a dead end.
+- **Back to the card.** "Pencil it in" chooses and carries each step on show, even one that clashes, and ends the walk-through. "Cross it out" is offered for a first figure that has failed and isn't crossed out yet. It goes back to where the walk began, and keeps your tries. Each is one step for Undo.
+- **As the card changes,** the walk and its failures are judged afresh, and the walk stops at its first clash. The steps after it come back if the clash goes, unless you've taken a step back since.
+- **It isn't saved.** Closing it, beginning another, changing dance or reloading ends it.
+- **"Show me",** beside each reason in a "Try each call" hint, opens that walk-through with its tries already made.
+
+Three things must always hold. Walking changes no mark, proved call or tick until you pencil in or cross out. A walk-through goes only by the clues and your card, never the answer. On a card with no mistake, a walk of the true figures never fails.
+
+## Limits
+
+- **Crossing out a true figure rules nothing out.** In Village Hall 7, work backward with Long corners, Half reel and Long corners, and cross out all of figure 3's other choices. Figure 4 is right, and by those marks it has no rival, but it doesn't count, since figure 3 was really a Half star.
+- **Start over doesn't ask first,** and Undo brings the sheet back only until the page is reloaded.
+- **The plain address stays plain,** and opens whichever dance was last worked on. That suits a bookmark, but a reload or a shared link may show another dance.
+- **All 48 sheets are one saved text.** If any of it can't be read, which takes a change by hand or by another version of the page, every sheet and tick starts afresh, and the old text is only set aside. A browser that's killed can also lose its last minute.
 
 ## The rules that it keeps
 
