@@ -34,7 +34,7 @@ pub fn hint_for(puzzle: Puzzle, sheet: Sheet) -> Hint? {
 
   wrong_call(puzzle, sheet)
     else wrong_dancers(puzzle, sheet)
-    else easiest_step(puzzle.clues, sheet).map(step => explain(puzzle.clues, step))
+    else easiest_step(puzzle.clues, sheet).map(step => explain(puzzle.clues, sheet, step))
 }
 
 fn easiest_step(clues: Clues, sheet: Sheet) -> Deduction? {
@@ -88,7 +88,7 @@ fn wrong_dancers(puzzle: Puzzle, sheet: Sheet) -> Hint? {
   none
 }
 
-fn explain(clues: Clues, step: Deduction) -> Hint {
+fn explain(clues: Clues, sheet: Sheet, step: Deduction) -> Hint {
   (couples, move) = (clues.finish.couples, step.move())
   match step {
     :last_figure(call, figure) => Hint {
@@ -121,7 +121,7 @@ fn explain(clues: Clues, step: Deduction) -> Hint {
     :rule_out(trial, objections) => Hint {
       nudge: "Try each call for figure {trial.call + 1}, working {heading(clues, trial)}."
         + (if step.looks_ahead() { " You’ll need to look one figure further." } else { "" }),
-      reasons: objections.map(objection => why_not(trial, objection)),
+      reasons: objections.map(objection => why_not(sheet, trial, objection)),
       move,
       call: trial.call,
       memories: memories_in(objections.flat_map(objection => objection.fault.clashes())),
@@ -142,12 +142,13 @@ fn testimony(memories: [Memory]) -> Text {
   "what {words.list(tellers.map(name_of))} {if tellers.size == 1 { "remembers" } else { "remember" }}"
 }
 
-fn why_not(trial: Trial, objection: Objection) -> Text {
+fn why_not(sheet: Sheet, trial: Trial, objection: Objection) -> Text {
   clashes = objection.fault.clashes()
   verb = if trial.direction == :forward { "leave" } else { "need" }
   outcome = "{objection.figure.title} would {verb} {whereabouts(objection, clashes)}"
   match objection.fault {
-    :clash(:misfit(_)) => "{outcome}, but the grid says otherwise."
+    :clash(:misfit(dancer)) =>
+      "{outcome}, but {words.obstacle(sheet.columns[trial.to()], objection.lineup, dancer)}."
     :clash(:against(_)) => "{outcome}, against {evidence(clashes)}."
     :dead_end(_) =>
       "{outcome}, and then no figure {trial.next().call + 1} fits {evidence(clashes)}."

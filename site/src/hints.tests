@@ -38,7 +38,18 @@ test "a hint follows the dancer who is in the grid, through one figure or two" {
   expect hint_after(dance, known).reasons[0]
     == "Cast off would leave Fergus at third window, and then no figure 2 fits the grid."
   expect hint_after(dance, known + [:choose(0, :reel), :carry(0, :forward)]).reasons[0]
-    == "Cast off would leave Fergus at bottom window, but the grid says otherwise."
+    == "Cast off would leave Fergus at bottom window, but Fergus is already at top window."
+}
+
+test "a hint says who is in the way" {
+  puzzle = Dance { evening: :wedding, number: 5 }.puzzle()
+  var sheet = Sheet.blank(puzzle.clues)
+  for _ in 0..3 {
+    sheet.apply(hint_for(puzzle, sheet)?.move else panic("there should be a hint"))
+  }
+
+  expect hint_for(puzzle, sheet)?.reasons
+    == ["Cross over would leave Rhona at bottom window, but Callum is in the way."]
 }
 
 data Tally { right: Int, wrong: Int }

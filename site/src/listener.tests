@@ -217,9 +217,14 @@ fn Listener.hear_objection(edit self, hint: Hint, walk: Walk, reason: Str) -> Fi
   landing = merged(@floor(walk.to), arrived) else copy arrived
   expect every place, occupant in said { occupant is none or occupant == landing[place] }
 
-  if trouble == "but the grid says otherwise" {
-    expect merged(@floor(walk.to), said) is none
-    @note(walk, "against the grid")
+  if gaps(trouble, "but _ is in the way") is some([name]) {
+    place = place_in(@floor(walk.to), dancer_named(name)) else panic("{reason}")
+    expect said[place] is some(mover) and mover != dancer_named(name)
+    @note(walk, "in the way")
+  } else if gaps(trouble, "but _ is already at _") is some([name, spot]) {
+    expect @floor(walk.to)[@place_named(spot)] == dancer_named(name)
+    expect place_in(said, dancer_named(name)) is some(place) and @floor(walk.to)[place] is none
+    @note(walk, "somewhere else")
   } else if trouble.strip_prefix("against ") is some(testimony) {
     tellers = tellers_in(testimony)
     expect tellers.size == 1 and not @broken(hint, tellers, walk.to, said).is_empty()
@@ -302,11 +307,16 @@ test "every word of every dance's hints is true, and each kind of hint is heard"
     }
   }
 
+  // Someone is seldom in the way going backward, and none of the sheets above leads to that.
+  rare = all_dances[25].puzzle()
+  for kind in hear_all(rare, head_start(rare, 10, 3)) { heard.add(kind) }
+
   for kind in ["last figure", "last place", "remembered place"] { expect heard.has(kind) }
   for kind in [
     "carry",
     "same place",
-    "against the grid",
+    "in the way",
+    "somewhere else",
     "against a memory",
     "dead end in grid",
     "dead end in memories",

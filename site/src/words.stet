@@ -1,7 +1,8 @@
 // Puts places and memories into English.
 import ./cast { name_of }
+import ./lineup { Lineup }
 import ./memories { Memory }
-import ./places { Couples, Place, row_of, side_of }
+import ./places { Couples, Dancer, Place, row_of, side_of }
 import ./stretches { Stretch }
 
 const ordinals: List<Text> = ["first", "second", "third", "fourth", "fifth", "sixth"]
@@ -18,6 +19,14 @@ pub fn place_name(couples: Couples, place: Place) -> Text {
 
 pub fn short_place_name(couples: Couples, place: Place) -> Text {
   "{row_name(couples, row_of(place))} {side_of(place).name}"
+}
+
+// Says what keeps a dancer who is arriving in a column from joining those who are pencilled there.
+pub fn obstacle(pencilled: Lineup, arriving: Lineup, dancer: Dancer) -> Text {
+  landing = arriving.place_of(dancer) else panic("a misfit is one of those who arrive")
+  if pencilled.dancer_at(landing) is some(other) { return "{name_of(other)} is in the way" }
+  place = pencilled.place_of(dancer) else panic("a misfit whose place is free is somewhere else")
+  "{name_of(dancer)} is already at {short_place_name(pencilled.couples, place)}"
 }
 
 pub fn list(items: [Text]) -> Text {
