@@ -6,13 +6,21 @@
 //      D K              D A            D A              C I            M K
 import test_tabs { BrowserTab, css }
 
+import ./cast { initial_of }
 import ./clues { Clues }
+import ./lineup { Lineup }
 import ./sheet { Move }
 
 // Reads a column from the top, as in "AM CI D.", where a dot is an empty place.
 pub fn read_column(tab: BrowserTab, column: Int) -> Text {
   cells = tab.texts(css("#column-{column} .cell")).map(text => if text == "" { "." } else { text })
   cells.chunks(2).map(pair => pair.join("")).join(" ")
+}
+
+// Writes a lineup in the same way.
+pub fn rows_of(lineup: Lineup) -> Text {
+  initials = List.filled_by(lineup.size(), it => lineup.dancer_at(it).map(initial_of) else ".")
+  initials.chunks(2).map(pair => pair.join("")).join(" ")
 }
 
 pub fn put(tab: BrowserTab, column: Int, place: Int, name: Str) {

@@ -3,8 +3,7 @@
 import test_tabs { css, open_tab }
 
 import ./cast { initial_of, name_of }
-import ./helpers { read_column, standings }
-import ./lineup { Lineup }
+import ./helpers { read_column, rows_of, standings }
 import ./memories { Memory }
 import ./programme { Dance, all_dances }
 import ./puzzle { Puzzle }
@@ -14,11 +13,6 @@ const published_text: [u8] = embed "golden/dances.txt"
 
 fn published() -> List<Text> {
   published_text.utf8_lossy().trim().split_text("\n\n").map(it => it)
-}
-
-fn rows_of(lineup: Lineup) -> Text {
-  initials = List.filled_by(lineup.size(), it => lineup.dancer_at(it).map(initial_of) else ".")
-  initials.chunks(2).map(pair => pair.join("")).join(" ")
 }
 
 fn shorthand(memory: Memory) -> Text {

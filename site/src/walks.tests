@@ -1,0 +1,76 @@
+import ./cast { name_of }
+import ./helpers { rows_of }
+import ./programme { Dance }
+import ./sheet { Move }
+
+// A walk-through, with the card that it's judged by.
+data Table { clues: Clues, sheet: Sheet, walk: Walk }
+
+// Wedding 5 goes Long corners, Strip the willow, Cast off, Strip the willow, Half star.
+fn wedding(column: Int, direction: Direction, marks: List<Move> = []) -> Table {
+  clues = Dance { evening: :wedding, number: 5 }.puzzle().clues
+  var sheet = Sheet.blank(clues)
+  for move in marks { sheet.apply(move) }
+  first = leaving(sheet, column, direction) else panic("the card should go on")
+  Table { clues, sheet, walk: Walk(first) }
+}
+
+fn Table.add(edit self, figures: [Figure]) {
+  for figure in figures { @walk.add(@clues, @sheet, figure) }
+}
+
+fn Table.take_back(edit self) { @walk.take_back(@clues, @sheet) }
+
+// Gives each step's lineup, and then whoever is in its way or remembers otherwise.
+fn Table.story(self) -> List<Text> {
+  @walk.steps(@clues, @sheet).map(step => {
+    blockers = step.in_the_way.map(it => "{name_of(it)} in the way")
+    tellers = step.broken.map(it => "against {name_of(it.teller)}")
+    ([rows_of(step.lineup)] + blockers + tellers).join(", ")
+  })
+}
+
+test "a walk can begin wherever the card goes on" {
+  sheet = wedding(0, :forward).sheet
+  expect leaving(sheet, 0, :backward) is none and leaving(sheet, 5, :forward) is none
+  expect leaving(sheet, 4, :forward)?.call == 4 and leaving(sheet, 1, :backward)?.call == 0
+}
+
+test "nothing can be added after a broken memory, until it's taken back" {
+  var it = wedding(0, :forward)
+  it.add([:cast, :cross])
+  expect it.story() == ["CI DK FR AM, against Dougal"]
+  it.take_back()
+  it.add([:corners, :willow, :cast])
+  expect it.story() == ["RM CI DK FA", "CI DK FA MR", "DK FA MR CI"]
+}
+
+test "every broken memory is given" {
+  var it = wedding(5, :backward)
+  it.add([:cross, :star])
+  expect it.story() == ["MR FA IC DK", "AF RM IC DK, against Callum, against Angus"]
+}
+
+test "gaps stay gaps, until a column's own dancers fill them" {
+  var it = wedding(2, :forward, marks: [:put(2, 7, 7), :put(3, 6, 2)])
+  it.add([:cross])
+  expect it.story() == [".. .. .. R., Callum in the way"]
+  it.take_back()
+  it.add([:cast, :willow, :cross])
+  expect it.story()[2]
+    == ".. R. .C .., Angus in the way, Callum in the way, Isla in the way, Rhona in the way"
+  it.take_back()
+  it.add([:star, :star])
+  expect it.story() == [".. .. .R C.", ".. .R C. ..", "RM AF CI KD"]
+}
+
+test "a new clash hides the later steps, and taking it back drops them" {
+  var it = wedding(0, :forward)
+  it.add([:corners, :willow])
+  it.sheet.apply(:put(1, 0, 0))
+  expect it.story() == ["RM CI DK FA, Angus in the way"]
+  takes_back = each(false, true)
+  if takes_back { it.take_back() }
+  it.sheet.apply(:vacate(1, [0]))
+  expect it.story() == if takes_back { [] } else { ["RM CI DK FA", "CI DK FA MR"] }
+}
