@@ -7,8 +7,14 @@ import ./objections { Trial }
 import ./sheet { Sheet }
 import ./steps { Step, take_step }
 
+// A path is the figures that lead from the beginning of a walk to some point in it.
+pub type Path = List<Figure>
+
 // `first` crosses the first call. If the sheet has changed, `figures` may go on past a clash.
-pub type Walk { pub readonly first: Trial, figures: List<Figure> = [] }
+pub type Walk { pub readonly first: Trial, figures: Path = [], tried: Set<Path> = Set() }
+
+// In a dead end, every figure that's open for the next call has been tried, and has failed.
+pub type Failure = clash | dead_end
 
 pub fn Walk.new(first: Trial) -> Walk { Walk { first } }
 
@@ -39,11 +45,33 @@ pub fn Walk.next(self, clues: Clues, sheet: Sheet) -> Trial? {
 }
 
 pub fn Walk.add(edit self, clues: Clues, sheet: Sheet, figure: Figure) {
-  if @next(clues, sheet) is not none { @figures.push(figure) }
+  if @next(clues, sheet) is none { return }
+  @figures.push(figure)
+  @tried.add(@figures)
 }
 
 // Takes back the last step on show, along with any figures that its clash was hiding.
 pub fn Walk.take_back(edit self, clues: Clues, sheet: Sheet) {
   shown = @steps(clues, sheet).size
   if shown > 0 { @figures.truncate(shown - 1) }
+}
+
+// Says how the last figure of a path has failed. Returns none unless it was tried, and has.
+pub fn Walk.failure(self, clues: Clues, sheet: Sheet, path: Path) -> Failure? {
+  steps = Walk { first: @first, figures: path }.steps(clues, sheet)
+  last = try steps.last()
+  if steps.size < path.size { return none }
+  @failure_of(clues, sheet, path, last)
+}
+
+fn Walk.failure_of(self, clues: Clues, sheet: Sheet, path: Path, step: Step) -> Failure? {
+  if not @tried.has(path) { return none }
+  if step.clashes() { return :clash }
+  next = try leaving(sheet, step.trial.to(), step.trial.direction)
+  for figure in sheet.calls[next.call].options(clues.repertoire) {
+    onward = take_step(clues, sheet, next, step.lineup, figure)
+    if @failure_of(clues, sheet, copy path + [figure], onward) is none { return none }
+  }
+
+  :dead_end
 }

@@ -74,3 +74,67 @@ test "a new clash hides the later steps, and taking it back drops them" {
   it.sheet.apply(:vacate(1, [0]))
   expect it.story() == if takes_back { [] } else { ["RM CI DK FA", "CI DK FA MR"] }
 }
+
+fn Table.try_each(edit self, figures: [Figure]) {
+  for figure in figures {
+    @add([figure])
+    @take_back()
+  }
+}
+
+fn Table.failure(self, path: Path) -> Failure? { @walk.failure(@clues, @sheet, path) }
+
+test "a figure fails only once it's been tried, and only while it clashes" {
+  var it = wedding(0, :forward)
+  expect it.failure([:cast]) is none
+  it.try_each([:cast, :corners])
+  expect it.failure([:cast]) == :clash and it.failure([:corners]) is none
+  it.sheet.apply(:put(1, 0, 0))
+  expect it.failure([:corners]) == :clash
+  it.sheet.apply(:vacate(1, [0]))
+  expect it.failure([:corners]) is none
+}
+
+test "a figure is a dead end once every open figure after it has failed" {
+  var it = wedding(5, :backward)
+  it.add([:cross])
+  it.try_each([:cross, :cast, :willow, :star])
+  expect it.failure([:cross]) is none
+  match each("try", "cross out", "choose") {
+    "try" => it.try_each([:corners])
+    "cross out" => it.sheet.apply(:cross_out(3, [:corners]))
+    else => it.sheet.apply(:choose(3, :star))
+  }
+
+  expect it.failure([:cross]) == :dead_end
+}
+
+test "with every figure crossed out for the next call, a figure is a dead end at once" {
+  var it = wedding(0, :forward, marks: [:cross_out(1, Figure.all)])
+  it.add([:corners])
+  expect it.failure([:corners]) == :dead_end
+}
+
+fn Table.try_everything(edit self) {
+  if @walk.next(@clues, @sheet) is none { return }
+  for figure in copy @clues.repertoire {
+    @add([figure])
+    @try_everything()
+    @take_back()
+  }
+}
+
+test "once every path is tried, only the true first figure is left, in every dance" {
+  set_time_limit(120s)
+  puzzle = programme.all_dances[each(0..48)].puzzle()
+  (clues, sheet) = (puzzle.clues, Sheet.blank(puzzle.clues))
+  for first in [
+    Trial { call: 0, direction: :forward },
+    Trial { call: clues.call_count - 1, direction: :backward },
+  ] {
+    var it = Table { clues, sheet, walk: Walk(first) }
+    it.try_everything()
+    expect clues.repertoire.filter(figure => it.failure([figure]) is none)
+      == [puzzle.card[first.call]]
+  }
+}
