@@ -15,16 +15,16 @@ const names: List<Text> = [
 ]
 
 // A floor lists who is in each place.
-type Floor = List<Int?>
+pub type Floor = List<Int?>
 
 // A walk crosses one call, from one column to the next or the one before.
-data Walk { from: Int, to: Int }
+pub data Walk { from: Int, to: Int }
 
-fn Walk.call(self) -> Int { min(@from, @to) }
+pub fn Walk.call(self) -> Int { min(@from, @to) }
 fn Walk.is_forward(self) -> Bool { @to > @from }
-fn Walk.onward(self) -> Walk { Walk { from: @to, to: @to * 2 - @from } }
+pub fn Walk.onward(self) -> Walk { Walk { from: @to, to: @to * 2 - @from } }
 
-fn Walk.follow(self, figure: Figure, floor: Floor) -> Floor {
+pub fn Walk.follow(self, figure: Figure, floor: Floor) -> Floor {
   var moved = List<Int?>.filled(floor.size, none)
   for place in 0..floor.size {
     goal = figure.destination(floor.size / 2, place)
@@ -34,9 +34,9 @@ fn Walk.follow(self, figure: Figure, floor: Floor) -> Floor {
   moved
 }
 
-fn place_in(floor: Floor, dancer: Int) -> Int? { floor.find_where(it => it == dancer) }
+pub fn place_in(floor: Floor, dancer: Int) -> Int? { floor.find_where(it => it == dancer) }
 
-fn is_broken(memory: Memory, floor: Floor) -> Bool {
+pub fn is_broken(memory: Memory, floor: Floor) -> Bool {
   at = place_in(floor, memory.teller) else return false
   match memory.scrap {
     :stood(place) => at != place
@@ -48,7 +48,7 @@ fn is_broken(memory: Memory, floor: Floor) -> Bool {
 }
 
 // Returns none if that would put someone in two places, or two people in one.
-fn merged(a: Floor, b: Floor) -> Floor? {
+pub fn merged(a: Floor, b: Floor) -> Floor? {
   var both = copy a
   for place, occupant in b {
     dancer = occupant else continue

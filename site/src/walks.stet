@@ -4,7 +4,7 @@
 import ./clues { Clues }
 import ./figures { Direction, Figure }
 import ./objections { Trial }
-import ./sheet { Sheet }
+import ./sheet { Move, Sheet }
 import ./steps { Step, take_step }
 
 // A path is the figures that lead from the beginning of a walk to some point in it.
@@ -54,6 +54,26 @@ pub fn Walk.add(edit self, clues: Clues, sheet: Sheet, figure: Figure) {
 pub fn Walk.take_back(edit self, clues: Clues, sheet: Sheet) {
   shown = @steps(clues, sheet).size
   if shown > 0 { @figures.truncate(shown - 1) }
+}
+
+// Goes back to where the walk began, and keeps what has been tried.
+pub fn Walk.rewind(edit self) { @figures.clear() }
+
+// Returns the moves that pencil in the steps on show.
+pub fn Walk.moves(self, clues: Clues, sheet: Sheet) -> List<Move> {
+  @steps(clues, sheet).flat_map(
+    it => [Move.choose(it.trial.call, it.figure), :carry(it.trial.call, it.trial.direction)]
+  )
+}
+
+// Returns the failed first figures that are still to be crossed out. Once a walk is under way, only
+// its own is offered.
+pub fn Walk.to_cross_out(self, clues: Clues, sheet: Sheet) -> List<Figure> {
+  clues.repertoire.filter(
+    it => (@figures.first() else it) == it
+      and not sheet.calls[@first.call].crossed_out.has(it)
+      and @failure(clues, sheet, [it]) is not none
+  )
 }
 
 // Says how the last figure of a path has failed. Returns none unless it was tried, and has.
