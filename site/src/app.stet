@@ -5,11 +5,12 @@ import widgets/tooltips
 import ./caller { Caller }
 import ./card { Card }
 import ./chooser { Chooser }
-import ./diagrams { Repertoire }
+import ./diagrams { Arrowhead, Repertoire }
 import ./game
 import ./hall { Hall }
 import ./help { Help }
 import ./music
+import ./walk_through { WalkThrough }
 
 type Shortcut = undo | redo
 
@@ -33,10 +34,12 @@ view Page() {
     <Masthead/>
     <main>
       <Hall/>
+      <WalkThrough/>
       <Caller/>
       <Repertoire/>
       <Card/>
     </main>
+    <Arrowhead/>
     <tooltips.Tooltips/>
   </div>
 }

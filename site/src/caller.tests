@@ -99,7 +99,7 @@ test "with the longest kind of hint, whatever the keyboard reaches on the card i
   expect tab.count(css(".speech li")) > 2
 
   tab.focus(css("#cell-0-0"))
-  for (key, presses) in [("tab", 12), ("left", 12), ("down", 3), ("right", 12), ("shift+tab", 15)] {
+  for (key, presses) in [("tab", 18), ("left", 12), ("down", 3), ("right", 12), ("shift+tab", 22)] {
     for _ in 0..presses {
       tab.press(key)
       expect_focus_in_sight(tab, height)

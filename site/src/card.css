@@ -13,12 +13,13 @@ h2 { margin: 0; font-size: 1.45rem; font-style: italic }
 .tools { display: flex; margin-left: auto }
 
 /* On a narrow screen the dance runs down the page, with each column's memories beside it. */
-.timeline { --cell: 44px; display: grid; gap: 0.6rem; max-width: 28rem; margin-inline: auto }
+.timeline { --cell: 44px; --heading: 2rem; display: grid; gap: 0.6rem; max-width: 28rem; margin-inline: auto }
 .moment { display: grid; grid-template: "rows column . scraps" / 2.8rem auto 0.8rem 1fr }
 
 @media (min-width: 1000px) {
   .timeline {
     --cell: clamp(34px, 3.2vw, 44px);
+    --heading: 1.5rem;
     display: flex;
     align-items: start;
     justify-content: space-between;

@@ -64,7 +64,7 @@ test "whatever was open on the card, it stays closed once the dance has changed"
   squares = List.filled_by(5, it => "#cell-{it + 1}-{it % 2 * 7}")
   slots = List.filled_by(6, call => "#call-{call} .slot")
   popups = css("[role=menu], [role=dialog], .cell.open")
-  for opener in squares + slots {
+  for opener in squares + slots + ["#walk-from-0", "#walk-from-6"] {
     tab.click(css(opener))
     expect tab.count(popups) > 0
     tab.back()

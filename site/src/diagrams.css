@@ -23,4 +23,6 @@ polyline { fill: none; stroke: #b5342a; stroke-width: 0.07; marker-end: url(#arr
 
 @media (min-width: 1000px) {
   article + article { border-left: 1px solid var(--rule) }
+  /* A walk-through, which shows the figures too, takes this list's place. */
+  .replaced { display: none }
 }

@@ -3,22 +3,14 @@ import ./figures { Figure }
 import ./game
 import ./places { Couples }
 import ./routes { Point, Route, point_of, route }
+import ./walking
 
 pub view Repertoire() {
-  <section class="repertoire paper" aria-label="The figures">
-    <svg class="sr-only" aria-hidden="true">
-      <marker
-        id="arrowhead"
-        viewBox="0 0 10 10"
-        refX="6"
-        refY="5"
-        markerWidth="3.6"
-        markerHeight="3.6"
-        orient="auto-start-reverse"
-      >
-        <path d="M0 0L10 5L0 10z"/>
-      </marker>
-    </svg>
+  <section
+    class="repertoire paper"
+    class.replaced={walking.walk is not none}
+    aria-label="The figures"
+  >
     for figure in game.clues.repertoire {
       <article id="figure-{figure.name}">
         <Diagram figure={figure}/>
@@ -27,6 +19,23 @@ pub view Repertoire() {
       </article>
     }
   </section>
+}
+
+// Every diagram uses this, so it has to be drawn even while the list of figures is hidden.
+pub view Arrowhead() {
+  <svg class="sr-only" aria-hidden="true">
+    <marker
+      id="arrowhead"
+      viewBox="0 0 10 10"
+      refX="6"
+      refY="5"
+      markerWidth="3.6"
+      markerHeight="3.6"
+      orient="auto-start-reverse"
+    >
+      <path d="M0 0L10 5L0 10z"/>
+    </marker>
+  </svg>
 }
 
 pub view Diagram(figure: Figure) {

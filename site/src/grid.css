@@ -2,12 +2,13 @@
 .column {
   --counter: calc(var(--cell) - 8px);
   grid-area: column;
-  grid-template: 1.2rem 0.9rem / repeat(2, var(--cell));
+  grid-template: var(--heading) 0.9rem / repeat(2, var(--cell));
   text-align: center;
 }
-.row-names { grid-area: rows; padding: calc(2.1rem + 4px) 0.5rem 0 0; text-align: right }
+.row-names { grid-area: rows; padding: calc(var(--heading) + 0.9rem + 4px) 0.5rem 0 0; text-align: right }
 
-h3 { grid-column: span 2; margin: 0; font-size: 1.05rem }
+.heading { display: flex; grid-column: span 2; align-items: center; justify-content: center; gap: 0.2rem; margin-inline: -0.5rem }
+h3 { margin: 0; font-size: 1.05rem; white-space: nowrap }
 small { color: var(--faint); font-size: 0.68rem }
 
 .cell {

@@ -8,6 +8,7 @@ import ./cast { initial_of, name_of }
 import ./game
 import ./places { Dancer, Place, row_of }
 import ./portraits { Counter, Portrait }
+import ./walk_through { Footprints }
 import ./words
 
 data Spot { column: Size, place: Place }
@@ -30,7 +31,10 @@ pub view Column(column: Int) {
   var menu_spot: Spot? = none
 
   <div class="column" class.hinted={advice.hint?.column == column} id="column-{column}">
-    <h3>{words.column_title(game.clues.call_count, column)}</h3>
+    <div class="heading">
+      <h3>{words.column_title(game.clues.call_count, column)}</h3>
+      <Footprints column={column}/>
+    </div>
     <small aria-hidden="true">"window"</small>
     <small aria-hidden="true">"door"</small>
     for place in 0..game.couples * 2 {

@@ -13,7 +13,11 @@ import ./sheet { Move }
 
 // Reads a column from the top, as in "AM CI D.", where a dot is an empty place.
 pub fn read_column(tab: BrowserTab, column: Int) -> Text {
-  cells = tab.texts(css("#column-{column} .cell")).map(text => if text == "" { "." } else { text })
+  read_places(tab, "#column-{column} .cell")
+}
+
+pub fn read_places(tab: BrowserTab, selector: Str) -> Text {
+  cells = tab.texts(css(selector)).map(text => if text == "" { "." } else { text })
   cells.chunks(2).map(pair => pair.join("")).join(" ")
 }
 
@@ -35,6 +39,23 @@ pub fn choose(tab: BrowserTab, call: Int, figure: Str) {
 
 pub fn carry(tab: BrowserTab, call: Int, direction: Str) {
   tab.click("Carry the dancers {direction} through figure {call + 1}")
+}
+
+pub fn begin_walk(tab: BrowserTab, direction: Str, column: Str) {
+  tab.click(test_tabs.role(:button, "Walk through from {column}"))
+  tab.click("Walk {direction} from {column}")
+}
+
+pub fn walk(tab: BrowserTab, figures: [Str]) {
+  for figure in figures { tab.click("Walk {figure}") }
+}
+
+// Reads the lineup that a walk-through begins with, and then each step's.
+pub fn read_walk(tab: BrowserTab) -> List<Text> {
+  List.filled_by(
+    tab.count(css(".steps li")),
+    index => read_places(tab, ".steps li:nth-child({index + 1}) .spot"),
+  )
 }
 
 // Returns what the card says of each call, which may be nothing.

@@ -24,7 +24,9 @@ pub fn take_step(clues: Clues, sheet: Sheet, trial: Trial, start: Lineup, figure
   pencilled = sheet.columns[trial.to()]
   arriving = start.through(figure, direction: trial.direction)
   in_the_way: List<Dancer> = pencilled.placed().filter(it => is_in_the_way(pencilled, arriving, it))
-  if not in_the_way.is_empty() { return Step { trial, figure, start, lineup: arriving, in_the_way } }
+  if not in_the_way.is_empty() {
+    return Step { trial, figure, start, lineup: arriving, in_the_way }
+  }
 
   lineup = pencilled.overlaid(arriving)
   broken = clues.memories.filter(it => it.column == trial.to() and it.verdict(lineup) == false)
@@ -33,5 +35,6 @@ pub fn take_step(clues: Clues, sheet: Sheet, trial: Trial, start: Lineup, figure
 
 fn is_in_the_way(pencilled: Lineup, arriving: Lineup, dancer: Dancer) -> Bool {
   place = pencilled.place_of(dancer) else return false
-  (arriving.place_of(dancer) else place) != place or (arriving.dancer_at(place) else dancer) != dancer
+  (arriving.place_of(dancer) else place) != place
+    or (arriving.dancer_at(place) else dancer) != dancer
 }

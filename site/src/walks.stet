@@ -61,9 +61,10 @@ pub fn Walk.rewind(edit self) { @figures.clear() }
 
 // Returns the moves that pencil in the steps on show.
 pub fn Walk.moves(self, clues: Clues, sheet: Sheet) -> List<Move> {
-  @steps(clues, sheet).flat_map(
-    it => [Move.choose(it.trial.call, it.figure), :carry(it.trial.call, it.trial.direction)]
-  )
+  @steps(clues, sheet).flat_map(it => [
+    Move.choose(it.trial.call, it.figure),
+    :carry(it.trial.call, it.trial.direction),
+  ])
 }
 
 // Returns the failed first figures that are still to be crossed out. Once a walk is under way, only

@@ -23,10 +23,32 @@ pub fn short_place_name(couples: Couples, place: Place) -> Text {
 
 // Says what keeps a dancer who is arriving in a column from joining those who are pencilled there.
 pub fn obstacle(pencilled: Lineup, arriving: Lineup, dancer: Dancer) -> Text {
-  landing = arriving.place_of(dancer) else panic("a misfit is one of those who arrive")
-  if pencilled.dancer_at(landing) is some(other) { return "{name_of(other)} is in the way" }
+  if blocker(pencilled, arriving, dancer) is some(other) { return "{name_of(other)} is in the way" }
   place = pencilled.place_of(dancer) else panic("a misfit whose place is free is somewhere else")
   "{name_of(dancer)} is already at {short_place_name(pencilled.couples, place)}"
+}
+
+// Says how a step of a walk-through runs into those who are pencilled in its column.
+pub fn collision(pencilled: Lineup, arriving: Lineup) -> Text {
+  bumped: List<Dancer> =
+    arriving.placed().filter(it => blocker(pencilled, arriving, it) is not none)
+  dancer = bumped.first() else arriving.first_misfit(pencilled) else panic("somebody should clash")
+  place = short_place_name(arriving.couples, arriving.place_of(dancer) else panic("they arrive"))
+  sentence = "It puts {name_of(dancer)} at {place}, but {obstacle(pencilled, arriving, dancer)}."
+  if bumped.size < 2 { return sentence }
+  others = bumped[1..].filter_map(it => blocker(pencilled, arriving, it)).map(name_of)
+  "{sentence} So {if others.size == 1 { "is" } else { "are" }} {list(others)}."
+}
+
+fn blocker(pencilled: Lineup, arriving: Lineup, dancer: Dancer) -> Dancer? {
+  other = try pencilled.dancer_at(try arriving.place_of(dancer))
+  if other == dancer { none } else { other }
+}
+
+// Reads a lineup aloud, by rows from the top.
+pub fn rows(lineup: Lineup) -> Text {
+  names = List.filled_by(lineup.size(), place => lineup.dancer_at(place).map(name_of) else "a gap")
+  names.chunks(2).map(pair => pair.join(" and ")).join(", ")
 }
 
 pub fn list(items: [Text]) -> Text {

@@ -1,0 +1,176 @@
+// The walk-through's panel, and the buttons that open it.
+import icons { Icon }
+import widgets/menus
+
+import ./cast { name_of }
+import ./diagrams { Diagram }
+import ./figures { Direction, Figure }
+import ./game
+import ./lineup { Lineup }
+import ./places { Dancer }
+import ./portraits { Counter, Portrait }
+import ./steps { Step }
+import ./walking
+import ./walks { Walk, leaving }
+import ./words
+
+fn title_of(column: Int) -> Text { words.column_title(game.clues.call_count, column) }
+
+pub view Footprints(column: Int) {
+  live label = "Walk through from {title_of(column)}"
+
+  <menus.Menu id="walk-from-{column}" class="footprints icon" aria-label={@label} data-tip={@label}>
+    view label() { <Icon name={icons.footprints}/> }
+    for direction in Direction.all {
+      if leaving(game.working, column, direction) is some(first) {
+        <menus.MenuItem on.click={open(Walk(first))}>
+          "Walk {direction.name} from {title_of(column)}"
+        </menus.MenuItem>
+      }
+    }
+  </menus.Menu>
+}
+
+fn open(walk: Walk) {
+  walking.begin(walk)
+  Window.scroll_into_view("hall")
+  keep_place(game.clues.repertoire[0])
+}
+
+fn add(figure: Figure) {
+  walking.add(figure)
+  keep_place(figure)
+}
+
+fn take_back() {
+  last = copy walking.shown.last() else return
+  walking.take_back()
+  keep_place(last.figure)
+}
+
+// The button that was pressed may have gone, so the focus goes to the likeliest one to press next.
+// In a window that's too short for the whole panel, the newest step comes first.
+fn keep_place(figure: Figure) {
+  Window.focus(if walking.next is none { "walk-back" } else { "walk-{figure.name}" })
+  Window.scroll_into_view("walk")
+  Window.scroll_into_view("walk-so-far")
+}
+
+fn close(column: Int) {
+  walking.close()
+  Window.focus("walk-from-{column}")
+}
+
+pub view WalkThrough() {
+  walk = walking.walk else return
+  from = walk.first.from()
+
+  <section id="walk" class="paper" aria-label="The walk-through" tabindex="-1">
+    <h2>"Walk-through " <small>"{walk.first.direction.name} from {title_of(from)}"</small></h2>
+    <div id="walk-so-far">
+      <ol class="steps">
+        <li>
+          <small>{title_of(from)}</small>
+          <Plan lineup={game.working.columns[from]}/>
+        </li>
+        for depth, step in walking.shown key depth { <Stride step={step}/> }
+      </ol>
+      <div class="outcome" role="status"><Outcome/></div>
+    </div>
+    <div class="figures" class.blocked={walking.shown.last()?.clashes() == true}>
+      for figure in game.clues.repertoire { <Offer figure={figure}/> }
+    </div>
+    <div class="actions">
+      <button
+        id="walk-back"
+        class="small"
+        disabled={walking.shown.is_empty()}
+        on.click={take_back()}
+      >
+        "Take it back"
+      </button>
+    </div>
+    <button
+      class="close icon ghost small"
+      aria-label="Close the walk-through"
+      on.click={close(from)}
+    >
+      <Icon name={icons.x}/>
+    </button>
+  </section>
+}
+
+view Stride(step: Step) {
+  <li class="step" class.failed={step.clashes()}>
+    <small>{title_of(step.trial.to())}</small>
+    <Plan lineup={step.lineup}/>
+    <b>{step.figure.short_title}</b>
+  </li>
+}
+
+// A small picture of a lineup, with rings on some of the dancers.
+view Plan(lineup: Lineup, ringed: [Dancer] = []) {
+  <div class="plan" role="img" aria-label={words.rows(lineup)}>
+    for place in 0..lineup.size() {
+      occupant = lineup.dancer_at(place)
+      <div class="spot" class.ringed={occupant is some(dancer) and ringed.has(dancer)}>
+        if occupant is some(dancer) { <Counter dancer={dancer}/> }
+      </div>
+    }
+  </div>
+}
+
+view Outcome() {
+  match walking.shown.last() {
+    none => <p>"Pick a figure to walk. Nothing goes on the card until you say so."</p>
+    some(step) if not step.in_the_way.is_empty() => {
+      pencilled = game.working.columns[step.trial.to()]
+      <div class="in-the-way">
+        <div>
+          <small>"On the card"</small>
+          <Plan lineup={pencilled} ringed={step.in_the_way}/>
+        </div>
+        <p>
+          <strong>"{step.figure.title} clashes with {title_of(step.trial.to())}."</strong>
+          " {words.collision(pencilled, step.lineup)}"
+        </p>
+      </div>
+    }
+    some(step) if not step.broken.is_empty() => {
+      <p>
+        <strong>"{step.figure.title} clashes."</strong>
+        " It breaks {step.broken.size.with_noun("memory", "memories")}:"
+      </p>
+      for index, memory in step.broken key index {
+        <p class="memory">
+          <Portrait dancer={memory.teller}/>
+          <span><b>{name_of(memory.teller)}</b>" "<q>{words.quote(game.couples, memory)}</q></span>
+        </p>
+      }
+    }
+    some(step) => <p>
+      <strong>"{step.figure.title} has no clash."</strong>
+      if walking.next is some(next) {
+        " Pick one to walk as figure {next.call + 1}."
+      } else {
+        " The card goes no further."
+      }
+    </p>
+  }
+}
+
+view Offer(figure: Figure) {
+  live marks = walking.next.map(it => game.working.calls[it.call])
+
+  <button
+    id="walk-{figure.name}"
+    class="offer plain"
+    class.crossed={@marks?.crossed_out.has(figure) == true}
+    aria-label="Walk {figure.title}"
+    disabled={walking.next is none}
+    on.click={add(figure)}
+  >
+    <Diagram figure={figure}/>
+    <span><b>{figure.title}</b></span>
+  </button>
+}
