@@ -36,19 +36,23 @@ pub fn open(other: Dance) {
 
 pub fn has_solved(other: Dance) -> Bool { @saved.value.has_solved(other) }
 
-pub fn play(move: Move) {
+pub fn play(move: Move) { _ = play_all([move]) }
+
+// The moves are one step for Undo. Returns false if they're refused, as `keep` says.
+pub fn play_all(moves: [Move]) -> Bool {
   var sheet = copy @working
-  sheet.apply(move)
+  for move in moves { sheet.apply(move) }
   change_to(sheet)
 }
 
-pub fn start_over() { change_to(Sheet.blank(@clues)) }
+pub fn start_over() { _ = change_to(Sheet.blank(@clues)) }
 
-fn change_to(sheet: Sheet) {
+fn change_to(sheet: Sheet) -> Bool {
   before = copy @working
-  if sheet != before and keep(sheet) {
-    @trails.get_or_insert(@dance, Trail()).record(before, sheet)
-  }
+  if sheet == before { return true }
+  if not keep(sheet) { return false }
+  @trails.get_or_insert(@dance, Trail()).record(before, sheet)
+  true
 }
 
 pub fn step_back() {

@@ -47,7 +47,7 @@ pub fn begin_walk(tab: BrowserTab, direction: Str, column: Str) {
 }
 
 pub fn walk(tab: BrowserTab, figures: [Str]) {
-  for figure in figures { tab.click("Walk {figure}") }
+  for figure in figures { tab.click(css(".offer", showing: figure)) }
 }
 
 // Reads the lineup that a walk-through begins with, and then each step's.
@@ -56,6 +56,13 @@ pub fn read_walk(tab: BrowserTab) -> List<Text> {
     tab.count(css(".steps li")),
     index => read_places(tab, ".steps li:nth-child({index + 1}) .spot"),
   )
+}
+
+// Lists the figures on offer in a walk-through that are marked as failed, each with its mark.
+pub fn failed_figures(tab: BrowserTab) -> List<Text> {
+  marks = tab.texts(css(".offer.failed .mark"))
+  titles = tab.texts(css(".offer.failed b"))
+  List.filled_by(titles.size, it => "{titles[it]}: {marks[it]}")
 }
 
 // Returns what the card says of each call, which may be nothing.

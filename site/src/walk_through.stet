@@ -11,7 +11,7 @@ import ./places { Dancer }
 import ./portraits { Counter, Portrait }
 import ./steps { Step }
 import ./walking
-import ./walks { Walk, leaving }
+import ./walks { Failure, Walk, leaving }
 import ./words
 
 fn title_of(column: Int) -> Text { words.column_title(game.clues.call_count, column) }
@@ -48,6 +48,11 @@ fn take_back() {
   keep_place(last.figure)
 }
 
+fn cross_out(figure: Figure) {
+  walking.cross_out(figure)
+  keep_place(figure)
+}
+
 // The button that was pressed may have gone, so the focus goes to the likeliest one to press next.
 // In a window that's too short for the whole panel, the newest step comes first.
 fn keep_place(figure: Figure) {
@@ -59,6 +64,16 @@ fn keep_place(figure: Figure) {
 fn close(column: Int) {
   walking.close()
   Window.focus("walk-from-{column}")
+}
+
+fn pencil_in(column: Int) {
+  walking.pencil_in()
+  if walking.walk is none { Window.focus("walk-from-{column}") }
+}
+
+table mark_for(failure: Failure) -> Str {
+  :clash    => "failed"
+  :dead_end => "dead end"
 }
 
 pub view WalkThrough() {
@@ -73,9 +88,14 @@ pub view WalkThrough() {
           <small>{title_of(from)}</small>
           <Plan lineup={game.working.columns[from]}/>
         </li>
-        for depth, step in walking.shown key depth { <Stride step={step}/> }
+        for depth, step in walking.shown key depth {
+          <Stride step={step} failure={walking.failure(walking.path[..=depth])}/>
+        }
       </ol>
-      <div class="outcome" role="status"><Outcome/></div>
+      <div class="verdicts">
+        <div class="outcome" role="status"><Outcome/></div>
+        if not walking.to_cross_out.is_empty() { <Failures call={walk.first.call}/> }
+      </div>
     </div>
     <div class="figures" class.blocked={walking.shown.last()?.clashes() == true}>
       for figure in game.clues.repertoire { <Offer figure={figure}/> }
@@ -89,6 +109,9 @@ pub view WalkThrough() {
       >
         "Take it back"
       </button>
+      <button class="small" disabled={walking.shown.is_empty()} on.click={pencil_in(from)}>
+        <Icon name={icons.pencil}/>"Pencil it in"
+      </button>
     </div>
     <button
       class="close icon ghost small"
@@ -100,11 +123,12 @@ pub view WalkThrough() {
   </section>
 }
 
-view Stride(step: Step) {
-  <li class="step" class.failed={step.clashes()}>
+view Stride(step: Step, failure: Failure?) {
+  <li class="step" class.failed={failure is not none}>
     <small>{title_of(step.trial.to())}</small>
     <Plan lineup={step.lineup}/>
     <b>{step.figure.short_title}</b>
+    <small class="mark">{failure.map(it => mark_for(it)) else ""}</small>
   </li>
 }
 
@@ -148,6 +172,10 @@ view Outcome() {
         </p>
       }
     }
+    some(step) if walking.failure(walking.path) == :dead_end => <p>
+      <strong>"{step.figure.title} is a dead end."</strong>
+      " Nothing that’s still open for figure {step.trial.next().call + 1} can follow it."
+    </p>
     some(step) => <p>
       <strong>"{step.figure.title} has no clash."</strong>
       if walking.next is some(next) {
@@ -159,18 +187,47 @@ view Outcome() {
   }
 }
 
+view Failures(call: Int) {
+  <div class="failures">
+    <span>"Failed as figure {call + 1}:"</span>
+    for figure in walking.to_cross_out {
+      <span class="failure">
+        <b>{figure.title}</b>
+        <button
+          class="small"
+          aria-label="Cross it out: {figure.title}"
+          on.click={cross_out(figure)}
+        >
+          "Cross it out"
+        </button>
+      </span>
+    }
+  </div>
+}
+
 view Offer(figure: Figure) {
   live marks = walking.next.map(it => game.working.calls[it.call])
+  live is_crossed = @marks?.crossed_out.has(figure) == true
+  live failure = if walking.next is none { none } else { walking.failure(walking.path + [figure]) }
+  live note: Text? = match @failure {
+    some(failure) => mark_for(failure)
+    none if @marks?.chosen == figure => "chosen"
+    none => none
+  }
 
   <button
     id="walk-{figure.name}"
     class="offer plain"
-    class.crossed={@marks?.crossed_out.has(figure) == true}
-    aria-label="Walk {figure.title}"
+    class.crossed={@is_crossed}
+    class.failed={@failure is not none}
+    aria-label="Walk {figure.title}{if @is_crossed { ", crossed out" } else { "" }}{@note.map(it => ", {it}") else ""}"
     disabled={walking.next is none}
     on.click={add(figure)}
   >
     <Diagram figure={figure}/>
-    <span><b>{figure.title}</b></span>
+    <span>
+      <b>{figure.title}</b>
+      if @note is some(note) { <small class="mark">{note}</small> }
+    </span>
   </button>
 }

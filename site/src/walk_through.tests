@@ -1,6 +1,9 @@
-import test_tabs { BrowserTab, css, open_tab, role }
+import test_tabs { BrowserTab, css, open_tab, role, wait }
 
-import ./helpers { begin_walk, put, read_places, read_walk, walk }
+import ./helpers {
+  begin_walk, carry, choose, failed_figures, put, read_column, read_places, read_walk, standings,
+  walk,
+}
 
 with test_tabs
 
@@ -11,6 +14,15 @@ fn outcome(tab: BrowserTab) -> List<Text> { tab.texts(css(".outcome p")) }
 fn can_add(tab: BrowserTab) -> Bool { tab.count(css(".offer:enabled")) > 0 }
 
 fn is_open(tab: BrowserTab) -> Bool { tab.count(css("#walk")) == 1 }
+
+fn step_marks(tab: BrowserTab) -> List<Text> { tab.texts(css(".step.failed .mark")) }
+
+fn try_each(tab: BrowserTab, figures: [Str]) {
+  for figure in figures {
+    walk(tab, [figure])
+    tab.click("Take it back")
+  }
+}
 
 test "each column offers a walk-through wherever the card goes on" {
   tab = open_tab(wedding)
@@ -32,11 +44,19 @@ test "a walk stops at a broken memory, and goes on once that's taken back" {
     "Dougal I was in the third row after the first figure.",
   ]
   tab.click("Take it back")
+  expect failed_figures(tab) == ["Cast off: failed"]
   walk(tab, ["Long corners", "Strip the willow", "Cast off"])
   expect read_walk(tab)[1..] == ["RM CI DK FA", "CI DK FA MR", "DK FA MR CI"] and can_add(tab)
   expect outcome(tab) == ["Cast off has no clash. Pick one to walk as figure 4."]
   expect tab.is_disabled("Undo") and tab.is_disabled("Start over")
   expect tab.count(css(".controls button")) == 0 and tab.stored(:local, "lost-card") is none
+  expect failed_figures(tab) == []
+
+  tab.click("Pencil it in")
+  expect tab.is_visible("3 of 5 calls proved") and read_column(tab, 3) == "DK FA MR CI"
+  expect not is_open(tab) and tab.is_focused(css("#walk-from-0"))
+  tab.click("Undo")
+  expect tab.is_disabled("Undo") and tab.is_disabled("Start over")
 }
 
 test "a walk with gaps says who is in the way, and ends with the card" {
@@ -103,7 +123,105 @@ test "the focus goes into a walk-through, follows it, and comes back to its colu
   for key in ["tab", "enter"] { tab.press(key) }
   expect tab.is_focused("Take it back")
   tab.press("enter")
-  expect tab.is_focused("Walk Cast off")
+  expect tab.is_focused("Walk Cast off, failed")
   tab.press_in("Close the walk-through", "enter")
   expect tab.is_focused(role(:button, "Walk through from Start"))
+}
+
+test "nothing shows which of two figures with no clash is the true one" {
+  tab = open_tab("/?evening=kitchen&dance=11")
+  begin_walk(tab, "forward", "Start")
+  var screens = List<Text>()
+  for (figure, lineup) in [("Under the arch", "DK AM CI"), ("Petronella", "AM IK CD")] {
+    walk(tab, [figure])
+    expect read_walk(tab)[1] == lineup and step_marks(tab) == [] and tab.count(css(".failure")) == 0
+    expect outcome(tab) == ["{figure} has no clash. Pick one to walk as figure 2."]
+    tab.click("Take it back")
+    screens.push(tab.screen())
+  }
+
+  expect screens[0] == screens[1] and failed_figures(tab) == []
+}
+
+test "a dead end can be crossed out for its own call, and the walk-through goes on" {
+  tab = open_tab(wedding)
+  begin_walk(tab, "backward", "Finish")
+  walk(tab, ["Cross over"])
+  expect read_walk(tab)[1] == "MR FA IC DK"
+  for figure in ["Cross over", "Cast off", "Strip the willow", "Half star"] {
+    walk(tab, [figure])
+    expect tab.texts(css(".memory b"))
+      == if figure is "Cross over" | "Half star" { ["Callum", "Angus"] } else { ["Callum"] }
+    expect step_marks(tab) == ["failed"] and tab.count(css(".failure")) == 0
+    tab.click("Take it back")
+  }
+
+  expect failed_figures(tab).size == 4 and step_marks(tab) == []
+  walk(tab, ["Long corners"])
+  expect step_marks(tab) == ["dead end", "failed"]
+    and tab.texts(css(".failure b")) == ["Cross over"]
+  tab.click("Cross it out: Cross over")
+  expect tab.texts(css(".option.crossed")) == ["Cross"]
+    and tab.texts(css("#call-4 .option.crossed")) == ["Cross"]
+  expect read_walk(tab).size == 1 and failed_figures(tab) == ["Cross over: dead end"]
+  expect tab.count(css(".failure")) == 0
+    and tab.is_focused("Walk Cross over, crossed out, dead end")
+  tab.click("Undo")
+  expect tab.is_disabled("Start over") and tab.texts(css(".failure b")) == ["Cross over"]
+}
+
+test "a crossed-out figure needn't be tried, though it can be" {
+  tab = open_tab(wedding)
+  tab.click("Figure 4: choose")
+  tab.click("Cross out Long corners")
+  tab.press("escape")
+  begin_walk(tab, "backward", "Finish")
+  walk(tab, ["Cross over"])
+  try_each(tab, ["Cross over", "Cast off", "Strip the willow", "Half star"])
+  expect outcome(tab)
+    == ["Cross over is a dead end. Nothing that’s still open for figure 4 can follow it."]
+  tab.click("Walk Long corners, crossed out")
+  expect step_marks(tab) == ["dead end", "failed"]
+}
+
+test "the walk is judged afresh when the card changes, here or in another tab" {
+  (tab, other) = (open_tab(wedding), open_tab(wedding))
+  writer = if each(true, false) { tab } else { other }
+  begin_walk(tab, "forward", "Start")
+  walk(tab, ["Long corners", "Strip the willow"])
+  put(writer, 1, 0, "Angus")
+  wait(1s)
+  expect read_walk(tab)[1..] == ["RM CI DK FA"] and step_marks(tab) == ["failed"]
+  expect outcome(tab)
+    == ["Long corners clashes with After 1. It puts Rhona at top window, but Angus is in the way."]
+  writer.click("Undo")
+  wait(1s)
+  expect read_walk(tab)[1..] == ["RM CI DK FA", "CI DK FA MR"] and step_marks(tab) == []
+}
+
+test "pencilling in is choosing and carrying the steps on show, even one that clashes" {
+  (tab, by_hand) = (open_tab(wedding), open_tab(wedding, browser: "elsewhere"))
+  begin_walk(tab, "backward", "Finish")
+  walk(tab, ["Half star", "Strip the willow", "Cast off"])
+  for it in [tab, by_hand] { put(it, 3, 0, "Angus") }
+  tab.click("Pencil it in")
+  for (call, figure) in [(4, "Half star"), (3, "Strip the willow")] {
+    choose(by_hand, call, figure)
+    carry(by_hand, call, "backward")
+  }
+
+  expect tab.stored(:local, "lost-card") == by_hand.stored(:local, "lost-card")
+  expect read_column(tab, 3) == "DK FA MR CI" and standings(tab) == standings(by_hand)
+}
+
+test "a tab that missed another's work writes nothing, and keeps its walk-through" {
+  other = open_tab(wedding, browser: "elsewhere")
+  put(other, 2, 0, "Isla")
+  tab = open_tab(wedding)
+  begin_walk(tab, "forward", "Start")
+  walk(tab, ["Cast off"])
+  tab.store(:local, "lost-card", other.stored(:local, "lost-card"), is_heard: false)
+  tab.click(each("Pencil it in", "Cross it out: Cast off"))
+  expect tab.stored(:local, "lost-card") == other.stored(:local, "lost-card")
+  expect read_column(tab, 2) == "I. .. .. .." and read_walk(tab).size == 2
 }
