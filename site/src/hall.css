@@ -23,12 +23,14 @@ button { background: var(--gold); color: var(--ink) }
 text { font: 700 12px var(--font-heading); text-anchor: middle }
 .initial { fill: white; font-size: 11px }
 .name { fill: #3a220f; font-size: 14px; transition: opacity 0.4s }
+.banner rect { fill: var(--paper); stroke: var(--ink); stroke-dasharray: 6 4 }
+.banner text { fill: var(--ink); font-size: 18px; font-style: italic }
 .leg, .arms { fill: none; stroke-width: 3.5; stroke-linecap: round; stroke-linejoin: round }
 .leg { stroke: #3a2a20 }
 .arms { transform-origin: 0 -31px; transition: scale 0.3s }
 
 .dancing { --playing: running }
-.dancing .name { opacity: 0 }
+.dancing .name, .walking .name { opacity: 0 }
 .dancing .arms { scale: 1 -1 }
 
 @media (prefers-reduced-motion: no-preference) {

@@ -6,27 +6,53 @@ import ./game
 import ./performance { Pose }
 import ./places { Dancer }
 import ./portraits { Face }
+import ./rehearsal
 import ./scenery { Scenery }
 import ./stretches { join_up }
+import ./walking
 import ./words
 
-live caption = if performance.is_dancing {
+live caption = if rehearsal.has_floor {
+  "Walk-through"
+} else if performance.is_dancing {
   "{performance.column + 1}. {game.puzzle.card[performance.column].title}!"
 } else {
   words.column_title(game.clues.call_count, performance.column)
 }
 
+live poses = if rehearsal.has_floor { rehearsal.poses } else { performance.poses }
+
 pub view Hall() {
-  <section id="hall" class.dancing={performance.is_dancing} aria-label="The dance floor">
+  <section
+    id="hall"
+    class.dancing={performance.is_dancing}
+    class.walking={rehearsal.is_moving}
+    aria-label="The dance floor"
+  >
     <svg viewBox="0 0 400 320" role="img" aria-label="The dancers in two lines, below the band">
       <Scenery/>
-      for pose in performance.poses { <OnFloor pose={pose}/> }
+      if rehearsal.has_floor { <Banner/> }
+      for pose in @poses { <OnFloor pose={pose}/> }
     </svg>
     <footer>
       <strong class="caption" role="status">{@caption}</strong>
       <Controls/>
     </footer>
   </section>
+}
+
+// The band is hidden behind this, since nobody should take a walk-through for the dance itself.
+view Banner() {
+  live label: Text = match walking.shown.last() {
+    none => "Walk-through"
+    some(step) if step.trial.direction == :backward => "Walk-through: {step.figure.title}, backward"
+    some(step) => "Walk-through: {step.figure.title}"
+  }
+
+  <g class="banner">
+    <rect x="20" y="16" width="360" height="52" rx="5"/>
+    <text x="200" y="48">{@label}</text>
+  </g>
 }
 
 view Controls() {

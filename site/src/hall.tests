@@ -1,15 +1,17 @@
 import test_tabs { BrowserTab, css, open_tab, wait }
 
 import ./cast { Person }
-import ./helpers { carry, choose }
+import ./helpers { begin_walk, carry, choose, put, walk }
 
 with test_tabs
 
 // Reads the drawing as the grid is read. A dot is a place where nobody is standing.
 fn read_floor(tab: BrowserTab, heights: List<Int> = [152, 224, 296]) -> Text {
-  spots = Person.all[..heights.size * 2].map(
-    it => tab.attribute(css("#dancer-{it.name}"), "transform") else ""
-  )
+  spots = Person.all[..heights.size * 2].map(it => {
+    dancer = css("#dancer-{it.name}")
+    if tab.count(dancer) == 0 { "" } else { tab.attribute(dancer, "transform") else "" }
+  })
+
   rows = heights.map(y => {
     [134, 266]
       .map(x => spots.find("translate({x}.0 {y}.0)").map(it => initial_of(it)) else ".")
@@ -96,4 +98,54 @@ test "each end's stretch has its own button, and the unproved calls between them
   tab.click("Figure 4: Half reel")
   tab.click("Cross out Long corners")
   expect tab.texts(css(".controls button")) == ["Dance figure 1", "Dance figure 4"]
+}
+
+test "the dancers walk each step of a walk-through, which is labelled as one" {
+  tab = open_hall()
+  begin_walk(tab, "forward", "Start")
+  walk(tab, ["Long corners"])
+  expect tab.texts(css(".caption, .banner")) == ["Walk-through: Long corners", "Walk-through"]
+  expect read_floor(tab) == "AM CI DK"
+  wait(1200ms)
+  expect read_floor(tab) == ".M CI D."
+  wait(2s)
+  expect read_floor(tab) == "KM CI DA"
+  tab.click("Take it back")
+  expect read_floor(tab) == "AM CI DK"
+  tab.click("Close the walk-through")
+  expect tab.texts(css(".caption, .banner")) == ["Start"]
+}
+
+test "a walk backward has only the pencilled dancers, who are joined as they arrive" {
+  tab = open_hall()
+  put(tab, 3, 4, "Morag")
+  put(tab, 2, 5, "Angus")
+  begin_walk(tab, "backward", "After 3")
+  expect read_floor(tab) == ".. .. M." and tab.count(css("#hall .body")) == 1
+  walk(tab, ["Strip the willow"])
+  expect tab.texts(css(".banner")) == ["Walk-through: Strip the willow, backward"]
+  expect read_floor(tab) == ".. .. M." and tab.count(css("#hall .body")) == 1
+  wait(3s)
+  expect read_floor(tab) == ".M .. .A" and tab.count(css("#hall .body")) == 2
+}
+
+test "a proved figure and a walk-through take turns on the floor" {
+  tab = open_hall()
+  choose(tab, 0, "Long corners")
+  carry(tab, 0, "forward")
+  begin_walk(tab, "backward", "Finish")
+  expect read_floor(tab) == "CI DA MK"
+  tab.click("Dance figure 1")
+  expect tab.texts(css(".caption, .banner")) == ["1. Long corners!"]
+  walk(tab, ["Half reel"])
+  wait(3s)
+  expect tab.texts(css(".caption")) == ["Walk-through"] and read_floor(tab) == "MK DA CI"
+}
+
+test "someone who asks for less motion sees each step at once" {
+  tab = open_hall()
+  tab.set_reduced_motion(true)
+  begin_walk(tab, "forward", "Start")
+  walk(tab, ["Long corners"])
+  expect read_floor(tab) == "KM CI DA"
 }

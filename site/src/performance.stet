@@ -21,6 +21,7 @@ fn Performance.is_proved(self) -> Bool {
 }
 
 live current = if @latest?.is_proved() == true { @latest } else { none }
+pub live has_floor = @current is not none
 pub live time = @current?.time else 0.0
 
 // This is the column that the dancers are in, or have just left.
@@ -29,19 +30,24 @@ pub live is_dancing = @column < (@current?.stretch.to else 0)
 
 pub data Pose { key dancer: Dancer, point: Point }
 
-// The poses run from the back of the hall to the front, which is the order to draw them in.
-pub live poses = {
-  var all = List.filled_by(game.couples * 2, dancer => Pose { dancer, point: point_for(dancer) })
+pub live poses = back_to_front(List.filled_by(game.couples * 2, dancer => Pose { dancer, point: point_for(dancer) }))
+
+// This is the order to draw them in.
+pub fn back_to_front(take all: List<Pose>) -> List<Pose> {
   all.sort_with((a, b) => a.point.y < b.point.y)
   all
+}
+
+// Returns how far along their routes the dancers are, when a share of a figure's time has gone.
+pub fn eased(share: F64) -> F64 {
+  moving = max(share - pause, 0.0) / (1.0 - pause)
+  moving * moving * (3.0 - 2.0 * moving)
 }
 
 fn point_for(dancer: Dancer) -> Point {
   place = game.puzzle.lineups[@column].place_of(dancer) else panic("a true lineup has everyone")
   if not @is_dancing { return point_of(place) }
-  share = max(@time - F64(@column) - pause, 0.0) / (1.0 - pause)
-  eased = share * share * (3.0 - 2.0 * share)
-  route(game.puzzle.card[@column], game.couples, place).at(eased)
+  route(game.puzzle.card[@column], game.couples, place).at(eased(@time - F64(@column)))
 }
 
 pub fn start(stretch: Stretch) {

@@ -9,6 +9,7 @@ import ./game
 import ./lineup { Lineup }
 import ./places { Dancer }
 import ./portraits { Counter, Portrait }
+import ./rehearsal
 import ./steps { Step }
 import ./walking
 import ./walks { Failure, Walk, leaving }
@@ -33,23 +34,27 @@ pub view Footprints(column: Int) {
 
 fn open(walk: Walk) {
   walking.begin(walk)
+  rehearsal.walk_newest()
   Window.scroll_into_view("hall")
   keep_place(game.clues.repertoire[0])
 }
 
 fn add(figure: Figure) {
   walking.add(figure)
+  rehearsal.walk_newest()
   keep_place(figure)
 }
 
 fn take_back() {
   last = copy walking.shown.last() else return
   walking.take_back()
+  rehearsal.stand()
   keep_place(last.figure)
 }
 
 fn cross_out(figure: Figure) {
   walking.cross_out(figure)
+  rehearsal.stand()
   keep_place(figure)
 }
 

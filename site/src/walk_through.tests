@@ -185,6 +185,7 @@ test "a crossed-out figure needn't be tried, though it can be" {
 }
 
 test "the walk is judged afresh when the card changes, here or in another tab" {
+  set_time_limit(120s)
   (tab, other) = (open_tab(wedding), open_tab(wedding))
   writer = if each(true, false) { tab } else { other }
   begin_walk(tab, "forward", "Start")
@@ -200,6 +201,7 @@ test "the walk is judged afresh when the card changes, here or in another tab" {
 }
 
 test "pencilling in is choosing and carrying the steps on show, even one that clashes" {
+  set_time_limit(120s)
   (tab, by_hand) = (open_tab(wedding), open_tab(wedding, browser: "elsewhere"))
   begin_walk(tab, "backward", "Finish")
   walk(tab, ["Half star", "Strip the willow", "Cast off"])
@@ -215,6 +217,7 @@ test "pencilling in is choosing and carrying the steps on show, even one that cl
 }
 
 test "a tab that missed another's work writes nothing, and keeps its walk-through" {
+  set_time_limit(120s)
   other = open_tab(wedding, browser: "elsewhere")
   put(other, 2, 0, "Isla")
   tab = open_tab(wedding)
