@@ -4,6 +4,7 @@ import icons { Icon }
 import ./advice
 import ./encouragement { encouragement }
 import ./game
+import ./walk_through
 
 live proved_count = game.proved.count(is_proved => is_proved)
 
@@ -25,7 +26,22 @@ view Speech() {
     <h2>{hint.nudge}</h2>
     if advice.is_explained {
       <ul>
-        for reason in hint.reasons { <li>{reason}</li> }
+        for index, reason in hint.reasons key index {
+          <li>
+            <span id="reason-{index}">{reason}</span>
+            if hint.walks.get(index) is some(walk) {
+              " "
+              <button
+                id="show-{index}"
+                class="link"
+                aria-describedby="reason-{index}"
+                on.click={walk_through.open(walk)}
+              >
+                "Show me"
+              </button>
+            }
+          </li>
+        }
       </ul>
     }
   } else if game.is_solved {

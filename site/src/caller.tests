@@ -1,6 +1,6 @@
 import test_tabs { BrowserTab, css, open_tab }
 
-import ./helpers { carry, choose, put, read_column, solve_first_dance }
+import ./helpers { carry, choose, failed_figures, put, read_column, read_walk, solve_first_dance }
 
 with test_tabs
 
@@ -107,4 +107,34 @@ test "with the longest kind of hint, whatever the keyboard reaches on the card i
   }
 
   expect tab.is_focused("Undo")
+}
+
+fn explain_hint(tab: BrowserTab, skipped: Int) {
+  for _ in 0..skipped {
+    for button in ["Hint", "Tell me more", "Pencil it in"] { tab.click(button) }
+  }
+
+  for button in ["Hint", "Tell me more"] { tab.click(button) }
+}
+
+test "only the reasons for ruling out a figure can be shown" {
+  tab = open_tab("/?evening=wedding&dance=5")
+  skipped = each(0, 3)
+  explain_hint(tab, skipped)
+  expect tab.count(css(".speech li")) == 1
+  expect tab.texts(css(".speech button")) == if skipped == 0 { [] } else { ["Show me"] }
+}
+
+test "Show me opens a reason's walk-through with its tries made, and leaves the card alone" {
+  tab = open_tab("/?evening=wedding&dance=5")
+  explain_hint(tab, 4)
+  saved = tab.stored(:local, "lost-card")
+  tab.click(css("#show-0"))
+  expect tab.texts(css("#walk h2")) == ["Walk-through backward from Finish"]
+  expect read_walk(tab) == ["RM AF CI KD", "MR FA IC DK"]
+  expect tab.texts(css(".step .mark")) == ["dead end"] and failed_figures(tab).size == 5
+  tab.click(css("#show-3"))
+  expect read_walk(tab) == ["RM AF CI KD", "DM AF CI KR"]
+  tab.click("Close the walk-through")
+  expect tab.is_focused(css("#show-3")) and tab.stored(:local, "lost-card") == saved
 }

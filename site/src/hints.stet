@@ -7,12 +7,15 @@ import ./objections { Clash, Objection, Trial }
 import ./places { Dancer }
 import ./puzzle { Puzzle }
 import ./sheet { Move, Sheet }
+import ./walks { Walk }
 import ./words { place_name }
 
 // A hint is given in stages: the nudge, then the reasons, and last the move.
 pub data Hint {
   nudge: Text,
   reasons: List<Text>,
+  // A “Try each call” hint has a walk-through for each of its reasons.
+  walks: List<Walk> = [],
   move: Move,
   // These are the parts of the card to look at.
   call: Int? = none,
@@ -122,6 +125,7 @@ fn explain(clues: Clues, sheet: Sheet, step: Deduction) -> Hint {
       nudge: "Try each call for figure {trial.call + 1}, working {heading(clues, trial)}."
         + (if step.looks_ahead() { " You’ll need to look one figure further." } else { "" }),
       reasons: objections.map(objection => why_not(sheet, trial, objection)),
+      walks: objections.map(objection => Walk.showing(clues, sheet, trial, objection)),
       move,
       call: trial.call,
       memories: memories_in(objections.flat_map(objection => objection.fault.clashes())),

@@ -138,11 +138,13 @@ fn Listener.hear(edit self, hint: Hint) {
     expect number_in(number) == walk.call() + 1 and hint.call == walk.call()
     struck = hint.reasons.map(reason => @hear_objection(hint, walk, reason))
     expect hint.move == :cross_out(walk.call(), struck)
+    @watch_walks(hint, walk, struck)
     looks_ahead = hint.reasons.any(reason => reason.contains("and then"))
     expect extra == if looks_ahead { " You’ll need to look one figure further." } else { "" }
     return
   }
 
+  expect hint.walks.is_empty()
   [reason] = hint.reasons else panic("there should be one reason")
   if gaps(hint.nudge, "What’s left for figure _?") is some([number]) {
     call = number_in(number) - 1
@@ -162,6 +164,20 @@ fn Listener.hear(edit self, hint: Hint) {
     @hear_only_place(hint, dancer_named(name), number_in(number), reason)
   } else {
     panic("not a hint: {hint.nudge}")
+  }
+}
+
+// Each reason's walk-through has to fail as the reason says, with nothing left for the player to
+// try.
+fn Listener.watch_walks(self, hint: Hint, walk: Walk, struck: [Figure]) {
+  expect hint.walks.size == hint.reasons.size
+  for index, shown in hint.walks {
+    [step] = shown.steps(@puzzle.clues, @sheet) else panic("there should be one step")
+    expect step.figure == struck[index]
+      and step.trial.from() == walk.from
+      and step.trial.to() == walk.to
+    expect shown.failure(@puzzle.clues, @sheet, [step.figure])
+      == if hint.reasons[index].contains("and then") { :dead_end } else { :clash }
   }
 }
 

@@ -2,6 +2,7 @@
 import icons { Icon }
 import widgets/menus
 
+import ./advice
 import ./cast { name_of }
 import ./diagrams { Diagram }
 import ./figures { Direction, Figure }
@@ -32,7 +33,7 @@ pub view Footprints(column: Int) {
   </menus.Menu>
 }
 
-fn open(walk: Walk) {
+pub fn open(walk: Walk) {
   walking.begin(walk)
   rehearsal.walk_newest()
   Window.scroll_into_view("hall")
@@ -66,9 +67,17 @@ fn keep_place(figure: Figure) {
   Window.scroll_into_view("walk-so-far")
 }
 
-fn close(column: Int) {
+// The focus goes back to the hint if it gives this walk as a reason, and otherwise to the column.
+fn close(walk: Walk) {
+  reason = advice.hint?.walks.find_where(it => it.begins_like(walk))
   walking.close()
-  Window.focus("walk-from-{column}")
+  Window.focus(
+    if advice.is_explained and reason is some(index) {
+      "show-{index}"
+    } else {
+      "walk-from-{walk.first.from()}"
+    }
+  )
 }
 
 fn pencil_in(column: Int) {
@@ -121,7 +130,7 @@ pub view WalkThrough() {
     <button
       class="close icon ghost small"
       aria-label="Close the walk-through"
-      on.click={close(from)}
+      on.click={close(walk)}
     >
       <Icon name={icons.x}/>
     </button>

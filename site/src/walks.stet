@@ -3,7 +3,7 @@
 // answer.
 import ./clues { Clues }
 import ./figures { Direction, Figure }
-import ./objections { Trial }
+import ./objections { Objection, Trial }
 import ./sheet { Move, Sheet }
 import ./steps { Step, take_step }
 
@@ -18,10 +18,27 @@ pub type Failure = clash | dead_end
 
 pub fn Walk.new(first: Trial) -> Walk { Walk { first } }
 
+// Returns a walk of a figure that's been ruled out, with the tries that rule it out already made.
+pub fn Walk.showing(clues: Clues, sheet: Sheet, first: Trial, objection: Objection) -> Walk {
+  figures: Path = [objection.figure]
+  var tried = Set.of([figures])
+  if objection.fault is :dead_end(_) {
+    for next in sheet.calls[first.next().call].options(clues.repertoire) {
+      tried.add([objection.figure, next])
+    }
+  }
+
+  Walk { first, figures, tried }
+}
+
 // Returns the first call of a walk from a column, or none if the card doesn't go on that way.
 pub fn leaving(sheet: Sheet, column: Int, direction: Direction) -> Trial? {
   call = if direction == :forward { column } else { column - 1 }
   if 0 <= call < sheet.calls.size { Trial { call, direction } } else { none }
+}
+
+pub fn Walk.begins_like(self, other: Walk) -> Bool {
+  @first == other.first and @figures.first() == other.figures.first()
 }
 
 // Judges the walk as far as its first clash.
