@@ -33,7 +33,7 @@ body {
 main { display: flex; flex-direction: column; gap: 0.75rem }
 
 @media (min-width: 1000px) {
-  main { display: grid; grid-template: "hall figures" auto "hall caller" 1fr "card card" auto / clamp(21rem, 46dvh, 27rem) minmax(0, 1fr) }
+  main { display: grid; grid-template: "hall figures" auto "hall caller" 1fr "card card" auto / clamp(21rem, 44dvh, 27rem) minmax(0, 1fr) }
 }
 
 h1, h2, h3 { font-family: var(--font-heading) }

@@ -10,6 +10,7 @@ var request: Request? = none
 live is_wanted = @request?.sheet == game.working
 pub live hint = if @is_wanted { hint_for(game.puzzle, game.working) } else { none }
 pub live is_explained = @request?.is_explained == true
+pub live is_lengthy = @is_explained and (@hint?.reasons.size else 0) > 2
 
 pub fn ask() { @request = Request { sheet: game.working } }
 

@@ -5,6 +5,8 @@ import ./advice
 import ./encouragement { encouragement }
 import ./game
 import ./walk_through
+import ./walking
+import ./walks { Walk }
 
 live proved_count = game.proved.count(is_proved => is_proved)
 
@@ -12,6 +14,8 @@ pub view Caller() {
   <section
     class="caller paper"
     class.hinting={advice.hint is not none}
+    class.lengthy={advice.is_lengthy}
+    class.crowded={walking.walk is not none}
     class.solved={game.is_solved}
     aria-label="The caller"
   >
@@ -35,7 +39,7 @@ view Speech() {
                 id="show-{index}"
                 class="link"
                 aria-describedby="reason-{index}"
-                on.click={walk_through.open(walk)}
+                on.click={show(index, walk)}
               >
                 "Show me"
               </button>
@@ -43,6 +47,10 @@ view Speech() {
           </li>
         }
       </ul>
+      <small class="more" aria-hidden="true">
+        "Scroll for more"<Icon name={icons.chevron_down}/>
+      </small>
+      <div class="last-line"></div>
     }
   } else if game.is_solved {
     <h2>"That’s my card! Take your partners for {game.dance.title()}."</h2>
@@ -85,6 +93,13 @@ fn reply() {
     some(hint) if advice.is_explained => game.play(hint.move)
     some(_) => advice.explain()
   }
+}
+
+// The hint has less room beside a walk-through, so the reason that's being shown is kept in sight.
+fn show(index: Int, walk: Walk) {
+  Window.scroll_into_view("reason-{index}")
+  Window.scroll_to("hall")
+  walk_through.open(walk)
 }
 
 view CallersPortrait() {

@@ -1,6 +1,9 @@
-import test_tabs { BrowserTab, css, open_tab }
+import test_tabs { BrowserTab, becomes_true, css, open_tab }
 
-import ./helpers { carry, choose, failed_figures, put, read_column, read_walk, solve_first_dance }
+import ./helpers {
+  carry, choose, failed_figures, is_in_sight, put, read_column, read_walk, solve_first_dance,
+}
+import ./programme
 
 with test_tabs
 
@@ -137,4 +140,63 @@ test "Show me opens a reason's walk-through with its tries made, and leaves the 
   expect read_walk(tab) == ["RM AF CI KD", "DM AF CI KR"]
   tab.click("Close the walk-through")
   expect tab.is_focused(css("#show-3")) and tab.stored(:local, "lost-card") == saved
+}
+
+fn bottom_of(tab: BrowserTab, selector: Str) -> F64 {
+  box = tab.bounding_box(css(selector))
+  box.y + box.height
+}
+
+fn says_it_scrolls(tab: BrowserTab) -> Bool {
+  bottom_of(tab, ".more") < bottom_of(tab, ".last-line") - 10.0
+    and bottom_of(tab, ".more") < bottom_of(tab, ".speech") + 1.0
+}
+
+fn shows_last_reason(tab: BrowserTab) -> Bool {
+  bottom_of(tab, ".speech li:last-child") < tab.bounding_box(css(".more")).y + 1.0
+}
+
+// These are the longest hint that a blank card leads to, the ticket's, and the one with the most
+// memories.
+fn open_long_hint(width: Int, height: Int) -> BrowserTab {
+  (dance, skipped) = each(("hogmanay&dance=1", 3), ("wedding&dance=5", 4), ("wedding&dance=6", 0))
+  tab = open_tab("/?evening={dance}")
+  tab.resize(width, height)
+  explain_hint(tab, skipped)
+  expect tab.count(css(".speech li")) >= 4
+  tab
+}
+
+test "at 1280 by 800, a long hint and its memories are in sight, with no band under the hall" {
+  set_time_limit(120s)
+  tab = open_long_hint(1280, 800)
+  expect is_in_sight(tab, ".scrap.hinted, .speech, .repertoire", 1280, 800)
+  expect shows_last_reason(tab) and not says_it_scrolls(tab)
+  floor = tab.bounding_box(css("#hall > svg"))
+  expect floor.height < floor.width * 0.81 and tab.bounding_box(css("#hall footer")).height < 48.0
+  expect (bottom_of(tab, "#hall") - bottom_of(tab, ".caller")).abs() < 1.0
+
+  tab.click(css("#show-3"))
+  expect is_in_sight(tab, ".scrap.hinted, #reason-3, #walk", 1280, 800)
+  expect bottom_of(tab, "#reason-3") < tab.bounding_box(css(".more")).y + 1.0
+}
+
+test "at 1280 by 800, every dance's memories are in sight" {
+  set_time_limit(120s)
+  tab = open_tab("/")
+  tab.resize(1280, 800)
+  for dance in programme.all_dances {
+    tab.visit("/?evening={dance.evening.name}&dance={dance.number}")
+    expect is_in_sight(tab, ".scrap", 1280, 800)
+  }
+}
+
+test "a phone shows all of a long hint, or else says that it scrolls" {
+  set_time_limit(120s)
+  tab = open_long_hint(390, 800)
+  expect shows_last_reason(tab) and not says_it_scrolls(tab)
+  tab.resize(360, 560)
+  expect says_it_scrolls(tab) and not shows_last_reason(tab)
+  tab.scroll_by(css(".speech"), 0.0, 500.0)
+  expect becomes_true(2s, () => shows_last_reason(tab) and not says_it_scrolls(tab))
 }

@@ -29,3 +29,10 @@ h2 { margin: 0; font-size: 1.45rem; font-style: italic }
   .moment { grid-template: "rows column" ". scraps" / auto calc(2 * var(--cell) + 2px) }
   .moment:not(:first-child) :global(.row-names) { display: none }
 }
+
+/* In a short window the card is packed tighter, to keep the memories in sight. */
+@media (min-width: 1000px) and (max-height: 899px) {
+  .lost-card { padding-top: 0.2rem }
+  header { margin-bottom: 0.3rem; padding-bottom: 0.1rem }
+  .timeline { --cell: clamp(34px, 2.9vw, 44px) }
+}

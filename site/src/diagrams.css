@@ -23,6 +23,12 @@ polyline { fill: none; stroke: #b5342a; stroke-width: 0.07; marker-end: url(#arr
 
 @media (min-width: 1000px) {
   article + article { border-left: 1px solid var(--rule) }
+  /* A long hint needs most of this list's room. */
+  .squeezed { padding-block: 0.35rem }
+  .squeezed article { display: flex; align-items: center; justify-content: center; padding-inline: 0.1rem; text-align: left }
+  .squeezed article .diagram { flex: 0 1 4rem; min-width: 0; height: 3.6rem }
+  .squeezed h3 { width: min-content; font-size: 0.85rem }
+  .squeezed p { display: none }
   /* A walk-through, which shows the figures too, takes this list's place. */
   .replaced { display: none }
 }

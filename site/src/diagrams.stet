@@ -1,4 +1,5 @@
 // The illustrated list of figures.
+import ./advice
 import ./figures { Figure }
 import ./game
 import ./places { Couples }
@@ -8,6 +9,7 @@ import ./walking
 pub view Repertoire() {
   <section
     class="repertoire paper"
+    class.squeezed={advice.is_lengthy}
     class.replaced={walking.walk is not none}
     aria-label="The figures"
   >

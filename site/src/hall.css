@@ -1,7 +1,7 @@
 #hall {
   grid-area: hall;
   display: grid;
-  grid-template-rows: auto 1fr;
+  grid-template-rows: 1fr auto;
   width: 100%;
   max-width: 30rem;
   margin-inline: auto;
@@ -11,7 +11,8 @@
   box-shadow: 0 4px 14px #0007;
   color: var(--paper);
 }
-svg { display: block; width: 100% }
+/* If what's beside the hall is taller, the floor is longer. */
+svg { display: block; width: 100%; height: 100% }
 
 footer { display: flex; align-items: center; justify-content: space-between; gap: 0.5rem; min-height: 2.7rem; padding: 0.3rem 0.7rem }
 .caption { flex: none; font: italic 700 1.1rem var(--font-heading) }

@@ -29,7 +29,12 @@ pub view Hall() {
     class.walking={rehearsal.is_moving}
     aria-label="The dance floor"
   >
-    <svg viewBox="0 0 400 320" role="img" aria-label="The dancers in two lines, below the band">
+    <svg
+      viewBox="0 0 400 320"
+      preserveAspectRatio="xMidYMin"
+      role="img"
+      aria-label="The dancers in two lines, below the band"
+    >
       <Scenery/>
       if rehearsal.has_floor { <Banner/> }
       for pose in @poses { <OnFloor pose={pose}/> }

@@ -82,6 +82,13 @@ pub fn solve_first_dance(tab: BrowserTab) {
   choose(tab, 3, "Half reel")
 }
 
+// Says whether every match is wholly inside the window. Scrolling is rounded to a pixel.
+pub fn is_in_sight(tab: BrowserTab, selector: Str, width: Int, height: Int) -> Bool {
+  tab.bounding_boxes(css(selector)).all(
+    it => it.x > -1.0 and it.y > -1.0 and it.x + it.width < F64(width + 1) and it.y + it.height < F64(height + 1)
+  )
+}
+
 // Turns any three numbers into a move that the page could make.
 pub fn some_move(clues: Clues, kind: Int, a: Int, b: Int) -> Move {
   (call, size) = (a % clues.call_count, clues.finish.size())

@@ -30,7 +30,10 @@ pub live is_dancing = @column < (@current?.stretch.to else 0)
 
 pub data Pose { key dancer: Dancer, point: Point }
 
-pub live poses = back_to_front(List.filled_by(game.couples * 2, dancer => Pose { dancer, point: point_for(dancer) }))
+pub live poses = back_to_front(List.filled_by(game.couples * 2, dancer => Pose {
+  dancer,
+  point: point_for(dancer),
+}))
 
 // This is the order to draw them in.
 pub fn back_to_front(take all: List<Pose>) -> List<Pose> {

@@ -15,16 +15,17 @@ var share = 1.0
 pub live has_floor = walking.walk is not none and not performance.has_floor
 pub live is_moving = @has_floor and @share < 1.0 and not walking.shown.is_empty()
 
-pub live poses: List<Pose> = match (walking.walk, walking.shown.last()) {
-  (_, some(step)) => if @is_moving { midway(step, eased(@share)) } else { standing(step.lineup) }
-  (some(walk), none) => standing(game.working.columns[walk.first.from()])
-  (none, none) => []
+pub live poses: List<Pose> = if walking.shown.last() is some(step) {
+  if @is_moving { midway(step, eased(@share)) } else { standing(step.lineup) }
+} else if walking.walk is some(walk) {
+  standing(game.working.columns[walk.first.from()])
+} else {
+  []
 }
 
 fn standing(lineup: Lineup) -> List<Pose> {
-  back_to_front(
-    lineup.placed().filter_map(dancer => Pose { dancer, point: point_of(try lineup.place_of(dancer)) })
-  )
+  back_to_front(lineup.placed()
+    .filter_map(dancer => Pose { dancer, point: point_of(try lineup.place_of(dancer)) }))
 }
 
 // Going backward, each dancer retraces the route that would have brought them to their place.

@@ -1,6 +1,9 @@
 // The hall itself: its floor, its stage, and the window and the door that the sides are named for.
 import ./cast { person }
 
+// The hall runs on below its usual picture, which is 320 high, for when that's stretched.
+const length = 640
+
 pub view Scenery() {
   <defs>
     <pattern id="boards" width="50" height="120" patternUnits="userSpaceOnUse">
@@ -8,20 +11,20 @@ pub view Scenery() {
       <path d="M0 0h25v70h-25zM25 30h25v60h-25z" fill="#d29e5c"/>
       <path d="M0 0v120M25 0v120M0 70h25M25 30h25" stroke="#b9854a"/>
     </pattern>
-    <radialGradient id="lamplight" r="0.75">
+    <radialGradient id="lamplight" gradientUnits="userSpaceOnUse" cx="200" cy="160" r="270">
       <stop offset="0.2" stop-color="#ffe9b0" stop-opacity="0.4"/>
       <stop offset="1" stop-color="#4a220c" stop-opacity="0.45"/>
     </radialGradient>
   </defs>
-  <rect width="400" height="320" fill="url(#boards)"/>
-  <rect width="400" height="320" fill="url(#lamplight)"/>
+  <rect width="400" height={length} fill="url(#boards)"/>
+  <rect width="400" height={length} fill="url(#lamplight)"/>
   <Walls/>
   <Stage/>
   <Band/>
 }
 
 view Walls() {
-  <path d="M0 0h14v320h-14zM386 0h14v320h-14z" fill="#4d2f1d"/>
+  <path d="M0 0h14v{length}h-14zM386 0h14v{length}h-14z" fill="#4d2f1d"/>
   <path d="M14 150l70 22v90l-70-22z" fill="#dcecff" opacity="0.25"/>
   <path d="M3 150h10v90h-10zM3 180h10M3 210h10" fill="#8fb9e3" stroke="#f8f1df" stroke-width="2"/>
   <path d="M386 160h14v70h-14l-48 22v-66z" fill="#ffdf8a" opacity="0.45"/>

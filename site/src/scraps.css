@@ -25,3 +25,15 @@ q { display: block; font: italic 0.92rem / 1.2 var(--font-heading) }
 @media (min-width: 1000px) {
   .scraps { width: min(13vw, 11rem); margin-top: 0.7rem; justify-self: center }
 }
+
+@media (min-width: 1000px) and (max-height: 899px) {
+  .scraps { gap: 0.5rem; margin-top: 0.55rem }
+  .scrap { padding: 0.2rem 0.45rem 0.3rem }
+  figcaption { margin: 0; line-height: 1.2 }
+  figcaption :global(.portrait) { width: 1.6rem; height: 1.6rem; margin-top: -0.55rem }
+  q { font-size: 0.85rem; line-height: 1.1 }
+
+  /* Only Wedding 6 has three in a column, and it has none in the column before. */
+  .scraps:has(.scrap:nth-child(3)) { grid-template-columns: 1fr 1fr; column-gap: 0.8rem; width: min(26vw, 22rem); translate: -16% }
+  .scrap:nth-child(3) { grid-column: 2 }
+}

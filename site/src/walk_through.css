@@ -64,6 +64,5 @@ q { font: italic 0.88rem / 1.1 var(--font-heading) }
     min-height: 0;
   }
   #walk-so-far { grid-template-columns: auto minmax(0, 1fr) }
-  .steps { width: calc(14 * var(--counter) + 5.5rem) }
   .figures { grid-template-columns: none; grid-auto-flow: column; grid-auto-columns: 1fr }
 }
