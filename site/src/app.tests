@@ -19,7 +19,7 @@ test "the page opens with the first and final lineups, and the memories between 
 test "the rules can be read and put away" {
   tab = open_tab("/")
   tab.click("How to play")
-  expect tab.is_visible("Trust the memories")
+  expect tab.is_visible("Trust the memories") and tab.is_visible("Walk it through first")
   tab.press("escape")
   expect not tab.is_visible("Trust the memories")
 }

@@ -60,6 +60,7 @@ view Speech() {
     <p>
       "There were {game.clues.call_count} calls, all from these figures, though I may have repeated"
       " some and skipped others. Pick a square to pencil in a dancer, or a dotted box to choose a call."
+      " The footprints let you walk figures through first."
     </p>
   } else {
     <h2>"{@proved_count} of {game.clues.call_count} calls proved"</h2>

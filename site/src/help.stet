@@ -24,6 +24,19 @@ pub view Help(on.close) {
         "They’re all true. Dancers are opposite when they’re in the same row. They hold hands with"
         " whoever is next to them in their own line, one row up or down."
       </dd>
+      <dt>"Walk it through first"</dt>
+      <dd>
+        "The footprints above a column begin a walk-through, forward or backward, with whoever is"
+        " pencilled there. Add figures one at a time, and watch the dancers walk them. A step clashes"
+        " if it goes against your card or a memory. One with no clash may still be wrong."
+      </dd>
+      <dt>"Find the dead ends"</dt>
+      <dd>
+        "A figure fails if it clashes, or if you’ve tried every figure that’s still open after it and"
+        " they all failed. “Cross it out” strikes a failed first figure off the card, and “Pencil it"
+        " in” writes the whole walk down. Until then the card is untouched, and a walk-through isn’t"
+        " saved. A hint’s “Show me” opens one for you."
+      </dd>
       <dt>"Prove it, and dance it"</dt>
       <dd>
         "A call is proved when it and the lineups on both sides are right, and the memories along"

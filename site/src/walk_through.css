@@ -37,12 +37,12 @@ p { margin: 0; font-size: 0.88rem; line-height: 1.25 }
 .memory { display: flex; align-items: center; gap: 0.4rem; padding: 0.1rem 0.4rem; border: 1px solid var(--bad); background: #fde9e3; font-size: 0.82rem; line-height: 1.1 }
 .memory :global(.portrait) { width: 1.4rem; height: 1.4rem }
 q { font: italic 0.88rem / 1.1 var(--font-heading) }
-.failures, .failure { display: flex; flex-wrap: wrap; align-items: center; gap: 0.2rem 0.6rem; font-size: 0.82rem }
-.failure { column-gap: 0.3rem }
+.failures, .failure { display: flex; flex-wrap: wrap; align-items: center; gap: 0.2rem 0.3rem; font-size: 0.82rem }
+.failure { column-gap: 0.3rem; padding-left: 0.35rem; border: 1px solid var(--rule); border-radius: var(--radius) }
 .failure button { min-height: 1.6rem; padding: 0 0.4rem; color: var(--bad) }
 
 .figures { grid-area: figures; align-self: end; display: grid; grid-template-columns: repeat(3, 1fr); gap: 0.25rem }
-.offer { display: flex; align-items: center; justify-content: start; gap: 0.1rem; height: 2.9rem; padding: 0 0.15rem; border: 1px solid #b5a27a; border-radius: 6px; background: #fffefa; text-align: left; white-space: normal }
+.offer { display: flex; align-items: center; justify-content: start; gap: 0.1rem; min-height: 2.9rem; padding: 0 0.15rem; border: 1px solid #b5a27a; border-radius: 6px; background: #fffefa; text-align: left; white-space: normal }
 .offer.failed { border-color: var(--bad); background: #fde3dc }
 .offer:hover:enabled { background: #fff3cf }
 .offer:disabled { opacity: 0.45 }

@@ -1,8 +1,8 @@
 import test_tabs { BrowserTab, css, open_tab, role, wait }
 
 import ./helpers {
-  begin_walk, carry, choose, failed_figures, put, read_column, read_places, read_walk, standings,
-  walk,
+  begin_walk, carry, choose, failed_figures, is_in_sight, put, read_column, read_places, read_walk,
+  standings, walk,
 }
 
 with test_tabs
@@ -227,4 +227,72 @@ test "a tab that missed another's work writes nothing, and keeps its walk-throug
   tab.click(each("Pencil it in", "Cross it out: Cast off"))
   expect tab.stored(:local, "lost-card") == other.stored(:local, "lost-card")
   expect read_column(tab, 2) == "I. .. .. .." and read_walk(tab).size == 2
+}
+
+fn tab_to(tab: BrowserTab, target: Str, key: Str = "tab") {
+  for _ in 0..12 {
+    if tab.is_focused(target) { return }
+    tab.press(key)
+  }
+
+  panic("the keyboard doesn't reach {target}")
+}
+
+fn has_tick(tab: BrowserTab) -> Bool {
+  (tab.stored(:local, "lost-card") else "").contains(`"was_solved":true`)
+}
+
+test "a whole dance is walked by keyboard alone, and gets its tick once it's pencilled in" {
+  set_time_limit(120s)
+  (width, height) = each((1280, 800), (390, 800))
+  tab = open_tab("/?evening=hogmanay&dance=2")
+  tab.set_frame_rate(4)
+  tab.resize(width, height)
+  tab_to(tab, css("#walk-from-0"))
+  for _ in 0..2 { tab.press("enter") }
+  for (figure, key) in [
+    ("Poussette", "tab"),
+    ("Under the arch", "shift+tab"),
+    ("Strip the willow", "shift+tab"),
+    ("Cast off", "shift+tab"),
+    ("Strip the willow", "tab"),
+    ("Half reel", "tab"),
+  ] {
+    tab_to(tab, "Walk {figure}", key: key)
+    tab.press("enter")
+    expect is_in_sight(tab, "#hall, .steps li, .outcome, :focus", width, height)
+  }
+
+  expect read_walk(tab)[6] == "IC AM KD FR" and step_marks(tab) == [] and not has_tick(tab)
+  expect not tab.overflows_horizontally(css("html, #walk"))
+  tab_to(tab, "Pencil it in")
+  tab.press("enter")
+  expect standings(tab) == List<Text>.filled(6, "proved") and has_tick(tab)
+  expect tab.texts(css(".caption")) == ["1. Poussette!"]
+    and is_in_sight(tab, "#hall", width, height)
+}
+
+test "the newest step and what it clashes with are in sight together" {
+  set_time_limit(120s)
+  (width, height) = each((360, 640), (740, 360), (1000, 700))
+  tab = open_tab("/?evening=hogmanay&dance=2")
+  tab.set_frame_rate(4)
+  tab.resize(width, height)
+  begin_walk(tab, "forward", "Start")
+  walk(tab, ["Cast off", "Strip the willow"])
+  expect is_in_sight(tab, ".step, .memory", width, height) and tab.count(css(".memory")) == 2
+  for _ in 0..2 { tab.click("Take it back") }
+  walk(tab, [
+    "Poussette", "Under the arch", "Strip the willow", "Cast off", "Strip the willow", "Half star",
+  ])
+  expect is_in_sight(tab, ".step, .in-the-way", width, height) and tab.count(css(".ringed")) == 8
+  expect not tab.overflows_horizontally(css("html, #walk"))
+}
+
+test "random clicking breaks nothing while a walk-through is open" {
+  set_time_limit(120s)
+  tab = open_tab(wedding)
+  tab.set_frame_rate(4)
+  begin_walk(tab, "backward", "After 3")
+  tab.run_random_steps(60)
 }
