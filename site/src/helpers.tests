@@ -85,7 +85,10 @@ pub fn solve_first_dance(tab: BrowserTab) {
 // Says whether every match is wholly inside the window. Scrolling is rounded to a pixel.
 pub fn is_in_sight(tab: BrowserTab, selector: Str, width: Int, height: Int) -> Bool {
   tab.bounding_boxes(css(selector)).all(
-    it => it.x > -1.0 and it.y > -1.0 and it.x + it.width < F64(width + 1) and it.y + it.height < F64(height + 1)
+    it => it.x > -1.0
+      and it.y > -1.0
+      and it.x + it.width < F64(width + 1)
+      and it.y + it.height < F64(height + 1)
   )
 }
 

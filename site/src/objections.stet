@@ -102,7 +102,7 @@ fn Trial.dead_end(self, clues: Clues, sheet: Sheet, start: Lineup) -> List<Clash
   clashes
 }
 
-spec fn Trial.starts_from(self, account: Account, start: Lineup) -> Bool {
+pub spec fn Trial.starts_from(self, account: Account, start: Lineup) -> Bool {
   account.lineups.get(@from()) is some(truth)
     and start.couples == truth.couples
     and start.is_part_of(truth)

@@ -1,4 +1,5 @@
 // One step of a walk-through: a figure is followed into the next column, and judged there.
+import ./accounts { Account, stay_true }
 import ./clues { Clues }
 import ./figures { Figure }
 import ./lineup { Lineup }
@@ -20,21 +21,83 @@ pub data Step {
 
 pub fn Step.clashes(self) -> Bool { not @in_the_way.is_empty() or not @broken.is_empty() }
 
+// This is the whole rule for a step. It speaks only of the step's own column, and its memories.
+pub spec fn Step.is_judged_by(self, clues: Clues, sheet: Sheet) -> Bool {
+  pencilled = sheet.columns.get(@trial.to()) else return false
+  arriving = @start.through(@figure, direction: @trial.direction)
+  is_blocked = any dancer in 0..8 { arriving.is_misfit(pencilled, dancer) }
+  (every dancer in 0..8 {
+    @in_the_way.has(dancer) == pencilled.is_misfit(arriving, dancer)
+      and @lineup.place_of(dancer)
+        == (arriving.place_of(dancer)
+          else if is_blocked { none } else { pencilled.place_of(dancer) })
+  })
+    and @in_the_way.is_empty() == not is_blocked
+    and every memory: Memory {
+      @broken.has(memory)
+        == (not is_blocked
+          and clues.memories.has(memory)
+          and memory.column == @trial.to()
+          and memory.verdict(@lineup) == false)
+    }
+}
+
 pub fn take_step(clues: Clues, sheet: Sheet, trial: Trial, start: Lineup, figure: Figure) -> Step {
+  claim result.trial == trial and result.figure == figure and result.start == start
+  claim if start.couples == sheet.columns[0].couples {
+    result.lineup.couples == start.couples and result.is_judged_by(clues, sheet)
+  }
+
+  // Dancers who are in their true places never clash in a true figure, and stay in true places.
+  claim every account: Account {
+    if trial.is_part_of(account, clues, sheet)
+        and trial.starts_from(account, start)
+        and figure == account.card[trial.call] {
+      not result.clashes() and trial.next().starts_from(account, result.lineup)
+    }
+  } by {
+    stay_true(account, trial.call, trial.direction, start)
+  }
+
   pencilled = sheet.columns[trial.to()]
   arriving = start.through(figure, direction: trial.direction)
-  in_the_way: List<Dancer> = pencilled.placed().filter(it => is_in_the_way(pencilled, arriving, it))
+  in_the_way = dancers_in_the_way(pencilled, arriving)
   if not in_the_way.is_empty() {
     return Step { trial, figure, start, lineup: arriving, in_the_way }
   }
 
   lineup = pencilled.overlaid(arriving)
-  broken = clues.memories.filter(it => it.column == trial.to() and it.verdict(lineup) == false)
-  Step { trial, figure, start, lineup, broken }
+  Step { trial, figure, start, lineup, broken: broken_by(clues, trial.to(), lineup) }
 }
 
-fn is_in_the_way(pencilled: Lineup, arriving: Lineup, dancer: Dancer) -> Bool {
-  place = pencilled.place_of(dancer) else return false
-  (arriving.place_of(dancer) else place) != place
-    or (arriving.dancer_at(place) else dancer) != dancer
+fn dancers_in_the_way(pencilled: Lineup, arriving: Lineup) -> List<Dancer> {
+  claim every dancer in 0..8 { result.has(dancer) == pencilled.is_misfit(arriving, dancer) }
+  claim result.is_empty() == not any dancer in 0..8 { arriving.is_misfit(pencilled, dancer) }
+  claim every whole: Lineup {
+    if pencilled.is_part_of(whole) and arriving.is_part_of(whole) { result.is_empty() }
+  }
+
+  var found = List<Dancer>()
+  for dancer in 0..pencilled.size() {
+    place = pencilled.place_of(dancer) else continue
+    is_elsewhere = (arriving.place_of(dancer) else place) != place
+    if is_elsewhere or (arriving.dancer_at(place) else dancer) != dancer { found.push(dancer) }
+  }
+
+  found
+}
+
+fn broken_by(clues: Clues, column: Int, lineup: Lineup) -> List<Memory> {
+  claim every memory: Memory {
+    result.has(memory)
+      == (clues.memories.has(memory)
+        and memory.column == column
+        and memory.verdict(lineup) == false)
+  }
+
+  claim every whole: Lineup {
+    if lineup.is_part_of(whole) and clues.is_remembered(column, whole) { result.is_empty() }
+  }
+
+  clues.memories.filter(memory => memory.column == column and memory.verdict(lineup) == false)
 }

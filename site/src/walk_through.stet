@@ -33,7 +33,10 @@ pub view Footprints(column: Int) {
   </menus.Menu>
 }
 
+// Every mark and tick is kept in storage, which walking never writes to.
 pub fn open(walk: Walk) {
+  claim never uses Storage.set
+
   walking.begin(walk)
   rehearsal.walk_newest()
   Window.scroll_into_view("hall")
@@ -41,12 +44,16 @@ pub fn open(walk: Walk) {
 }
 
 fn add(figure: Figure) {
+  claim never uses Storage.set
+
   walking.add(figure)
   rehearsal.walk_newest()
   keep_place(figure)
 }
 
 fn take_back() {
+  claim never uses Storage.set
+
   last = copy walking.shown.last() else return
   walking.take_back()
   rehearsal.stand()
@@ -69,6 +76,8 @@ fn keep_place(figure: Figure) {
 
 // The focus goes back to the hint if it gives this walk as a reason, and otherwise to the column.
 fn close(walk: Walk) {
+  claim never uses Storage.set
+
   reason = advice.hint?.walks.find_where(it => it.begins_like(walk))
   walking.close()
   Window.focus(

@@ -1,6 +1,7 @@
 // A walk-through tries figures one after another, without writing them down. It holds only what the
 // player has tried, and is judged by the clues and the sheet that it's given. It never sees the
 // answer.
+import ./accounts { Account }
 import ./clues { Clues }
 import ./figures { Direction, Figure }
 import ./objections { Objection, Trial }
@@ -41,10 +42,58 @@ pub fn Walk.begins_like(self, other: Walk) -> Bool {
   @first == other.first and @figures.first() == other.figures.first()
 }
 
+spec fn Walk.call_at(self, depth: Int) -> Int {
+  if @first.direction == :forward { @first.call + depth } else { @first.call - depth }
+}
+
+// Says whether an account could be the true one, with no mistake on the sheet, and has a path's
+// figures.
+spec fn Walk.is_true_in(
+  self,
+  account: Account,
+  clues: Clues,
+  sheet: Sheet,
+  path: [Figure],
+) -> Bool {
+  account.is_possible(clues)
+    and account.agrees_with(sheet)
+    and every depth, figure in path { account.card.get(@call_at(depth)) == figure }
+}
+
 // Judges the walk as far as its first clash.
 pub fn Walk.steps(self, clues: Clues, sheet: Sheet) -> List<Step> {
+  // Each step takes the next figure through the next call, from where the last one left off.
+  claim result.size <= @figures.size and every depth, step in result {
+    step.figure == @figures[depth]
+      and step.trial == Trial { call: @call_at(depth), direction: @first.direction }
+      and step.start
+        == (if depth == 0 { sheet.columns[@first.from()] } else { result[depth - 1].lineup })
+      and step.is_judged_by(clues, sheet)
+  }
+
+  // The walk stops at its first clash, and nowhere else.
+  claim every depth, step in result { depth == result.size - 1 or not step.clashes() }
+  claim result.size == @figures.size or result.last()?.clashes() == true
+
+  // On a sheet with no mistake, a walk of the true figures never clashes.
+  claim every account: Account {
+    if @is_true_in(account, clues, sheet, @figures) {
+      every step in result {
+        not step.clashes() and step.trial.next().starts_from(account, step.lineup)
+      }
+    }
+  }
+
   var steps = List<Step>(), trial = @first, start = sheet.columns[@first.from()]
-  for figure in @figures {
+  for depth, figure in @figures {
+    invariant steps.size == depth and start.couples == sheet.columns[0].couples
+    invariant trial == Trial { call: @call_at(depth), direction: @first.direction }
+    invariant start
+      == if depth == 0 { sheet.columns[@first.from()] } else { steps[depth - 1].lineup }
+    invariant every account: Account {
+      if @is_true_in(account, clues, sheet, @figures) { trial.starts_from(account, start) }
+    }
+
     step = take_step(clues, sheet, trial, start, figure)
     steps.push(step)
     if step.clashes() { break }
@@ -78,6 +127,13 @@ pub fn Walk.rewind(edit self) { @figures.clear() }
 
 // Returns the moves that pencil in the steps on show.
 pub fn Walk.moves(self, clues: Clues, sheet: Sheet) -> List<Move> {
+  claim if @steps(clues, sheet) returns shown {
+    result.size == 2 * shown.size and every depth, step in shown {
+      result[2 * depth] == :choose(step.trial.call, step.figure)
+        and result[2 * depth + 1] == :carry(step.trial.call, step.trial.direction)
+    }
+  }
+
   @steps(clues, sheet).flat_map(it => [
     Move.choose(it.trial.call, it.figure),
     :carry(it.trial.call, it.trial.direction),
@@ -87,6 +143,13 @@ pub fn Walk.moves(self, clues: Clues, sheet: Sheet) -> List<Move> {
 // Returns the failed first figures that are still to be crossed out. Once a walk is under way, only
 // its own is offered.
 pub fn Walk.to_cross_out(self, clues: Clues, sheet: Sheet) -> List<Figure> {
+  // On a sheet with no mistake, the true figure is never offered.
+  claim every account: Account {
+    if account.is_possible(clues) and account.agrees_with(sheet) {
+      every figure in result { account.card.get(@first.call) != figure }
+    }
+  }
+
   clues.repertoire.filter(
     it => (@figures.first() else it) == it
       and not sheet.calls[@first.call].crossed_out.has(it)
@@ -96,6 +159,14 @@ pub fn Walk.to_cross_out(self, clues: Clues, sheet: Sheet) -> List<Figure> {
 
 // Says how the last figure of a path has failed. Returns none unless it was tried, and has.
 pub fn Walk.failure(self, clues: Clues, sheet: Sheet, path: Path) -> Failure? {
+  // No figure is tried for the player.
+  claim result is none or @tried.has(path)
+
+  // On a sheet with no mistake, a walk of the true figures never fails, whatever else was tried.
+  claim every account: Account {
+    if @is_true_in(account, clues, sheet, path) { result is none }
+  }
+
   steps = Walk { first: @first, figures: path }.steps(clues, sheet)
   last = try steps.last()
   if steps.size < path.size { return none }
@@ -103,10 +174,35 @@ pub fn Walk.failure(self, clues: Clues, sheet: Sheet, path: Path) -> Failure? {
 }
 
 fn Walk.failure_of(self, clues: Clues, sheet: Sheet, path: Path, step: Step) -> Failure? {
+  claim result is none or @tried.has(path)
+  claim every account: Account {
+    if account.is_possible(clues)
+        and account.agrees_with(sheet)
+        and not step.clashes()
+        and step.trial.next().starts_from(account, step.lineup) {
+      result is none
+    }
+  }
+
   if not @tried.has(path) { return none }
   if step.clashes() { return :clash }
   next = try leaving(sheet, step.trial.to(), step.trial.direction)
-  for figure in sheet.calls[next.call].options(clues.repertoire) {
+  open = sheet.calls[next.call].options(clues.repertoire)
+  prove every account: Account {
+    if account.is_possible(clues) and account.agrees_with(sheet) {
+      open.has(account.card[next.call]) and next.is_part_of(account, clues, sheet)
+    }
+  }
+
+  for done, figure in open {
+    invariant every account: Account {
+      if account.is_possible(clues)
+          and account.agrees_with(sheet)
+          and next.starts_from(account, step.lineup) {
+        not open[..done].has(account.card[next.call])
+      }
+    }
+
     onward = take_step(clues, sheet, next, step.lineup, figure)
     if @failure_of(clues, sheet, copy path + [figure], onward) is none { return none }
   }
