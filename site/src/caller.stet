@@ -10,6 +10,14 @@ import ./walks { Walk }
 
 live proved_count = game.proved.count(is_proved => is_proved)
 
+// Beside the hall, a walk-through and a hint's reasons need the masthead's room too, or they would
+// push the memories out of sight.
+task make_room {
+  run while advice.is_explained and walking.walk is not none
+
+  if Window.matches_media("(min-width: 1000px)") { Window.scroll_to("hall") }
+}
+
 pub view Caller() {
   <section
     class="caller paper"
@@ -99,7 +107,6 @@ fn reply() {
 // The hint has less room beside a walk-through, so the reason that's being shown is kept in sight.
 fn show(index: Int, walk: Walk) {
   Window.scroll_into_view("reason-{index}")
-  Window.scroll_to("hall")
   walk_through.open(walk)
 }
 

@@ -181,6 +181,15 @@ test "at 1280 by 800, a long hint and its memories are in sight, with no band un
   expect bottom_of(tab, "#reason-3") < tab.bounding_box(css(".more")).y + 1.0
 }
 
+test "at 1280 by 800, a long hint's memories are in sight beside a walk-through of one's own" {
+  set_time_limit(120s)
+  tab = open_tab("/?evening=wedding&dance=6")
+  tab.resize(1280, 800)
+  helpers.begin_walk(tab, "forward", "Start")
+  explain_hint(tab, 0)
+  expect is_in_sight(tab, ".scrap.hinted, .speech, #walk", 1280, 800) and says_it_scrolls(tab)
+}
+
 test "at 1280 by 800, every dance's memories are in sight" {
   set_time_limit(120s)
   tab = open_tab("/")
