@@ -19,12 +19,12 @@ It's written in Stet, whose pages are experimental, and it has been tried only i
 
 ## Walk-throughs
 
-- **Walking.** The footprints above a column begin a walk-through there, forward or backward, with whoever is pencilled in it. Gaps stay gaps. Add any of the dance's figures, even a crossed-out one, as far as the card's end, or take the last one back. Each step shows its lineup, and the dancers walk it on the floor.
+- **Walking.** The footprints above a column begin a walk-through there, forward or backward, with whoever is pencilled in it. Gaps stay gaps. Add any of the dance's figures, even a crossed-out one, as far as the card's end, or take the last one back. Each step shows its lineup, and the dancers walk it on the floor, without music. A proved stretch can still be danced, and has the floor until the walk's next move.
 - **Clashes.** A step clashes if it puts a dancer where that column has someone else, or if the column has that dancer elsewhere. Otherwise the column's dancers fill their gaps and walk on with the rest, and the step clashes if it then breaks a memory of that column. The page says who is in the way, or shows every broken memory. Nothing can be added after a clash, and a step with no clash is never called right or proved.
 - **Dead ends.** A figure that you've tried is marked as failed if it clashes, or if every figure still open for the next call has been tried after it and failed. Open means the chosen figure, or else all that aren't crossed out. So if they're all crossed out, any figure before them is a dead end.
 - **Back to the card.** "Pencil it in" chooses and carries each step on show, even one that clashes, and ends the walk-through. "Cross it out" is offered for a first figure that has failed and isn't crossed out yet. It goes back to where the walk began, and keeps your tries. Each is one step for Undo.
 - **As the card changes,** the walk and its failures are judged afresh, and the walk stops at its first clash. The steps after it come back if the clash goes, unless you've taken a step back since.
-- **It isn't saved.** Closing it, beginning another, changing dance or reloading ends it.
+- **It isn't saved.** Closing it, beginning another (by "Show me" too), changing dance or reloading ends it.
 - **"Show me",** beside each reason in a "Try each call" hint, opens that walk-through with its tries already made.
 
 Three things must always hold. Walking changes no mark, proved call or tick until you pencil in or cross out. A walk-through goes only by the clues and your card, never the answer. On a card with no mistake, a walk of the true figures never fails.
@@ -53,6 +53,10 @@ The brief leaves three things open, and they're settled like this. A figure may 
 - A lucky try gives nothing away: two sheets with the same crossings out, in any order, and the same calls worked out, have the same calls counted, whichever figures they chose. A hint does show whether a guess is wrong, as it's meant to.
 - A wholly right sheet always counts. So does a right call at either end of the card or next to a proved one, once each rival is crossed out or, followed from there, leads straight into a memory or the wrong start or finish. That supposes that the figure is on offer only once.
 - The stretches on offer hold only proved calls, and every proved call is in one. They're in order, never overlap, and each is as long as it can be.
+- Each step of a walk-through has just the lineup, the dancers in the way and the broken memories that the rule above gives it, from the clues and the card alone. A walk stops at its first clash, and nowhere else.
+- On a card with no mistake, a walk of the true figures never clashes or fails, whatever else was tried, and the true figure is never offered for crossing out. No figure is marked as failed unless it's among the walk's tries.
+- The moves behind a walk's "Pencil it in" are to choose and carry each step on show, in turn.
+- Opening a walk-through, adding a figure, taking one back and closing it never write to storage, where every mark and tick is kept.
 - Saving a dance leaves the others' sheets alone, and never takes a tick away. It's refused exactly when the saved sheet isn't the one that the player was looking at. Whatever was saved, the sheet that's loaded has its puzzle's size and given lineups, and chooses only that puzzle's figures.
 
 The proofs stop at the rules. That the page hands them the right puzzle and sheet, and shows what they answer, is only tested. They also say nothing about a call that panics or never ends.
@@ -67,9 +71,12 @@ The proofs stop at the rules. That the page hands them the right puzzle and shee
 - What the caller advises between hints can be done, and crossing out a right call's rivals when told to proves it.
 - The reasoner solves every Kitchen dance one figure at a time. It can't do that for any dance of the Wedding or Hogmanay, or for nine of the Village Hall's twelve.
 - The search for a call's rivals ends, and agrees with a slow model that lists every way through the worked-out calls, in all 48 dances. Its speed was measured by hand.
+- Which tries are kept, which of them are dead ends, which are offered for crossing out, and when a figure can be added. These agree with a plain model, in drawn sessions in which the card changes too. In all 48 dances, trying every path from either end leaves only the true figure.
+- Each "Show me" opens a walk that fails as its reason says. "Pencil it in" and "Cross it out" are each one step for Undo.
 - Undo and Redo agree with a model, in sessions with two dances and three tabs.
-- A hint doesn't cover the part of the card that has the focus.
-- All that's drawn, said and saved: the grid, the diagrams, the dance floor, addresses, and that every mark comes back from storage. No test listens to the music.
+- A hint doesn't cover the part of the card that has the focus. At 1280 by 800 every dance's memories are in sight, and so they are under three of the longest hints. At 390 by 800 those hints show whole, and with less room they say that they scroll.
+- A walk-through works by keyboard alone, and its newest step and its clash are in sight together, in windows from 360 to 1280 pixels wide.
+- All that's drawn, said and saved: the grid, the diagrams, the dance floor, the walk-through, addresses, and that every mark comes back from storage. No test listens to the music.
 
 ## The code
 
@@ -80,11 +87,12 @@ It's all in site/src.
 | The dance | places, figures, lineup, memories, routes |
 | Puzzles | clues, puzzle, setter, programme |
 | Solving | sheet, trail, objections, deductions, rivals, stretches, hints, encouragement, progress |
+| Walk-throughs | steps, walks |
 | What the claims speak of | accounts, doubts, proofs/ |
 | Names, words and the tune | cast, words, tune |
-| State | game, advice, performance |
-| Views | app, card, grid, call_slots, scraps, diagrams, caller, hall, scenery, portraits, chooser, help, music |
+| State | game, advice, performance, walking, rehearsal |
+| Views | app, card, grid, call_slots, scraps, diagrams, caller, walk_through, hall, scenery, portraits, chooser, help, music |
 
 Puzzles are made in the browser from fixed seeds. A change to the setter, the reasoner or the list of figures changes the dances, and sheets that people have saved will no longer match them. So pinned.tests compares them all with golden/dances.txt. If it fails, undo the change, and leave that file alone.
 
-It uses Stet's look, icons, dialog, menus, tooltips, shortcuts and extra/undo. It leaves extra/data_table's table and grid, since the card isn't rows of records: it's a chain of small floor plans with calls between them, which turns on its side on a phone. The arrow keys do use that package's `cells`. It leaves toasts too, since the caller's words have to stay while they're read.
+It uses Stet's look, icons, dialog, menus, tooltips, shortcuts and extra/undo. It leaves extra/data_table's table and grid, since the card isn't rows of records: it's a chain of small floor plans with calls between them, which turns on its side on a phone. The arrow keys do use that package's `cells`. It leaves toasts too, since the caller's words have to stay while they're read. A walk-through isn't in a dialog or a sheet, which would shut off the card, or in extra/panes, since it has nothing to resize. Its tries aren't in extra/tree_view, since only those from the point where the walk stands are shown.
