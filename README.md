@@ -74,7 +74,7 @@ The proofs stop at the rules. That the page hands them the right puzzle and shee
 - Which tries are kept, which of them are dead ends, which are offered for crossing out, and when a figure can be added. These agree with a plain model, in drawn sessions in which the card changes too. In all 48 dances, trying every path from either end leaves only the true figure.
 - Each "Show me" opens a walk that fails as its reason says. "Pencil it in" and "Cross it out" are each one step for Undo.
 - Undo and Redo agree with a model, in sessions with two dances and three tabs.
-- A hint doesn't cover the part of the card that has the focus. At 1280 by 800 every dance's memories are in sight, and so they are under three of the longest hints. At 390 by 800 those hints show whole, and with less room they say that they scroll.
+- A hint doesn't cover the part of the card that has the focus. At 1280 by 800 every dance's memories are in sight, and so they are under three long hints, one of them the longest that a blank card leads to. At 390 by 800 those hints show whole, and with less room they say that they scroll.
 - A walk-through works by keyboard alone, and its newest step and its clash are in sight together, in windows from 360 to 1280 pixels wide.
 - All that's drawn, said and saved: the grid, the diagrams, the dance floor, the walk-through, addresses, and that every mark comes back from storage. No test listens to the music.
 
