@@ -17,12 +17,18 @@ It's written in Stet, whose pages are experimental, and it has been tried only i
 - A hint says where to look, then why, and then offers to pencil it in. If there's a mistake on the card, it points that out first.
 - Each dance has its own address, and the browser keeps your work on it. It has its own Undo too, which lasts until the page is reloaded or another tab changes that dance. If a tab has missed what another did, its next move only brings it up to date.
 
+## The rivals that are left
+
+The caller speaks of the first call that's chosen and isn't proved. If it fits between two full lineups, and is at either end of the card or next to a proved call, he names its rivals: "Work on from it, or rule out Cross over and Half star." They come in the order of the dance's list of figures, and follow the card as it changes. He leaves out the chosen figure, those that you've crossed out for that call, and those that your working rules out, however many calls that takes.
+
+Two things must always hold. On a card with no mistake, crossing out the figures that he names proves the call, and none of them can be spared. Naming them changes no mark, proved call or tick.
+
 ## Walk-throughs
 
 - **Walking.** The footprints above a column begin a walk-through there, forward or backward, with whoever is pencilled in it. Gaps stay gaps. Add any of the dance's figures, even a crossed-out one, as far as the card's end, or take the last one back. Each step shows its lineup, and the dancers walk it on the floor, without music. A proved stretch can still be danced, and has the floor until the walk's next move.
 - **Clashes.** A step clashes if it puts a dancer where that column has someone else, or if the column has that dancer elsewhere. Otherwise the column's dancers fill their gaps and walk on with the rest, and the step clashes if it then breaks a memory of that column. The page says who is in the way, or shows every broken memory. Nothing can be added after a clash, and a step with no clash is never called right or proved.
 - **Dead ends.** A figure that you've tried is marked as failed if it clashes, or if every figure still open for the next call has been tried after it and failed. Open means the chosen figure, or else all that aren't crossed out. So if they're all crossed out, any figure before them is a dead end.
-- **Back to the card.** "Pencil it in" chooses and carries each step on show, even one that clashes, and ends the walk-through. "Cross it out" is offered for a first figure that has failed and isn't crossed out yet. It goes back to where the walk began, and keeps your tries. Each is one step for Undo.
+- **Back to the card.** "Pencil in the walk" chooses and carries each step on show, even one that clashes, and ends the walk-through. "Cross it out" is offered for a first figure that has failed and isn't crossed out yet. It goes back to where the walk began, and keeps your tries. Each is one step for Undo.
 - **As the card changes,** the walk and its failures are judged afresh, and the walk stops at its first clash. The steps after it come back if the clash goes, unless you've taken a step back since.
 - **It isn't saved.** Closing it, beginning another (by "Show me" too), changing dance or reloading ends it.
 - **"Show me",** beside each reason in a "Try each call" hint, opens that walk-through with its tries already made.
@@ -55,7 +61,7 @@ The brief leaves three things open, and they're settled like this. A figure may 
 - The stretches on offer hold only proved calls, and every proved call is in one. They're in order, never overlap, and each is as long as it can be.
 - Each step of a walk-through has just the lineup, the dancers in the way and the broken memories that the rule above gives it, from the clues and the card alone. A walk stops at its first clash, and nowhere else.
 - On a card with no mistake, a walk of the true figures never clashes or fails, whatever else was tried, and the true figure is never offered for crossing out. No figure is marked as failed unless it's among the walk's tries.
-- The moves behind a walk's "Pencil it in" are to choose and carry each step on show, in turn.
+- The moves behind a walk's "Pencil in the walk" are to choose and carry each step on show, in turn.
 - Opening a walk-through, adding a figure, taking one back and closing it never write to storage, where every mark and tick is kept.
 - Saving a dance leaves the others' sheets alone, and never takes a tick away. It's refused exactly when the saved sheet isn't the one that the player was looking at. Whatever was saved, the sheet that's loaded has its puzzle's size and given lineups, and chooses only that puzzle's figures.
 
@@ -72,7 +78,7 @@ The proofs stop at the rules. That the page hands them the right puzzle and shee
 - The reasoner solves every Kitchen dance one figure at a time. It can't do that for any dance of the Wedding or Hogmanay, or for nine of the Village Hall's twelve.
 - The search for a call's rivals ends, and agrees with a slow model that lists every way through the worked-out calls, in all 48 dances. Its speed was measured by hand.
 - Which tries are kept, which of them are dead ends, which are offered for crossing out, and when a figure can be added. These agree with a plain model, in drawn sessions in which the card changes too. In all 48 dances, trying every path from either end leaves only the true figure.
-- Each "Show me" opens a walk that fails as its reason says. "Pencil it in" and "Cross it out" are each one step for Undo.
+- Each "Show me" opens a walk that fails as its reason says. "Pencil in the walk" and "Cross it out" are each one step for Undo.
 - Undo and Redo agree with a model, in sessions with two dances and three tabs.
 - A hint doesn't cover the part of the card that has the focus. At 1280 by 800 every dance's memories are in sight, and so they are under three long hints, one of them the longest that a blank card leads to. At 390 by 800 those hints show whole, and with less room they say that they scroll.
 - A walk-through works by keyboard alone, and its newest step and its clash are in sight together, in windows from 360 to 1280 pixels wide.
