@@ -142,6 +142,16 @@ test "Show me opens a reason's walk-through with its tries made, and leaves the 
   expect tab.is_focused(css("#show-3")) and tab.stored(:local, "lost-card") == saved
 }
 
+test "after Show me, the hint's button crosses the figure out, and the walk-through's chooses it" {
+  tab = open_tab("/?evening=wedding&dance=5")
+  explain_hint(tab, 4)
+  tab.click(css("#show-0"))
+  (button, is_chosen) = each(("Pencil it in", false), ("Pencil in the walk", true))
+  tab.click(button)
+  expect tab.is_visible("Figure 5: Cross over") == is_chosen
+  expect tab.texts(css("#call-4 .option.crossed")).has("Cross") == not is_chosen
+}
+
 fn bottom_of(tab: BrowserTab, selector: Str) -> F64 {
   box = tab.bounding_box(css(selector))
   box.y + box.height

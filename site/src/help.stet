@@ -33,8 +33,8 @@ pub view Help(on.close) {
       <dt>"Find the dead ends"</dt>
       <dd>
         "A figure fails if it clashes, or if you’ve tried every figure that’s still open after it and"
-        " they all failed. “Cross it out” strikes a failed first figure off the card, and “Pencil it"
-        " in” writes the whole walk down. Until then the card is untouched, and a walk-through isn’t"
+        " they all failed. “Cross it out” strikes a failed first figure off the card, and “Pencil in"
+        " the walk” writes it all down. Until then the card is untouched, and a walk-through isn’t"
         " saved. A hint’s “Show me” opens one for you."
       </dd>
       <dt>"Prove it, and dance it"</dt>

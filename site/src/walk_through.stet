@@ -133,7 +133,7 @@ pub view WalkThrough() {
         "Take it back"
       </button>
       <button class="small" disabled={walking.shown.is_empty()} on.click={pencil_in(from)}>
-        <Icon name={icons.pencil}/>"Pencil it in"
+        <Icon name={icons.pencil}/>"Pencil in the walk"
       </button>
     </div>
     <button

@@ -52,7 +52,7 @@ test "a walk stops at a broken memory, and goes on once that's taken back" {
   expect tab.count(css(".controls button")) == 0 and tab.stored(:local, "lost-card") is none
   expect failed_figures(tab) == []
 
-  tab.click("Pencil it in")
+  tab.click("Pencil in the walk")
   expect tab.is_visible("3 of 5 calls proved") and read_column(tab, 3) == "DK FA MR CI"
   expect not is_open(tab) and tab.is_focused(css("#walk-from-0"))
   tab.click("Undo")
@@ -77,11 +77,27 @@ test "a walk with gaps says who is in the way, and ends with the card" {
     == "a gap and a gap, a gap and Rhona, Callum and a gap, a gap and a gap"
   walk(tab, ["Cross over"])
   expect outcome(tab) == [
-    "Cross over clashes with Finish. It puts Callum at third door, but Isla is in the way. So is Angus.",
+    "Cross over clashes with Finish. It puts Callum at third door, but Isla is in the way. Angus is in the way of another.",
   ]
   tab.click("Take it back")
   walk(tab, ["Half star"])
   expect outcome(tab) == ["Half star has no clash. The card goes no further."] and not can_add(tab)
+}
+
+test "nobody is said to be in their own way" {
+  set_time_limit(120s)
+  tab = open_tab("/?evening=hogmanay&dance=2")
+  begin_walk(tab, "forward", "Start")
+  walk(tab, [
+    "Poussette", "Under the arch", "Strip the willow", "Cast off", "Strip the willow", "Cast off",
+  ])
+  expect outcome(tab) == [
+    "Cast off clashes with Finish. It puts Callum at third door, but Dougal is in the way. Kirsty, Callum and Isla are in the way of others.",
+  ]
+  tab.click("Take it back")
+  walk(tab, ["Half reel"])
+  tab.click("Pencil in the walk")
+  expect standings(tab) == List<Text>.filled(6, "proved") and has_tick(tab)
 }
 
 test "a dancer who is pencilled somewhere else clashes, though their new place is free" {
@@ -206,7 +222,7 @@ test "pencilling in is choosing and carrying the steps on show, even one that cl
   begin_walk(tab, "backward", "Finish")
   walk(tab, ["Half star", "Strip the willow", "Cast off"])
   for it in [tab, by_hand] { put(it, 3, 0, "Angus") }
-  tab.click("Pencil it in")
+  tab.click("Pencil in the walk")
   for (call, figure) in [(4, "Half star"), (3, "Strip the willow")] {
     choose(by_hand, call, figure)
     carry(by_hand, call, "backward")
@@ -224,7 +240,7 @@ test "a tab that missed another's work writes nothing, and keeps its walk-throug
   begin_walk(tab, "forward", "Start")
   walk(tab, ["Cast off"])
   tab.store(:local, "lost-card", other.stored(:local, "lost-card"), is_heard: false)
-  tab.click(each("Pencil it in", "Cross it out: Cast off"))
+  tab.click(each("Pencil in the walk", "Cross it out: Cast off"))
   expect tab.stored(:local, "lost-card") == other.stored(:local, "lost-card")
   expect read_column(tab, 2) == "I. .. .. .." and read_walk(tab).size == 2
 }
@@ -265,7 +281,7 @@ test "a whole dance is walked by keyboard alone, and gets its tick once it's pen
 
   expect read_walk(tab)[6] == "IC AM KD FR" and step_marks(tab) == [] and not has_tick(tab)
   expect not tab.overflows_horizontally(css("html, #walk"))
-  tab_to(tab, "Pencil it in")
+  tab_to(tab, "Pencil in the walk")
   tab.press("enter")
   expect standings(tab) == List<Text>.filled(6, "proved") and has_tick(tab)
   expect tab.texts(css(".caption")) == ["1. Poussette!"]

@@ -37,7 +37,8 @@ pub fn collision(pencilled: Lineup, arriving: Lineup) -> Text {
   sentence = "It puts {name_of(dancer)} at {place}, but {obstacle(pencilled, arriving, dancer)}."
   if bumped.size < 2 { return sentence }
   others = bumped[1..].filter_map(it => blocker(pencilled, arriving, it)).map(name_of)
-  "{sentence} So {if others.size == 1 { "is" } else { "are" }} {list(others)}."
+  ending = if others.size == 1 { "is in the way of another" } else { "are in the way of others" }
+  "{sentence} {list(others)} {ending}."
 }
 
 fn blocker(pencilled: Lineup, arriving: Lineup, dancer: Dancer) -> Dancer? {
