@@ -53,6 +53,17 @@ pub fn unrivaled_calls(puzzle: Puzzle, evidence: [Evidence]) -> List<Bool> {
   )
 }
 
+// Says whether the evidence leaves a figure possible for a call, when the lineup on one side of that
+// call is beyond doubt. A rival then needs a false figure, so this crosses out all but the one.
+pub fn could_be_called(puzzle: Puzzle, evidence: [Evidence], call: Int, figure: Figure) -> Bool {
+  proved require evidence.size == puzzle.card.size and evidence.get(call)?.is_worked_out == true
+
+  if figure == puzzle.card[call] { return true }
+  var narrowed: List<Evidence> = copy evidence
+  narrowed[call].crossed_out += puzzle.clues.repertoire.filter(other => other != figure)
+  find_rival(puzzle, narrowed, call) is not none
+}
+
 // A call that isn't worked out rules nothing out, so only the run of worked-out calls around this
 // one has to be searched. That's quickest from a given lineup, if the run reaches one.
 fn find_rival(puzzle: Puzzle, evidence: [Evidence], call: Int) -> Account? {

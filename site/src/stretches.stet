@@ -8,7 +8,7 @@ import ./doubts {
 import ./figures { Figure }
 import ./objections { Trial }
 import ./puzzle { Puzzle }
-import ./rivals { Evidence, heeds, unrivaled_calls }
+import ./rivals { Evidence, could_be_called, heeds, unrivaled_calls }
 import ./sheet { Sheet }
 
 part proofs/stretches
@@ -162,6 +162,24 @@ pub proof fn luck_is_hidden(puzzle: Puzzle, a: Sheet, b: Sheet) {
       is_believable(account, puzzle, a) == is_believable(account, puzzle, b)
     }
   }
+}
+
+// Says whether a call is at either end of the card, or next to a proved one.
+pub fn is_joined(proved: [Bool], call: Int) -> Bool {
+  proved.get(call - 1) != false or proved.get(call + 1) != false
+}
+
+// Lists the figures that still stand between the player and proving a call that's joined.
+pub fn rivals_left(puzzle: Puzzle, sheet: Sheet, call: Int) -> List<Figure> {
+  require is_worked_out(puzzle.clues, sheet, call)
+
+  marks = sheet.calls[call]
+  evidence = evidence_on(puzzle.clues, sheet)
+  puzzle.clues.repertoire.filter(
+    it => it != marks.chosen
+      and not marks.crossed_out.has(it)
+      and could_be_called(puzzle, evidence, call, it)
+  )
 }
 
 // Joins proved calls that are next to each other.

@@ -42,8 +42,10 @@ test "a lucky guess isn't proved until its rival is crossed out" {
   puzzle = example([vague])
   var sheet = with_first_call(puzzle)
   expect proved_calls(puzzle, sheet) == [false, false, false]
+  expect rivals_left(puzzle, sheet, 0) == [:corners]
   sheet.apply(:cross_out(0, [:corners]))
   expect proved_calls(puzzle, sheet) == [true, false, false]
+  expect rivals_left(puzzle, sheet, 0) == []
 }
 
 test "crossing out the true figure doesn't prove its rival" {
@@ -199,7 +201,7 @@ fn pencil_in(edit sheet: Sheet, run: Stretch, way: Way) {
 }
 
 // Works out each run in any way that fits, right or not. A call should count just when all the ways
-// agree on it and its two lineups.
+// agree on it and its two lineups. Its rivals should be the other figures that those ways take.
 fn expect_as_model(edit rng: Rng, puzzle: Puzzle, runs: [Stretch], crossed_in_ten: Int) {
   var sheet = Sheet.blank(puzzle.clues)
   for call in 0..puzzle.card.size {
@@ -207,7 +209,7 @@ fn expect_as_model(edit rng: Rng, puzzle: Puzzle, runs: [Stretch], crossed_in_te
     sheet.apply(:cross_out(call, crossed))
   }
 
-  var expected = List.filled(puzzle.card.size, false)
+  var expected = List.filled(puzzle.card.size, false), rivals = Map<Int, List<Figure>>()
   for run in runs {
     ways = ways_through(puzzle, sheet, run)
     taken = ways[rng.below(ways.size)]
@@ -217,10 +219,16 @@ fn expect_as_model(edit rng: Rng, puzzle: Puzzle, runs: [Stretch], crossed_in_te
         it => it.figures[step] == figure
           and it.lineups[step..step + 2] == taken.lineups[step..step + 2]
       )
+      rivals[run.from + step] = puzzle.clues.repertoire
+        .filter(it => it != figure and not sheet.calls[run.from + step].crossed_out.has(it))
+        .filter(it => ways.any(way => way.figures[step] == it))
     }
   }
 
   expect proved_calls(puzzle, sheet) == expected
+  for call, figures in rivals {
+    if is_joined(expected, call) { expect rivals_left(puzzle, sheet, call) == figures }
+  }
 }
 
 fn is_in_middle(puzzle: Puzzle, run: Stretch) -> Bool { 0 < run.from and run.to < puzzle.card.size }
