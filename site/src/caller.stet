@@ -72,7 +72,7 @@ view Speech() {
     </p>
   } else {
     <h2>"{@proved_count} of {game.clues.call_count} calls proved"</h2>
-    <p>{encouragement(game.clues, game.working, game.proved)}</p>
+    <p>{encouragement(game.puzzle, game.working, game.proved)}</p>
   }
 }
 

@@ -53,7 +53,7 @@ test "the caller says what a call that fits still needs" {
   carry(tab, 1, "forward")
   expect speech(tab) == [
     "0 of 4 calls proved",
-    "Figure 1 fits so far, but it isn’t proved. Work on from it, or cross out its rivals.",
+    "Figure 1 fits so far, but it isn’t proved. Work on from it, or rule out Petronella.",
   ]
   tab.click("Figure 1: Under the arch")
   tab.click("Rub out")

@@ -1,7 +1,7 @@
 // Calls that take several worked-out figures to prove, as a player sees them on the page.
 import test_tabs { BrowserTab, css, open_tab, wait }
 
-import ./helpers { carry, choose, read_column, standings }
+import ./helpers { read_column, standings, work_out }
 
 with test_tabs
 
@@ -10,11 +10,6 @@ fn forward(evening: Str, number: Int, figures: List<Text>) -> BrowserTab {
   tab = open_tab("/?evening={evening}&dance={number}")
   for call, figure in figures { work_out(tab, call, figure, "forward") }
   tab
-}
-
-fn work_out(tab: BrowserTab, call: Int, figure: Str, direction: Str) {
-  choose(tab, call, figure)
-  carry(tab, call, direction)
 }
 
 // Returns the caller's count, the figures that are marked as proved, and the Dance buttons.

@@ -1,10 +1,12 @@
-// What the caller says between hints. It goes only by what the player can see.
+// What the caller says between hints. A lucky try hears just what an unlucky one would.
 import ./cast
-import ./clues { Clues }
-import ./sheet { Call, Sheet }
+import ./puzzle { Puzzle }
+import ./sheet { Sheet }
+import ./stretches { is_joined, rivals_left }
+import ./words
 
-pub fn encouragement(clues: Clues, sheet: Sheet, proved: [Bool]) -> Text {
-  if clues.memories.first_where(it => it.verdict(sheet.columns[it.column]) == false)
+pub fn encouragement(puzzle: Puzzle, sheet: Sheet, proved: [Bool]) -> Text {
+  if puzzle.clues.memories.first_where(it => it.verdict(sheet.columns[it.column]) == false)
       is some(memory) {
     return "That’s not how {cast.name_of(memory.teller)} remembers it after figure {memory.column}."
   }
@@ -18,7 +20,7 @@ pub fn encouragement(clues: Clues, sheet: Sheet, proved: [Bool]) -> Text {
   for call, marks in sheet.calls {
     if marks.chosen is none or proved[call] { continue }
     if sheet.columns[call].is_full() and sheet.columns[call + 1].is_full() {
-      return "Figure {call + 1} fits so far, but it isn’t proved. {way_to_prove(clues, marks, proved, call)}"
+      return "Figure {call + 1} fits so far, but it isn’t proved. {way_to_prove(puzzle, sheet, proved, call)}"
     }
 
     return "To prove figure {call + 1}, fill the lineups on both sides of it. Its arrows carry the dancers through."
@@ -28,15 +30,16 @@ pub fn encouragement(clues: Clues, sheet: Sheet, proved: [Bool]) -> Text {
 }
 
 // Crossing out a call's rivals is no use while the lineups on both sides of it are still guesses.
-fn way_to_prove(clues: Clues, marks: Call, proved: [Bool], call: Int) -> Text {
-  is_joined = proved.get(call - 1) != false or proved.get(call + 1) != false
-  if not is_joined {
+fn way_to_prove(puzzle: Puzzle, sheet: Sheet, proved: [Bool], call: Int) -> Text {
+  if not is_joined(proved, call) {
     return "First prove the figures between it and the start, or the finish."
   }
 
-  if clues.repertoire.all(it => it == marks.chosen or marks.crossed_out.has(it)) {
+  // An unproved call has no rival left only if its true figure is crossed out.
+  rivals = rivals_left(puzzle, sheet, call)
+  if rivals.is_empty() {
     "Look again at what you’ve crossed out for it."
   } else {
-    "Work on from it, or cross out its rivals."
+    "Work on from it, or rule out {words.list(rivals.map(figure => figure.title))}."
   }
 }

@@ -1,8 +1,7 @@
 import random { Rng }
 
-import ./figures { Direction }
+import ./figures { Direction, Figure }
 import ./programme { all_dances }
-import ./puzzle { Puzzle }
 import ./sheet { ends_of }
 import ./stretches { proved_calls }
 
@@ -29,10 +28,16 @@ fn attempt(edit rng: Rng, puzzle: Puzzle) -> Sheet {
   sheet
 }
 
+fn is_proved_without(puzzle: Puzzle, sheet: Sheet, call: Int, figures: [Figure]) -> Bool {
+  var followed = copy sheet
+  followed.apply(:cross_out(call, figures))
+  proved_calls(puzzle, followed)[call]
+}
+
 // Checks what's said of one call against the sheet and the answer, and returns its kind.
 fn follow_advice(puzzle: Puzzle, sheet: Sheet) -> Text {
   proved = proved_calls(puzzle, sheet)
-  said = encouragement(puzzle.clues, sheet, proved)
+  said = encouragement(puzzle, sheet, proved)
   for call, marks in sheet.calls {
     if said.starts_with("To prove figure {call + 1}, fill the lineups") {
       expect marks.chosen is not none and not sheet.columns[call..call + 2].all(it => it.is_full())
@@ -42,19 +47,23 @@ fn follow_advice(puzzle: Puzzle, sheet: Sheet) -> Text {
     advice = said.strip_prefix("Figure {call + 1} fits so far, but it isn’t proved. ") else continue
     figure = marks.chosen else panic("nothing is chosen")
     expect not proved[call] and sheet.columns[call].through(figure) == sheet.columns[call + 1]
-    rivals = puzzle.clues.repertoire.filter(it => it != figure and not marks.crossed_out.has(it))
-    if advice.contains("cross out its rivals") {
-      expect not rivals.is_empty()
-      var followed = copy sheet
-      followed.apply(:cross_out(call, rivals))
-      expect proved_calls(puzzle, followed)[call] == (figure == puzzle.card[call])
-      return "cross out"
+    open = puzzle.clues.repertoire.filter(it => it != figure and not marks.crossed_out.has(it))
+    if advice.strip_prefix("Work on from it, or rule out ") is some(list) {
+      titles = list.replace(" and ", ", ").replace(".", "")
+      named = open.filter(it => titles.contains(it.title))
+      expect not named.is_empty() and titles == named.map(it => it.title).join(", ")
+      expect is_proved_without(puzzle, sheet, call, named) == (figure == puzzle.card[call])
+      for spared in named {
+        expect not is_proved_without(puzzle, sheet, call, open.filter(it => it != spared))
+      }
+
+      return "rule out"
     }
 
     if advice.starts_with("Look again at what you’ve crossed out") {
       // The "isn't proved" has already told them so, since no rival is left.
-      expect rivals.is_empty() and marks.crossed_out.has(puzzle.card[call])
-      return "look again"
+      expect marks.crossed_out.has(puzzle.card[call])
+      return if open.is_empty() { "look again" } else { "look again, with some still open" }
     }
 
     expect advice.starts_with("First prove the figures between")
@@ -75,5 +84,6 @@ test "what the caller advises can always be done, and proves a call that's right
     for _ in 0..40 { heard.add(follow_advice(puzzle, attempt(edit rng, puzzle))) }
   }
 
-  for kind in ["fill", "cross out", "look again", "work in", "follow"] { expect heard.has(kind) }
+  for kind in ["fill", "rule out", "look again", "work in", "follow"] { expect heard.has(kind) }
+  expect heard.has("look again, with some still open")
 }

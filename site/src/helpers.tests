@@ -41,6 +41,11 @@ pub fn carry(tab: BrowserTab, call: Int, direction: Str) {
   tab.click("Carry the dancers {direction} through figure {call + 1}")
 }
 
+pub fn work_out(tab: BrowserTab, call: Int, figure: Str, direction: Str) {
+  choose(tab, call, figure)
+  carry(tab, call, direction)
+}
+
 pub fn begin_walk(tab: BrowserTab, direction: Str, column: Str) {
   tab.click(test_tabs.role(:button, "Walk through from {column}"))
   tab.click("Walk {direction} from {column}")

@@ -1,0 +1,77 @@
+// The rivals that the caller names, as a player reads them on the page.
+import test_tabs { BrowserTab, css, open_tab }
+
+import ./helpers { work_out }
+
+with test_tabs
+
+const wedding = "/?evening=wedding&dance=5"
+
+fn count(tab: BrowserTab) -> Text { tab.texts(css(".speech h2")).join("") }
+
+fn remark(tab: BrowserTab) -> Text { tab.texts(css(".speech p")).join("") }
+
+fn naming(number: Int, rivals: Str) -> Text {
+  "Figure {number} fits so far, but it isn’t proved. Work on from it, or rule out {rivals}."
+}
+
+fn cross_out(tab: BrowserTab, call: Int, figure: Str) {
+  tab.click(css("#call-{call} .slot"))
+  tab.click("Cross out {figure}")
+  tab.press("escape")
+}
+
+test "the list shrinks as rivals are crossed out, and follows Undo" {
+  tab = open_tab(wedding)
+  work_out(tab, 0, "Long corners", "forward")
+  expect remark(tab) == naming(1, "Cross over and Half star")
+  cross_out(tab, 0, "Cross over")
+  expect remark(tab) == naming(1, "Half star")
+  cross_out(tab, 0, "Half star")
+  expect count(tab) == "1 of 5 calls proved" and remark(tab).starts_with("Follow a dancer")
+  tab.click("Undo")
+  expect remark(tab) == naming(1, "Half star")
+}
+
+test "working on rules out a rival, and crosses nothing out" {
+  tab = open_tab("/?evening=kitchen&dance=3")
+  work_out(tab, 0, "Poussette", "forward")
+  expect remark(tab) == naming(1, "Cast off and Long corners")
+  work_out(tab, 1, "Cast off", "forward")
+  expect remark(tab) == naming(1, "Cast off and Long corners")
+  work_out(tab, 2, "Long corners", "forward")
+  expect remark(tab) == naming(1, "Cast off") and count(tab) == "0 of 4 calls proved"
+  saved = tab.stored(:local, "lost-card") else panic("the working should be saved")
+  expect saved.split_text(`"crossed_out":[]`).list().size - 1 == 4
+}
+
+test "a crossing out further on rules out a rival" {
+  tab = open_tab(wedding)
+  work_out(tab, 0, "Long corners", "forward")
+  work_out(tab, 1, "Strip the willow", "forward")
+  expect remark(tab) == naming(1, "Cross over and Half star")
+  cross_out(tab, 1, "Half star")
+  expect remark(tab) == naming(1, "Cross over")
+}
+
+test "working backward, rivals are named only at the finish or next to a proved call" {
+  tab = open_tab(wedding)
+  work_out(tab, 4, "Half star", "backward")
+  expect remark(tab) == naming(5, "Cross over, Cast off, Strip the willow and Long corners")
+  work_out(tab, 3, "Strip the willow", "backward")
+  expect remark(tab) == naming(4, "Cast off") and count(tab) == "1 of 5 calls proved"
+  work_out(tab, 2, "Cast off", "backward")
+  expect remark(tab)
+    == "Figure 3 fits so far, but it isn’t proved. First prove the figures between it and the start, or the finish."
+}
+
+test "a wrong figure has the true one for a rival, and with that crossed out none may be left" {
+  tab = open_tab(wedding)
+  work_out(tab, 0, "Half star", "forward")
+  expect remark(tab) == naming(1, "Cross over and Long corners")
+  cross_out(tab, 0, "Long corners")
+  expect remark(tab) == naming(1, "Cross over")
+  cross_out(tab, 0, "Cross over")
+  expect remark(tab)
+    == "Figure 1 fits so far, but it isn’t proved. Look again at what you’ve crossed out for it."
+}
