@@ -20,6 +20,7 @@ test "the rules can be read and put away" {
   tab = open_tab("/")
   tab.click("How to play")
   expect tab.is_visible("Trust the memories") and tab.is_visible("Walk it through first")
+  expect tab.is_visible("See which rivals are left")
   tab.press("escape")
   expect not tab.is_visible("Trust the memories")
 }

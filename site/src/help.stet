@@ -43,6 +43,13 @@ pub view Help(on.close) {
         " what you’ve worked out, or your crossings out, leave no rival to any of them. The dancers"
         " will dance any stretch that you’ve proved."
       </dd>
+      <dt>"See which rivals are left"</dt>
+      <dd>
+        "When a call fits but isn’t proved, the caller names the figures that you’ve still to rule"
+        " out, if it’s at either end of the card or next to a proved call. Work on from it, or cross"
+        " them out once you’re sure, since one of them may be the true figure. His list follows your"
+        " card, and he crosses nothing out for you."
+      </dd>
     </dl>
     <footer><button on.click={on.close()}>"Close"</button></footer>
   </dialog.Dialog>

@@ -1,7 +1,7 @@
 // The rivals that the caller names, as a player reads them on the page.
 import test_tabs { BrowserTab, css, open_tab }
 
-import ./helpers { work_out }
+import ./helpers { begin_walk, carry, choose, is_in_sight, work_out }
 
 with test_tabs
 
@@ -74,4 +74,53 @@ test "a wrong figure has the true one for a rival, and with that crossed out non
   cross_out(tab, 0, "Cross over")
   expect remark(tab)
     == "Figure 1 fits so far, but it isn’t proved. Look again at what you’ve crossed out for it."
+}
+
+// Hovering scrolls the page to the speech, whose words must then fit without scrolling inside it.
+fn expect_whole(tab: BrowserTab, width: Int) {
+  tab.hover(css(".speech"))
+  (speech, words) = (tab.bounding_box(css(".speech")), tab.bounding_box(css(".speech p")))
+  expect words.y + words.height < speech.y + speech.height + 1.0
+  expect is_in_sight(tab, ".speech", width, 800)
+  expect not tab.overflows_horizontally(css("html, .speech"))
+}
+
+test "five rivals are named once the lineups are full, and none is cut off" {
+  set_time_limit(120s)
+  width = each(1280, 390)
+  tab = open_tab("/?evening=hogmanay&dance=2")
+  tab.resize(width, 800)
+  choose(tab, 0, "Poussette")
+  expect remark(tab)
+    == "To prove figure 1, fill the lineups on both sides of it. Its arrows carry the dancers through."
+  carry(tab, 0, "forward")
+  expect remark(tab)
+    == naming(1, "Cast off, Strip the willow, Under the arch, Half star and Half reel")
+  expect_whole(tab, width)
+  work_out(tab, 1, "Under the arch", "forward")
+  expect remark(tab) == naming(2, "Half reel") and count(tab) == "1 of 6 calls proved"
+}
+
+// No dance has more than six figures, and no five have longer titles than these.
+test "the longest list shows whole, beside a walk-through too" {
+  set_time_limit(120s)
+  tab = open_tab("/?evening=hogmanay&dance=4")
+  tab.set_frame_rate(4)
+  for call, figure in ["Strip the willow", "Circle left", "Under the arch", "Half reel"] {
+    tab.click(css("#call-{call} .slot"))
+    for other in tab.texts(css(".pick")) { tab.click("Cross out {other}") }
+    tab.click(css(".pick", text: figure))
+    carry(tab, call, "forward")
+  }
+
+  work_out(tab, 4, "Half reel", "forward")
+  expect remark(tab)
+    == naming(5, "Strip the willow, Under the arch, Circle left, Long corners and Petronella")
+  for is_walking in [false, true] {
+    if is_walking { begin_walk(tab, "forward", "After 4") }
+    for width in [1280, 390] {
+      tab.resize(width, 800)
+      expect_whole(tab, width)
+    }
+  }
 }
