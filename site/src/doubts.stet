@@ -43,11 +43,40 @@ pub spec fn is_rival(account: Account, puzzle: Puzzle, call: Int) -> Bool {
     or any column in call..=call + 1 { account.lineups.get(column) != puzzle.lineups.get(column) }
 }
 
+pub spec fn has_true_side(account: Account, puzzle: Puzzle, call: Int) -> Bool {
+  any column in call..=call + 1 { account.lineups.get(column) == puzzle.lineups.get(column) }
+}
+
+// A call is anchored if whatever the player could believe has the true lineup on one side of it.
+pub spec fn is_anchored(puzzle: Puzzle, sheet: Sheet, call: Int) -> Bool {
+  every account: Account {
+    not is_believable(account, puzzle, sheet) or has_true_side(account, puzzle, call)
+  }
+}
+
+// A figure is left as a rival if it isn't chosen or crossed out, and the player could believe it.
+pub spec fn is_left(puzzle: Puzzle, sheet: Sheet, call: Int, figure: Figure) -> Bool {
+  marks = sheet.calls.get(call) else return false
+  marks.chosen != figure and not marks.crossed_out.has(figure) and any account: Account {
+    is_believable(account, puzzle, sheet) and account.card.get(call) == figure
+  }
+}
+
 // Says whether two sheets have the same crossings out, in any order, and the same calls worked out.
 pub spec fn are_alike(clues: Clues, a: Sheet, b: Sheet) -> Bool {
   a.is_for(clues) and b.is_for(clues) and every call in 0..clues.call_count {
     shows_working(clues, a, call) == shows_working(clues, b, call) and every figure: Figure {
       a.calls[call].crossed_out.has(figure) == b.calls[call].crossed_out.has(figure)
+    }
+  }
+}
+
+// Says whether a later sheet differs by nothing but more crossings out for one call.
+pub spec fn crosses_out_more(sheet: Sheet, later: Sheet, call: Int) -> Bool {
+  later.columns == sheet.columns and every at, marks in sheet.calls {
+    later.calls[at].chosen == marks.chosen and every figure: Figure {
+      is_crossed = later.calls[at].crossed_out.has(figure)
+      is_crossed == marks.crossed_out.has(figure) or (is_crossed and at == call)
     }
   }
 }
@@ -103,6 +132,16 @@ pub proof fn no_rival_follows(
 
   going_back_undoes(account.lineups[trial.call], figure)
   going_back_undoes(puzzle.lineups[trial.call], puzzle.card[trial.call])
+}
+
+// From a true lineup, the true figure can only lead to another.
+pub proof fn rival_has_false_figure(account: Account, puzzle: Puzzle, call: Int) {
+  require account.has_plausible_lineups(puzzle.clues) and account.is_danced(call)
+  require has_true_side(account, puzzle, call)
+  claim is_rival(account, puzzle, call) == (account.card[call] != puzzle.card[call])
+
+  going_back_undoes(account.lineups[call], account.card[call])
+  going_back_undoes(puzzle.lineups[call], puzzle.card[call])
 }
 
 pub proof fn right_is_worked_out(puzzle: Puzzle, sheet: Sheet, call: Int) {

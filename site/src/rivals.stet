@@ -2,7 +2,7 @@
 // hints' reasoner looks two figures ahead, as a person would, but this looks as far as it takes.
 import ./accounts { Account, is_plausible, stay_true }
 import ./clues { Clues }
-import ./doubts { is_rival }
+import ./doubts { has_true_side, is_rival, rival_has_false_figure }
 import ./figures { Figure }
 import ./lineup { Lineup, full_is_whole, going_back_undoes }
 import ./memories { Memory }
@@ -53,14 +53,40 @@ pub fn unrivaled_calls(puzzle: Puzzle, evidence: [Evidence]) -> List<Bool> {
   )
 }
 
-// Says whether the evidence leaves a figure possible for a call, when the lineup on one side of that
-// call is beyond doubt. A rival then needs a false figure, so this crosses out all but the one.
+// Says whether the evidence leaves a figure possible for a call, when the lineup on one side of
+// that call is beyond doubt. A rival then needs a false figure, so this crosses out all but the
+// one.
 pub fn could_be_called(puzzle: Puzzle, evidence: [Evidence], call: Int, figure: Figure) -> Bool {
   proved require evidence.size == puzzle.card.size and evidence.get(call)?.is_worked_out == true
 
+  spec is_anchored = every account: Account {
+    not heeds(account, puzzle, evidence) or has_true_side(account, puzzle, call)
+  }
+
+  claim if is_anchored {
+    result == any account: Account {
+      heeds(account, puzzle, evidence) and account.card.get(call) == figure
+    }
+  }
+
+  prove heeds(puzzle.answer(), puzzle, evidence)
   if figure == puzzle.card[call] { return true }
   var narrowed: List<Evidence> = copy evidence
   narrowed[call].crossed_out += puzzle.clues.repertoire.filter(other => other != figure)
+  prove every account: Account {
+    heeds(account, puzzle, narrowed)
+      == (heeds(account, puzzle, evidence)
+        and (account.card.get(call) == figure or account.card.get(call) == puzzle.card[call]))
+  }
+
+  prove every account: Account {
+    if is_anchored and heeds(account, puzzle, evidence) {
+      is_rival(account, puzzle, call) == (account.card[call] != puzzle.card[call])
+    }
+  } by {
+    rival_has_false_figure(account, puzzle, call)
+  }
+
   find_rival(puzzle, narrowed, call) is not none
 }
 
