@@ -69,6 +69,7 @@ pub fn could_be_called(puzzle: Puzzle, evidence: [Evidence], call: Int, figure: 
     }
   }
 
+  // Nothing rules out the truth.
   prove heeds(puzzle.answer(), puzzle, evidence)
   if figure == puzzle.card[call] { return true }
   var narrowed: List<Evidence> = copy evidence

@@ -7,7 +7,6 @@ import ./doubts {
   shows_working,
 }
 import ./figures { Figure }
-import ./lineup { full_is_whole }
 import ./objections { Trial }
 import ./puzzle { Puzzle }
 import ./rivals { Evidence, could_be_called, heeds, unrivaled_calls }

@@ -57,16 +57,9 @@ proof fn crossing_out_narrows(puzzle: Puzzle, sheet: Sheet, later: Sheet, call: 
         and (account.card[call] == puzzle.card[call]
           or not later.calls[call].crossed_out.has(account.card[call])))
   }
-
-  prove every at in 0..puzzle.card.size {
-    shows_working(puzzle.clues, later, at) == shows_working(puzzle.clues, sheet, at)
-  }
 }
 
 proof fn worked_out_is_right(puzzle: Puzzle, sheet: Sheet, call: Int) {
   require puzzle.answer().agrees_with(sheet) and shows_working(puzzle.clues, sheet, call)
   claim is_as_danced(puzzle, sheet, call)
-
-  full_is_whole(sheet.columns[call], puzzle.lineups[call])
-  full_is_whole(sheet.columns[call + 1], puzzle.lineups[call + 1])
 }
