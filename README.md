@@ -19,7 +19,7 @@ It's written in Stet, whose pages are experimental, and it has been tried only i
 
 ## The rivals that are left
 
-The caller speaks of the first call that's chosen and isn't proved. If it fits between two full lineups, and is at either end of the card or next to a proved call, he names its rivals: "Work on from it, or rule out Cross over and Half star." They come in the order of the dance's list of figures, and follow the card as it changes. He leaves out the chosen figure, those that you've crossed out for that call, and those that your working rules out, however many calls that takes.
+The caller speaks of the first call that's chosen and isn't proved. If it fits between two full lineups, and is at either end of the card or next to a proved call, he names its rivals: "Work on from it, or rule out Cross over and Half star." They come in the order of the dance's list of figures, and follow the card as it changes. He leaves out the chosen figure, those that you've crossed out for that call, and those that your working rules out, however many calls that takes. If that leaves none, the true figure has been crossed out, and he says "Look again at what you've crossed out for it", even if some figures that your working rules out aren't crossed out.
 
 Two things must always hold. On a card with no mistake, crossing out the figures that he names proves the call, and none of them can be spared. Naming them changes no mark, proved call or tick.
 
@@ -37,7 +37,7 @@ Three things must always hold. Walking changes no mark, proved call or tick unti
 
 ## Limits
 
-- **Crossing out a true figure rules nothing out.** In Village Hall 7, work backward with Long corners, Half reel and Long corners, and cross out all of figure 3's other choices. Figure 4 is right, and by those marks it has no rival, but it doesn't count, since figure 3 was really a Half star.
+- **Crossing out a true figure rules nothing out.** In Village Hall 7, work backward with Long corners, Half reel and Long corners, and cross out all of figure 3's other choices. Figure 4 is right, and by those marks it has no rival, but it doesn't count, since figure 3 was really a Half star. Likewise, the caller goes on naming a rival if all that stops it is a true figure that's crossed out for another call.
 - **Start over doesn't ask first,** and Undo brings the sheet back only until the page is reloaded.
 - **The plain address stays plain,** and opens whichever dance was last worked on. That suits a bookmark, but a reload or a shared link may show another dance.
 - **All 48 sheets are one saved text.** If any of it can't be read, which takes a change by hand or by another version of the page, every sheet and tick starts afresh, and the old text is only set aside. A browser that's killed can also lose its last minute.
@@ -58,6 +58,7 @@ The brief leaves three things open, and they're settled like this. A figure may 
 - A call is counted as proved exactly when it and its two lineups are the true ones, and the player's working and crossings out allow no others.
 - A lucky try gives nothing away: two sheets with the same crossings out, in any order, and the same calls worked out, have the same calls counted, whichever figures they chose. A hint does show whether a guess is wrong, as it's meant to.
 - A wholly right sheet always counts. So does a right call at either end of the card or next to a proved one, once each rival is crossed out or, followed from there, leads straight into a memory or the wrong start or finish. That supposes that the figure is on offer only once.
+- For a worked-out call at either end of the card or next to a proved one, the rivals that are left are exactly the figures that aren't chosen or crossed out for it, and that the player's working and crossings out still allow. On a card with no mistake, crossing out more of that call's other figures proves it exactly when all of those rivals are among them.
 - The stretches on offer hold only proved calls, and every proved call is in one. They're in order, never overlap, and each is as long as it can be.
 - Each step of a walk-through has just the lineup, the dancers in the way and the broken memories that the rule above gives it, from the clues and the card alone. A walk stops at its first clash, and nowhere else.
 - On a card with no mistake, a walk of the true figures never clashes or fails, whatever else was tried, and the true figure is never offered for crossing out. No figure is marked as failed unless it's among the walk's tries.
@@ -74,9 +75,9 @@ The proofs stop at the rules. That the page hands them the right puzzle and shee
 - Where two cards would end alike, the setter adds a memory from between them. All 48 dances are checked against a separate, plain search.
 - Every dance can be solved without guessing, looking at most two figures ahead or back. Hints lead from any sheet to the answer, each one a step nearer, and may reason backward from the final lineup.
 - What a hint says is true. A listener reads the words of each kind of deduction, forward and backward, in all 48 dances, and checks them against a plain model of the floor. The words that point out a mistake are checked in a few examples.
-- What the caller advises between hints can be done, and crossing out a right call's rivals when told to proves it.
+- What the caller advises between hints can be done. That he speaks of the right call, names its rivals by their titles and in order, and crosses none out. At 1280 by 800 and 390 by 800, the longest list shows whole.
 - The reasoner solves every Kitchen dance one figure at a time. It can't do that for any dance of the Wedding or Hogmanay, or for nine of the Village Hall's twelve.
-- The search for a call's rivals ends, and agrees with a slow model that lists every way through the worked-out calls, in all 48 dances. Its speed was measured by hand.
+- The search for a call's rivals ends. What it counts as proved, and the rivals that it leaves, agree with a slow model that lists every way through the worked-out calls, in all 48 dances. Its speed was measured by hand.
 - Which tries are kept, which of them are dead ends, which are offered for crossing out, and when a figure can be added. These agree with a plain model, in drawn sessions in which the card changes too. In all 48 dances, trying every path from either end leaves only the true figure.
 - Each "Show me" opens a walk that fails as its reason says. "Pencil in the walk" and "Cross it out" are each one step for Undo.
 - Undo and Redo agree with a model, in sessions with two dances and three tabs.

@@ -1,4 +1,4 @@
-// What the caller says between hints. A lucky try hears just what an unlucky one would.
+// What the caller says between hints. It goes by the same evidence as the count of proved calls.
 import ./cast
 import ./puzzle { Puzzle }
 import ./sheet { Sheet }
