@@ -46,27 +46,45 @@ Three things must always hold. Walking changes no mark, proved call or tick unti
 
 The brief leaves three things open, and they're settled like this. A figure may be called more than once, or never. Dancers hold hands along their own line, and not across the set. A call counts as *proved* exactly when it and the lineups on both sides are right, and every rival to the three of them is ruled out by the memories along what you've worked out, or by your own crossings out. What you've *worked out* is each call whose figure leads from one full lineup to the next without going against a memory, right or not. However many of those it takes to rule out the rivals, they all count, forward, backward or in the middle of the card, and a call that isn't worked out rules nothing out. So a lucky try gives nothing away, though crossings out are taken at your word, and can be used to test a guess. Crossing out the true figure rules nothing out.
 
-**Proved,** for every input:
+**Proved,** for every input. Here a *mistake* is a wrong figure chosen, a true one crossed out, or a dancer in the wrong place, so a wrong guess is one too.
+
+The dance:
 
 - Each figure is one fixed rearrangement of the set. It never brings two dancers to one place, and following it backward undoes it.
-- Nobody shares a place in any lineup, including those that the player pencils in.
-- Each kind of memory is judged as it's defined, by rows and sides, once everyone in it is placed. Placing more dancers never changes the verdict.
-- Exactly one card fits a puzzle's memories and final lineup, and the answer's lineups are what that card dances. A search that's proved to miss no card checks this each time that a puzzle is made. That the setter's puzzles pass the check is only tested.
-- Each move does just what it's defined to, and leaves every other mark alone. None changes the opening or the final lineup. A figure is never both chosen and crossed out, and a sheet with no mistake never has a call marked "doesn't fit".
-- The reasoner never guesses. Each step holds in every version of the dance that the clues and the sheet still allow.
-- On a sheet with no mistake, a hint's move writes nothing false. That there is a hint, and that it adds something, is only tested. On a sheet with a mistake, there's always a hint, and its move rubs out only what's false. These are about the move, and not the words.
-- A call is counted as proved exactly when it and its two lineups are the true ones, and the player's working and crossings out allow no others.
-- A lucky try gives nothing away: two sheets with the same crossings out, in any order, and the same calls worked out, have the same calls counted, whichever figures they chose. A hint does show whether a guess is wrong, as it's meant to.
-- A wholly right sheet always counts. So does a right call at either end of the card or next to a proved one, once each rival is crossed out or, followed from there, leads straight into a memory or the wrong start or finish. That supposes that the figure is on offer only once.
-- For a worked-out call at either end of the card or next to a proved one, the rivals that are left are exactly the figures that aren't chosen or crossed out for it, and that the player's working and crossings out still allow. On a card with no mistake, crossing out more of that call's other figures proves it exactly when all of those rivals are among them.
-- The stretches on offer hold only proved calls, and every proved call is in one. They're in order, never overlap, and each is as long as it can be.
-- Each step of a walk-through has just the lineup, the dancers in the way and the broken memories that the rule above gives it, from the clues and the card alone. A walk stops at its first clash, and nowhere else.
-- On a card with no mistake, a walk of the true figures never clashes or fails, whatever else was tried, and the true figure is never offered for crossing out. No figure is marked as failed unless it's among the walk's tries.
-- The moves behind a walk's "Pencil in the walk" are to choose and carry each step on show, in turn.
-- Opening a walk-through, adding a figure, taking one back and closing it never write to storage, where every mark and tick is kept.
-- Saving a dance leaves the others' sheets alone, and never takes a tick away. It's refused exactly when the saved sheet isn't the one that the player was looking at. Whatever was saved, the sheet that's loaded has its puzzle's size and given lineups, and chooses only that puzzle's figures.
+- Nobody shares a place in any lineup, including those that you pencil in.
+- A memory is judged by rows and sides, as soon as everyone in it is placed. Placing more dancers never changes the verdict.
+- Exactly one list of the dance's figures fits its memories and final lineup, and the answer is that list, with the lineups that it leads to. This is checked each time that a puzzle is made, by a search that's proved to miss nothing. That the 48 dances pass the check is only tested.
 
-The proofs stop at the rules. That the page hands them the right puzzle and sheet, and shows what they answer, is only tested. They also say nothing about a call that panics or never ends.
+Your card:
+
+- Placing, rubbing out, choosing, crossing out and carrying each change only the marks that they should, and never the opening or the final lineup. Undo and Redo are only tested.
+- A figure is never both chosen and crossed out. A card with no mistake never has a call marked "doesn't fit".
+- Saving a dance leaves your work on the others alone, and never takes a tick away. A save is turned down exactly when another tab has changed that card unseen. A card that's loaded has its dance's size, start and finish, and chooses only that dance's figures. All this supposes that the saved text can be read (see Limits), and that two tabs don't save in the same instant. That your marks come back is only tested.
+
+What hints pencil in (their words are only tested):
+
+- The reasoner, which finds the hints, never guesses. Each of its steps holds in every version of the dance that the clues and your card still allow.
+- On a card with no mistake, a hint writes nothing false. That there is a hint, and that it adds something, is only tested.
+- On a card with a mistake, there's always a hint, and it rubs out only what's false.
+
+Proved calls and their rivals (in all of these, crossing out a true figure rules nothing out, as Limits explains):
+
+- A call counts as proved exactly when it and its two lineups are the true ones, and your working and crossings out allow no others.
+- A wholly right card always counts. So does a right call at either end of the card or next to a proved one, once each other figure is crossed out, or would at once break a memory or reach the wrong start or finish.
+- The count doesn't give away a lucky try. Two cards with the same crossings out and the same calls worked out have the same calls proved, whichever figures they chose. You can still test a guess by crossing out, or by a hint.
+- The caller's list of rivals has exactly the figures that aren't chosen or crossed out for that call, and that your working and crossings out still allow. On a card with no mistake, crossing them all out proves the call, and none can be spared. When he gives a list, and for which call, is only tested.
+- The stretches offered for dancing hold every proved call, and no other. They're in order, never overlap, and each is as long as it can be.
+
+Walk-throughs:
+
+- Each step's lineup, and whether it clashes, follow the rule for clashes above, from the clues and your card alone. So do the dancers that it rings and the memories that it shows as broken. The sentence that names who is in the way is only tested.
+- A walk stops at its first clash, and nowhere else.
+- On a card with no mistake, a walk of the true figures never clashes or fails, whatever else was tried, and the true figure is never offered for crossing out. With a wrong guess on the card, the true figure can fail.
+- No figure is marked as failed unless it's among the walk's tries.
+- "Pencil in the walk" chooses and carries each step on show, in turn.
+- Opening a walk-through, adding a figure, taking one back and closing it never change your saved marks or ticks.
+
+The proofs stop at the rules. That the page hands them the right puzzle and card, and shows what they answer, is only tested. They also don't rule out a crash or a hang.
 
 **Only tested:**
 
