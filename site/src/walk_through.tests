@@ -2,7 +2,7 @@ import test_tabs { BrowserTab, css, open_tab, role, wait }
 
 import ./helpers {
   begin_walk, carry, choose, failed_figures, is_in_sight, put, read_column, read_places, read_walk,
-  standings, walk,
+  standings, walk, work_out,
 }
 
 with test_tabs
@@ -16,6 +16,8 @@ fn can_add(tab: BrowserTab) -> Bool { tab.count(css(".offer:enabled")) > 0 }
 fn is_open(tab: BrowserTab) -> Bool { tab.count(css("#walk")) == 1 }
 
 fn step_marks(tab: BrowserTab) -> List<Text> { tab.texts(css(".step.failed .mark")) }
+
+fn offered(tab: BrowserTab) -> List<Text> { tab.texts(css(".failure b")) }
 
 fn try_each(tab: BrowserTab, figures: [Str]) {
   for figure in figures {
@@ -198,6 +200,75 @@ test "a crossed-out figure needn't be tried, though it can be" {
     == ["Cross over is a dead end. Nothing that’s still open for figure 4 can follow it."]
   tab.click("Walk Long corners, crossed out")
   expect step_marks(tab) == ["dead end", "failed"]
+}
+
+fn says_set_aside(tab: BrowserTab) -> Bool {
+  tab.has_text(css(".outcome"), "Your pencilling is set aside")
+}
+
+test "a wrong guess doesn't fail the true figure that's walked in its place" {
+  tab = open_tab(wedding)
+  work_out(tab, 0, "Half star", "forward")
+  saved = tab.stored(:local, "lost-card")
+  begin_walk(tab, "forward", "Start")
+  walk(tab, ["Cast off"])
+  expect tab.texts(css(".memory b")) == ["Dougal"] and offered(tab) == ["Cast off"]
+  expect says_set_aside(tab)
+  tab.click("Take it back")
+  walk(tab, ["Long corners", "Strip the willow"])
+  expect read_walk(tab)[1..] == ["RM CI DK FA", "CI DK FA MR"]
+  expect step_marks(tab) == [] and offered(tab) == [] and says_set_aside(tab)
+  expect tab.stored(:local, "lost-card") == saved
+
+  tab.click("Pencil in the walk")
+  expect read_column(tab, 1) == "RM CI DK FA" and read_column(tab, 2) == "CI DK FA MR"
+  tab.click("Undo")
+  expect tab.is_visible("Figure 1: Half star") and read_column(tab, 1) == "IC MA DK FR"
+  expect tab.stored(:local, "lost-card") == saved
+}
+
+test "a lucky guess doesn't fail its rivals, though its lineup does once the choice is rubbed out" {
+  tab = open_tab(wedding)
+  work_out(tab, 0, "Long corners", "forward")
+  begin_walk(tab, "forward", "Start")
+  walk(tab, ["Cross over"])
+  expect read_walk(tab)[1] == "MA IC KD RF" and step_marks(tab) == [] and offered(tab) == []
+  tab.click("Take it back")
+  walk(tab, ["Half star"])
+  expect read_walk(tab)[1] == "IC MA DK FR" and step_marks(tab) == [] and offered(tab) == []
+  tab.click("Figure 1: Long corners")
+  tab.click("Rub out")
+  expect outcome(tab)[0].starts_with("Half star clashes with After 1.") and not says_set_aside(tab)
+}
+
+test "a rival that's walked backward sets aside the next call's chosen figure too" {
+  set_time_limit(120s)
+  tab = open_tab(wedding)
+  work_out(tab, 4, "Cast off", "backward")
+  choose(tab, 3, "Cast off")
+  begin_walk(tab, "backward", "Finish")
+  walk(tab, ["Half star"])
+  expect read_walk(tab)[1] == "FA MR CI KD" and step_marks(tab) == []
+  tab.click("Take it back")
+  walk(tab, ["Cross over", "Cast off"])
+  expect read_walk(tab)[1] == "MR FA IC DK" and tab.texts(css(".memory b")) == ["Callum"]
+  expect step_marks(tab) == ["failed"] and offered(tab) == []
+  tab.click("Take it back")
+  try_each(tab, ["Cross over", "Strip the willow", "Half star", "Long corners"])
+  expect step_marks(tab) == ["dead end"] and offered(tab) == ["Cross over"]
+}
+
+test "each first figure is judged in its own way, whichever is on show" {
+  tab = open_tab(wedding)
+  work_out(tab, 0, "Half star", "forward")
+  put(tab, 1, 0, "Angus")
+  begin_walk(tab, "forward", "Start")
+  walk(tab, ["Half star"])
+  expect step_marks(tab) == ["failed"] and not says_set_aside(tab)
+  tab.click("Take it back")
+  try_each(tab, ["Long corners"])
+  expect failed_figures(tab) == ["Half star: failed"] and offered(tab) == ["Half star"]
+  expect not says_set_aside(tab)
 }
 
 test "the walk is judged afresh when the card changes, here or in another tab" {
