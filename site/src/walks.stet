@@ -60,6 +60,25 @@ spec fn Walk.is_true_in(
     and every depth, figure in path { account.card.get(@call_at(depth)) == figure }
 }
 
+// Says whether a path has a possible account's figures, in place of a wrong choice for its first
+// call. Anything may be pencilled or chosen, so long as the walk begins with dancers in their true
+// places, as it does from Start or Finish, and no true figure is crossed out.
+spec fn Walk.corrects_a_guess(
+  self,
+  account: Account,
+  clues: Clues,
+  sheet: Sheet,
+  path: [Figure],
+) -> Bool {
+  guess = sheet.calls.get(@first.call)?.chosen else return false
+  account.is_possible(clues)
+    and sheet.is_for(clues)
+    and account.survives_crossings_out(sheet)
+    and (sheet.is_given(@first.from()) or @first.starts_from(account, sheet.columns[@first.from()]))
+    and account.card.get(@first.call) != guess
+    and every depth, figure in path { account.card.get(@call_at(depth)) == figure }
+}
+
 // Judges the walk as far as its first clash.
 pub fn Walk.steps(self, clues: Clues, sheet: Sheet) -> List<Step> {
   // Each step takes the next figure through the next call, from where the last one left off.
@@ -165,6 +184,11 @@ pub fn Walk.failure(self, clues: Clues, sheet: Sheet, path: Path) -> Failure? {
   // On a sheet with no mistake, a walk of the true figures never fails, whatever else was tried.
   claim every account: Account {
     if @is_true_in(account, clues, sheet, path) { result is none }
+  }
+
+  // Nor does it fail in place of a wrong choice, whatever is pencilled ahead of it.
+  claim every account: Account {
+    if @corrects_a_guess(account, clues, sheet, path) { result is none }
   }
 
   steps = Walk { first: @first, figures: path }.steps(clues, sheet)
