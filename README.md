@@ -27,17 +27,19 @@ Two things must always hold. On a card with no mistake, crossing out the figures
 
 - **Walking.** The footprints above a column begin a walk-through there, forward or backward, with whoever is pencilled in it. Gaps stay gaps. Add any of the dance's figures, even a crossed-out one, as far as the card's end, or take the last one back. Each step shows its lineup, and the dancers walk it on the floor, without music. A proved stretch can still be danced, and has the floor until the walk's next move.
 - **Clashes.** A step clashes if it puts a dancer where that column has someone else, or if the column has that dancer elsewhere. Otherwise the column's dancers fill their gaps and walk on with the rest, and the step clashes if it then breaks a memory of that column. The page says who is in the way, or shows every broken memory. Nothing can be added after a clash, and a step with no clash is never called right or proved.
+- **Walking a rival.** If the first call has a chosen figure and you begin with another, that walk sets aside the dancers pencilled in every column ahead of it, and every chosen figure, and says so. Start, Finish, the memories and your crossings out still count, and it still begins with whoever is pencilled in its own column. Each first figure that you've tried is judged in its own way, whichever is on show.
 - **Dead ends.** A figure that you've tried is marked as failed if it clashes, or if every figure still open for the next call has been tried after it and failed. Open means the chosen figure, or else all that aren't crossed out. So if they're all crossed out, any figure before them is a dead end.
 - **Back to the card.** "Pencil in the walk" chooses and carries each step on show, even one that clashes, and ends the walk-through. "Cross it out" is offered for a first figure that has failed and isn't crossed out yet. It goes back to where the walk began, and keeps your tries. Each is one step for Undo.
 - **As the card changes,** the walk and its failures are judged afresh, and the walk stops at its first clash. The steps after it come back if the clash goes, unless you've taken a step back since.
 - **It isn't saved.** Closing it, beginning another (by "Show me" too), changing dance or reloading ends it.
 - **"Show me",** beside each reason in a "Try each call" hint, opens that walk-through with its tries already made.
 
-Three things must always hold. Walking changes no mark, proved call or tick until you pencil in or cross out. A walk-through goes only by the clues and your card, never the answer. On a card with no mistake, a walk of the true figures never fails.
+Four things must always hold. Walking changes no mark, proved call or tick until you pencil in or cross out. A walk-through goes only by the clues and your card, never the answer. On a card with no mistake, a walk of the true figures never fails. If you've crossed out no true figure, walking the true figures from Start or Finish in place of a wrong choice never fails, whatever is pencilled.
 
 ## Limits
 
 - **Crossing out a true figure rules nothing out.** In Village Hall 7, work backward with Long corners, Half reel and Long corners, and cross out all of figure 3's other choices. Figure 4 is right, and by those marks it has no rival, but it doesn't count, since figure 3 was really a Half star. Likewise, the caller goes on naming a rival if all that stops it is a true figure that's crossed out for another call.
+- **The page can't tell a guessed dancer from a sure one,** so a wrong one can still fail the true figure, and get it offered for crossing out. A rival's walk still begins with the dancers in its own column, and any other walk goes by all that's pencilled. That includes a guess's lineup, which stays when its figure is rubbed out or crossed out.
 - **Start over doesn't ask first,** and Undo brings the sheet back only until the page is reloaded.
 - **The plain address stays plain,** and opens whichever dance was last worked on. That suits a bookmark, but a reload or a shared link may show another dance.
 - **All 48 sheets are one saved text.** If any of it can't be read, which takes a change by hand or by another version of the page, every sheet and tick starts afresh, and the old text is only set aside. A browser that's killed can also lose its last minute.
@@ -77,9 +79,10 @@ Proved calls and their rivals (in all of these, crossing out a true figure rules
 
 Walk-throughs:
 
-- Each step's lineup, and whether it clashes, follow the rule for clashes above, from the clues and your card alone. So do the dancers that it rings and the memories that it shows as broken. The sentence that names who is in the way is only tested.
+- Each step's lineup, and whether it clashes, follow the rules above for clashes and for walking a rival, from the clues and your card alone. So do the dancers that it rings and the memories that it shows as broken. The sentences that name who is in the way, and say that your pencilling is set aside, are only tested.
 - A walk stops at its first clash, and nowhere else.
-- On a card with no mistake, a walk of the true figures never clashes or fails, whatever else was tried, and the true figure is never offered for crossing out. With a wrong guess on the card, the true figure can fail.
+- On a card with no mistake, a walk of the true figures never clashes or fails, whatever else was tried, and the true figure is never offered for crossing out.
+- If no true figure is crossed out, a walk of the true figures in place of a wrong choice never fails, whatever is pencilled or chosen. It has to begin at Start or Finish, or in a column whose own dancers are right.
 - No figure is marked as failed unless it's among the walk's tries.
 - "Pencil in the walk" chooses and carries each step on show, in turn.
 - Opening a walk-through, adding a figure, taking one back and closing it never change your saved marks or ticks.

@@ -20,7 +20,8 @@ test "the rules can be read and put away" {
   tab = open_tab("/")
   tab.click("How to play")
   expect tab.is_visible("Trust the memories") and tab.is_visible("Walk it through first")
-  expect tab.is_visible("See which rivals are left")
+  expect tab.is_visible("Test a rival to your choice")
+    and tab.is_visible("See which rivals are left")
   tab.press("escape")
   expect not tab.is_visible("Trust the memories")
 }

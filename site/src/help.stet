@@ -30,6 +30,14 @@ pub view Help(on.close) {
         " pencilled there. Add figures one at a time, and watch the dancers walk them. A step clashes"
         " if it goes against your card or a memory. One with no clash may still be wrong."
       </dd>
+      <dt>"Test a rival to your choice"</dt>
+      <dd>
+        "If you’ve chosen a figure for a walk’s first call, and begin with another, that walk sets"
+        " aside the dancers pencilled ahead of it, and every chosen figure. It still begins with"
+        " whoever is in its own column, and Start, Finish, the memories and your crossings out still"
+        " count. Any other walk takes your pencilled dancers as sure, so a wrong one can fail the true"
+        " figure."
+      </dd>
       <dt>"Find the dead ends"</dt>
       <dd>
         "A figure fails if it clashes, or if you’ve tried every figure that’s still open after it and"

@@ -61,6 +61,20 @@ pub fn Sheet.is_complete(self) -> Bool {
   @calls.all(call => call.chosen is not none) and @columns.all(lineup => lineup.is_full())
 }
 
+pub fn Sheet.without_choices(self) -> Sheet {
+  Sheet { ..self, calls: @calls.map(marks => Call { ..marks, chosen: none }) }
+}
+
+// Returns this sheet with nobody pencilled, except in one column.
+pub fn Sheet.pencilled_only_in(self, kept: Int) -> Sheet {
+  var sheet = copy self
+  for column in 1..@calls.size {
+    if column != kept { sheet.columns[column] = Lineup.empty(@columns[0].couples) }
+  }
+
+  sheet
+}
+
 // Says whether this has another sheet's given lineups, and all of its crossings out.
 pub spec fn Sheet.keeps_marks_of(self, earlier: Sheet) -> Bool {
   @calls.size == earlier.calls.size

@@ -32,6 +32,7 @@ small { color: var(--faint); font-size: 0.68rem; line-height: 1.15; white-space:
 
 .verdicts, .outcome { display: grid; align-content: start; gap: 0.25rem }
 p { margin: 0; font-size: 0.88rem; line-height: 1.25 }
+.set-aside { color: var(--faint); font-size: 0.78rem; line-height: 1.15 }
 .in-the-way { display: flex; align-items: center; gap: 0.8rem }
 .in-the-way > div { display: grid; justify-items: center; gap: 3px }
 .memory { display: flex; align-items: center; gap: 0.4rem; padding: 0.1rem 0.4rem; border: 1px solid var(--bad); background: #fde9e3; font-size: 0.82rem; line-height: 1.1 }

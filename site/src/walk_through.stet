@@ -116,7 +116,14 @@ pub view WalkThrough() {
         }
       </ol>
       <div class="verdicts">
-        <div class="outcome" role="status"><Outcome/></div>
+        <div class="outcome" role="status">
+          <Outcome/>
+          if walk.is_of_rival(game.working) {
+            <div class="set-aside">
+              "Your pencilling is set aside: the dancers ahead, and every chosen figure."
+            </div>
+          }
+        </div>
         if not walking.to_cross_out.is_empty() { <Failures call={walk.first.call}/> }
       </div>
     </div>

@@ -365,6 +365,8 @@ test "the newest step and what it clashes with are in sight together" {
   tab = open_tab("/?evening=hogmanay&dance=2")
   tab.set_frame_rate(4)
   tab.resize(width, height)
+  has_guess = each(false, true)
+  if has_guess { work_out(tab, 0, "Half reel", "forward") }
   begin_walk(tab, "forward", "Start")
   walk(tab, ["Cast off", "Strip the willow"])
   expect is_in_sight(tab, ".step, .memory", width, height) and tab.count(css(".memory")) == 2
@@ -373,6 +375,7 @@ test "the newest step and what it clashes with are in sight together" {
     "Poussette", "Under the arch", "Strip the willow", "Cast off", "Strip the willow", "Half star",
   ])
   expect is_in_sight(tab, ".step, .in-the-way", width, height) and tab.count(css(".ringed")) == 8
+  expect says_set_aside(tab) == has_guess and is_in_sight(tab, ".outcome", width, height)
   expect not tab.overflows_horizontally(css("html, #walk"))
 }
 

@@ -36,11 +36,21 @@ fn Walker.crossing(self, depth: Int) -> listener.Walk {
 
 fn Walker.goes_on(self, depth: Int) -> Bool { 0 <= @crossing(depth).to <= @clues.call_count }
 
+fn Walker.sets_aside(self, path: [Figure]) -> Bool {
+  chosen = @sheet.calls[@crossing(0).call()].chosen
+  chosen is not none and path.size > 0 and chosen != path[0]
+}
+
+fn Walker.card_ahead(self, path: [Figure], column: Int) -> Floor {
+  card = floor_of(@sheet.columns[column])
+  if @sets_aside(path) and 0 < column < @clues.call_count { card.map(_ => none) } else { card }
+}
+
 fn Walker.look(self, path: [Figure]) -> List<Seen> {
   var seen = List<Seen>(), floor = floor_of(@sheet.columns[@from])
   for depth, figure in path {
     column = @crossing(depth).to
-    (moved, card) = (@crossing(depth).follow(figure, floor), floor_of(@sheet.columns[column]))
+    (moved, card) = (@crossing(depth).follow(figure, floor), @card_ahead(path, column))
     if merged(card, moved) is some(both) {
       floor = both
       broken = @clues.memories.filter(it => it.column == column and is_broken(it, both))
@@ -68,7 +78,7 @@ fn Walker.has_failed(self, path: List<Figure>) -> Bool {
   if not @goes_on(path.size) { return false }
   marks = @sheet.calls[@crossing(path.size).call()]
   @clues.repertoire.all(figure => {
-    is_open = if marks.chosen is none {
+    is_open = if marks.chosen is none or @sets_aside(path) {
       not marks.crossed_out.has(figure)
     } else {
       marks.chosen == figure
@@ -90,6 +100,7 @@ fn Walker.expect_same(self, walk: Walk) {
     broken: step.broken,
   })
 
+  expect walk.is_of_rival(@sheet) == @sets_aside(@walked)
   expect (walk.next(@clues, @sheet) is not none) == @can_add()
 
   // The page asks about each step on show, and about each figure that could come next.
@@ -123,6 +134,13 @@ test "a walk-through agrees with the walker, as it and the card change" (seed: I
   from = rng.below(clues.call_count) + (if direction == :backward { 1 } else { 0 })
   var walker = Walker { clues, sheet: blank, from, way: direction.step }
   var walk = Walk(leaving(blank, from, direction) else panic("the card should go on"))
+
+  // Half of the sessions begin with a guess for the first call, worked through.
+  if rng.below(2) == 0 {
+    walker.sheet.apply(:choose(walk.first.call, clues.repertoire[rng.below(clues.repertoire.size)]))
+    walker.sheet.apply(:carry(walk.first.call, direction))
+  }
+
   for _ in 0..150 {
     match rng.below(20) {
       0..=9 => {

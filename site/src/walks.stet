@@ -5,7 +5,7 @@ import ./accounts { Account }
 import ./clues { Clues }
 import ./figures { Direction, Figure }
 import ./objections { Objection, Trial }
-import ./sheet { Move, Sheet }
+import ./sheet { Call, Move, Sheet }
 import ./steps { Step, take_step }
 
 // A path is the figures that lead from the beginning of a walk to some point in it.
@@ -79,6 +79,29 @@ spec fn Walk.corrects_a_guess(
     and every depth, figure in path { account.card.get(@call_at(depth)) == figure }
 }
 
+// Says whether the walk begins with another figure than the one that's chosen for its first call.
+pub fn Walk.is_of_rival(self, sheet: Sheet) -> Bool {
+  chosen = sheet.calls[@first.call].chosen else return false
+  (@figures.first() else chosen) != chosen
+}
+
+// Returns as much of the sheet as the walk goes by. What's pencilled ahead of a rival may have come
+// from the very choice that it's to test, and so may the other choices.
+fn Walk.heeded(self, sheet: Sheet) -> Sheet {
+  claim if @figures.size > 0 and sheet.calls[@first.call].chosen is some(it) and it != @figures[0] {
+    result.calls == sheet.calls.map(marks => Call { crossed_out: marks.crossed_out })
+      and every column, lineup in result.columns {
+        is_kept = column == 0 or column == sheet.calls.size or column == @first.from()
+        if is_kept { lineup == sheet.columns[column] } else { lineup.is_empty() }
+      }
+  } else {
+    result == sheet
+  }
+
+  if not @is_of_rival(sheet) { return sheet }
+  sheet.pencilled_only_in(@first.from()).without_choices()
+}
+
 // Judges the walk as far as its first clash.
 pub fn Walk.steps(self, clues: Clues, sheet: Sheet) -> List<Step> {
   // Each step takes the next figure through the next call, from where the last one left off.
@@ -87,22 +110,23 @@ pub fn Walk.steps(self, clues: Clues, sheet: Sheet) -> List<Step> {
       and step.trial == Trial { call: @call_at(depth), direction: @first.direction }
       and step.start
         == (if depth == 0 { sheet.columns[@first.from()] } else { result[depth - 1].lineup })
-      and step.is_judged_by(clues, sheet)
+      and step.is_judged_by(clues, @heeded(sheet))
   }
 
   // The walk stops at its first clash, and nowhere else.
   claim every depth, step in result { depth == result.size - 1 or not step.clashes() }
   claim result.size == @figures.size or result.last()?.clashes() == true
 
-  // On a sheet with no mistake, a walk of the true figures never clashes.
+  // With no mistake in what it goes by, a walk of the true figures never clashes.
   claim every account: Account {
-    if @is_true_in(account, clues, sheet, @figures) {
+    if @is_true_in(account, clues, @heeded(sheet), @figures) {
       every step in result {
         not step.clashes() and step.trial.next().starts_from(account, step.lineup)
       }
     }
   }
 
+  heeded = @heeded(sheet)
   var steps = List<Step>(), trial = @first, start = sheet.columns[@first.from()]
   for depth, figure in @figures {
     invariant steps.size == depth and start.couples == sheet.columns[0].couples
@@ -110,10 +134,10 @@ pub fn Walk.steps(self, clues: Clues, sheet: Sheet) -> List<Step> {
     invariant start
       == if depth == 0 { sheet.columns[@first.from()] } else { steps[depth - 1].lineup }
     invariant every account: Account {
-      if @is_true_in(account, clues, sheet, @figures) { trial.starts_from(account, start) }
+      if @is_true_in(account, clues, heeded, @figures) { trial.starts_from(account, start) }
     }
 
-    step = take_step(clues, sheet, trial, start, figure)
+    step = take_step(clues, heeded, trial, start, figure)
     steps.push(step)
     if step.clashes() { break }
     (trial, start) = (trial.next(), step.lineup)
@@ -191,10 +215,11 @@ pub fn Walk.failure(self, clues: Clues, sheet: Sheet, path: Path) -> Failure? {
     if @corrects_a_guess(account, clues, sheet, path) { result is none }
   }
 
-  steps = Walk { first: @first, figures: path }.steps(clues, sheet)
+  walk = Walk { first: @first, figures: path }
+  steps = walk.steps(clues, sheet)
   last = try steps.last()
   if steps.size < path.size { return none }
-  @failure_of(clues, sheet, path, last)
+  @failure_of(clues, walk.heeded(sheet), path, last)
 }
 
 fn Walk.failure_of(self, clues: Clues, sheet: Sheet, path: Path, step: Step) -> Failure? {
