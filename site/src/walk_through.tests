@@ -271,6 +271,39 @@ test "each first figure is judged in its own way, whichever is on show" {
   expect not says_set_aside(tab)
 }
 
+test "a guess at the next call doesn't get the true figure offered for crossing out" {
+  tab = open_tab(wedding)
+  choose(tab, 1, "Cross over")
+  begin_walk(tab, "forward", "Start")
+  walk(tab, ["Long corners", "Cross over"])
+  expect tab.texts(css(".memory b")) == ["Rhona"] and offered(tab) == []
+  tab.click("Take it back")
+  expect outcome(tab) == ["Long corners is a dead end only if the figures you’ve chosen are right."]
+  expect step_marks(tab) == ["dead end"] and offered(tab) == []
+  walk(tab, ["Strip the willow"])
+  expect outcome(tab) == ["Strip the willow has no clash. Pick one to walk as figure 3."]
+}
+
+test "a dead end is offered for crossing out once it no longer rests on a chosen figure" {
+  set_time_limit(120s)
+  tab = open_tab(wedding)
+  choose(tab, 3, "Cast off")
+  begin_walk(tab, "backward", "Finish")
+  walk(tab, ["Cross over"])
+  try_each(tab, ["Cast off"])
+  is_by_trying = each(true, false)
+  if not is_by_trying { tab.click("Figure 4: Cast off") }
+  for figure in ["Cross over", "Strip the willow", "Half star", "Long corners"] {
+    expect outcome(tab) == ["Cross over is a dead end only if the figures you’ve chosen are right."]
+    expect offered(tab) == []
+    if is_by_trying { try_each(tab, [figure]) } else { tab.click("Cross out {figure}") }
+  }
+
+  expect outcome(tab)
+    == ["Cross over is a dead end. Nothing that’s still open for figure 4 can follow it."]
+  expect offered(tab) == ["Cross over"]
+}
+
 test "the walk is judged afresh when the card changes, here or in another tab" {
   set_time_limit(120s)
   (tab, other) = (open_tab(wedding), open_tab(wedding))
