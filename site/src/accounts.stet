@@ -44,6 +44,11 @@ pub spec fn Account.agrees_with(self, sheet: Sheet) -> Bool {
     }
 }
 
+pub spec fn Account.has_dancers_of(self, sheet: Sheet) -> Bool {
+  @has_shape_of(sheet)
+    and every column, lineup in sheet.columns { lineup.is_part_of(@lineups[column]) }
+}
+
 pub spec fn Account.survives_crossings_out(self, sheet: Sheet) -> Bool {
   @has_shape_of(sheet)
     and every call, marks in sheet.calls { not marks.crossed_out.has(@card[call]) }

@@ -186,9 +186,12 @@ pub fn Walk.moves(self, clues: Clues, sheet: Sheet) -> List<Move> {
 // Returns the failed first figures that are still to be crossed out. Once a walk is under way, only
 // its own is offered.
 pub fn Walk.to_cross_out(self, clues: Clues, sheet: Sheet) -> List<Figure> {
-  // On a sheet with no mistake, the true figure is never offered.
+  // If the pencilled dancers and the crossings out are right, the true figure is never offered,
+  // whichever figures are chosen.
   claim every account: Account {
-    if account.is_possible(clues) and account.agrees_with(sheet) {
+    if account.is_possible(clues)
+        and account.has_dancers_of(sheet)
+        and account.survives_crossings_out(sheet) {
       every figure in result { account.card.get(@first.call) != figure }
     }
   }
