@@ -28,13 +28,13 @@ Two things must always hold. On a card with no mistake, crossing out the figures
 - **Walking.** The footprints above a column begin a walk-through there, forward or backward, with whoever is pencilled in it. Gaps stay gaps. Add any of the dance's figures, even a crossed-out one, as far as the card's end, or take the last one back. Each step shows its lineup, and the dancers walk it on the floor, without music. A proved stretch can still be danced, and has the floor until the walk's next move.
 - **Clashes.** A step clashes if it puts a dancer where that column has someone else, or if the column has that dancer elsewhere. Otherwise the column's dancers fill their gaps and walk on with the rest, and the step clashes if it then breaks a memory of that column. The page says who is in the way, or shows every broken memory. Nothing can be added after a clash, and a step with no clash is never called right or proved.
 - **Walking a rival.** If the first call has a chosen figure and you begin with another, that walk sets aside the dancers pencilled in every column ahead of it, and every chosen figure, and says so. Start, Finish, the memories and your crossings out still count, and it still begins with whoever is pencilled in its own column. Each first figure that you've tried is judged in its own way, whichever is on show.
-- **Dead ends.** A figure that you've tried is marked as failed if it clashes, or if every figure still open for the next call has been tried after it and failed. Open means the chosen figure, or else all that aren't crossed out. So if they're all crossed out, any figure before them is a dead end.
-- **Back to the card.** "Pencil in the walk" chooses and carries each step on show, even one that clashes, and ends the walk-through. "Cross it out" is offered for a first figure that has failed and isn't crossed out yet. It goes back to where the walk began, and keeps your tries. Each is one step for Undo.
+- **Dead ends.** A figure that you've tried is marked as failed if it clashes, or if every figure still open for the next call has been tried after it and failed. Open means the chosen figure, or else all that aren't crossed out. So if they're all crossed out, any figure before them is a dead end. One that wouldn't be a dead end with no figure chosen for any later call is still marked, but reads "Long corners is a dead end only if the figures you've chosen are right."
+- **Back to the card.** "Pencil in the walk" chooses and carries each step on show, even one that clashes, and ends the walk-through. "Cross it out" is offered for a first figure that has failed even with no figure chosen for any later call, and isn't crossed out yet. It goes back to where the walk began, and keeps your tries. Each is one step for Undo.
 - **As the card changes,** the walk and its failures are judged afresh, and the walk stops at its first clash. The steps after it come back if the clash goes, unless you've taken a step back since.
 - **It isn't saved.** Closing it, beginning another (by "Show me" too), changing dance or reloading ends it.
-- **"Show me",** beside each reason in a "Try each call" hint, opens that walk-through with its tries already made.
+- **"Show me",** beside each reason in a "Try each call" hint, opens that walk-through with its tries already made. If the next call has a chosen figure, only that one has been tried.
 
-Four things must always hold. Walking changes no mark, proved call or tick until you pencil in or cross out. A walk-through goes only by the clues and your card, never the answer. On a card with no mistake, a walk of the true figures never fails. If you've crossed out no true figure, walking the true figures from Start or Finish in place of a wrong choice never fails, whatever is pencilled.
+Five things must always hold. Walking changes no mark, proved call or tick until you pencil in or cross out. A walk-through goes only by the clues and your card, never the answer. On a card with no mistake, a walk of the true figures never fails. If you've crossed out no true figure, walking the true figures from Start or Finish in place of a wrong choice never fails, whatever is pencilled. If your pencilled dancers and crossings out are right, the true figure is never offered for crossing out, whichever figures you've chosen.
 
 ## Limits
 
@@ -81,7 +81,8 @@ Walk-throughs:
 
 - Each step's lineup, and whether it clashes, follow the rules above for clashes and for walking a rival, from the clues and your card alone. So do the dancers that it rings and the memories that it shows as broken. The sentences that name who is in the way, and say that your pencilling is set aside, are only tested.
 - A walk stops at its first clash, and nowhere else.
-- On a card with no mistake, a walk of the true figures never clashes or fails, whatever else was tried, and the true figure is never offered for crossing out.
+- On a card with no mistake, a walk of the true figures never clashes or fails, whatever else was tried.
+- If your pencilled dancers and crossings out are right, the true figure is never offered for crossing out, whichever figures you've chosen.
 - If no true figure is crossed out, a walk of the true figures in place of a wrong choice never fails, whatever is pencilled or chosen. It has to begin at Start or Finish, or in a column whose own dancers are right.
 - No figure is marked as failed unless it's among the walk's tries.
 - "Pencil in the walk" chooses and carries each step on show, in turn.
@@ -99,7 +100,7 @@ The proofs stop at the rules. That the page hands them the right puzzle and card
 - What the caller advises between hints can be done. That he speaks of the right call, names its rivals by their titles and in order, and crosses none out. At 1280 by 800 and 390 by 800, the longest list shows whole.
 - The reasoner solves every Kitchen dance one figure at a time. It can't do that for any dance of the Wedding or Hogmanay, or for nine of the Village Hall's twelve.
 - The search for a call's rivals ends. What it counts as proved, and the rivals that it leaves, agree with a slow model that lists every way through the worked-out calls, in all 48 dances. Its speed was measured by hand.
-- Which tries are kept, which of them are dead ends, which are offered for crossing out, and when a figure can be added. These agree with a plain model, in drawn sessions in which the card changes too. In all 48 dances, trying every path from either end leaves only the true figure.
+- Which tries are kept, which of them are dead ends, which of those rest on a chosen figure, which are offered for crossing out, and when a figure can be added. These agree with a plain model, in drawn sessions in which the card changes too. In all 48 dances, trying every path from either end leaves only the true figure.
 - Each "Show me" opens a walk that fails as its reason says. "Pencil in the walk" and "Cross it out" are each one step for Undo.
 - Undo and Redo agree with a model, in sessions with two dances and three tabs.
 - A hint doesn't cover the part of the card that has the focus. At 1280 by 800 every dance's memories are in sight, and so they are under three long hints, one of them the longest that a blank card leads to. At 390 by 800 those hints show whole, and with less room they say that they scroll.

@@ -41,9 +41,11 @@ pub view Help(on.close) {
       <dt>"Find the dead ends"</dt>
       <dd>
         "A figure fails if it clashes, or if you’ve tried every figure that’s still open after it and"
-        " they all failed. “Cross it out” strikes a failed first figure off the card, and “Pencil in"
-        " the walk” writes it all down. Until then the card is untouched, and a walk-through isn’t"
-        " saved. A hint’s “Show me” opens one for you."
+        " they all failed. A dead end that rests on a figure you’ve chosen is only as sure as that"
+        " choice, and says so. “Cross it out” strikes a first figure off the card, once it has failed"
+        " even with no figure chosen for any later call. “Pencil in the walk” writes it all down."
+        " Until then the card is untouched, and a walk-through isn’t saved. A hint’s “Show me” opens"
+        " one for you."
       </dd>
       <dt>"Prove it, and dance it"</dt>
       <dd>

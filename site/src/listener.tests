@@ -177,8 +177,19 @@ fn Listener.watch_walks(self, hint: Hint, walk: Walk, struck: [Figure]) {
       and step.trial.from() == walk.from
       and step.trial.to() == walk.to
     expect shown.failure(@puzzle.clues, @sheet, [step.figure])
-      == if hint.reasons[index].contains("and then") { :dead_end } else { :clash }
+      == if not hint.reasons[index].contains("and then") {
+        :clash
+      } else if @has_untested_rivals(walk.onward().call()) {
+        :provisional_dead_end
+      } else {
+        :dead_end
+      }
   }
+}
+
+fn Listener.has_untested_rivals(self, call: Int) -> Bool {
+  marks = @sheet.calls[call]
+  marks.chosen is not none and marks.crossed_out.size < @puzzle.clues.repertoire.size - 1
 }
 
 fn Listener.note(edit self, walk: Walk, kind: Str) {

@@ -95,8 +95,8 @@ fn pencil_in(column: Int) {
 }
 
 table mark_for(failure: Failure) -> Str {
-  :clash    => "failed"
-  :dead_end => "dead end"
+  :clash                             => "failed"
+  :dead_end or :provisional_dead_end => "dead end"
 }
 
 pub view WalkThrough() {
@@ -205,6 +205,11 @@ view Outcome() {
     some(step) if walking.failure(walking.path) == :dead_end => <p>
       <strong>"{step.figure.title} is a dead end."</strong>
       " Nothing that’s still open for figure {step.trial.next().call + 1} can follow it."
+    </p>
+    some(step) if walking.failure(walking.path) == :provisional_dead_end => <p>
+      <strong>
+        "{step.figure.title} is a dead end only if the figures you’ve chosen are right."
+      </strong>
     </p>
     some(step) => <p>
       <strong>"{step.figure.title} has no clash."</strong>

@@ -10,7 +10,7 @@ import ./listener { Floor, is_broken, merged, place_in }
 import ./memories { Memory }
 import ./programme { all_dances }
 import ./sheet { Sheet }
-import ./walks { Walk, leaving }
+import ./walks { Failure, Walk, leaving }
 
 data Seen { floor: Floor, in_the_way: List<Int> = [], broken: List<Memory> = [] }
 
@@ -72,20 +72,26 @@ fn Walker.look(self, path: [Figure]) -> List<Seen> {
   seen
 }
 
-fn Walker.has_failed(self, path: List<Figure>) -> Bool {
+fn Walker.has_failed(self, path: List<Figure>, trusts_choices: Bool) -> Bool {
   if not @tries.has(path) { return false }
   if @look(path).any(it => it.clashes()) { return true }
   if not @goes_on(path.size) { return false }
   marks = @sheet.calls[@crossing(path.size).call()]
   @clues.repertoire.all(figure => {
-    is_open = if marks.chosen is none or @sets_aside(path) {
+    is_open = if marks.chosen is none or not trusts_choices or @sets_aside(path) {
       not marks.crossed_out.has(figure)
     } else {
       marks.chosen == figure
     }
 
-    not is_open or @has_failed(copy path + [figure])
+    not is_open or @has_failed(copy path + [figure], trusts_choices)
   })
+}
+
+fn Walker.verdict(self, path: List<Figure>) -> Failure? {
+  if not @has_failed(path, true) { return none }
+  if @look(path).any(it => it.clashes()) { return :clash }
+  if @has_failed(path, false) { :dead_end } else { :provisional_dead_end }
 }
 
 fn Walker.can_add(self) -> Bool {
@@ -107,13 +113,15 @@ fn Walker.expect_same(self, walk: Walk) {
   for depth in 0..seen.size + (if @can_add() { 1 } else { 0 }) {
     for figure in @clues.repertoire {
       path = @walked[..depth] + [figure]
-      expect (walk.failure(@clues, @sheet, path) is not none) == @has_failed(path)
+      expect walk.failure(@clues, @sheet, path) == @verdict(path)
     }
   }
 
   crossed = @sheet.calls[@crossing(0).call()].crossed_out
   expect walk.to_cross_out(@clues, @sheet) == @clues.repertoire.filter(
-    it => @has_failed([it]) and not crossed.has(it) and (@walked.is_empty() or @walked[0] == it)
+    it => @has_failed([it], false)
+      and not crossed.has(it)
+      and (@walked.is_empty() or @walked[0] == it)
   )
 
   var by_hand = copy @sheet, pencilled = copy @sheet

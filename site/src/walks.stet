@@ -14,8 +14,9 @@ pub type Path = List<Figure>
 // `first` crosses the first call. If the sheet has changed, `figures` may go on past a clash.
 pub type Walk { pub readonly first: Trial, figures: Path = [], tried: Set<Path> = Set() }
 
-// In a dead end, every figure that's open for the next call has been tried, and has failed.
-pub type Failure = clash | dead_end
+// In a dead end, every figure that's open for the next call has been tried, and has failed. A
+// provisional one wouldn't be a dead end if no figure were chosen for any later call.
+pub type Failure = clash | dead_end | provisional_dead_end
 
 pub fn Walk.new(first: Trial) -> Walk { Walk { first } }
 
@@ -183,8 +184,8 @@ pub fn Walk.moves(self, clues: Clues, sheet: Sheet) -> List<Move> {
   ])
 }
 
-// Returns the failed first figures that are still to be crossed out. Once a walk is under way, only
-// its own is offered.
+// Returns the first figures that have failed whatever is chosen after them, and are still to be
+// crossed out. Once a walk is under way, only its own is offered.
 pub fn Walk.to_cross_out(self, clues: Clues, sheet: Sheet) -> List<Figure> {
   // If the pencilled dancers and the crossings out are right, the true figure is never offered,
   // whichever figures are chosen.
@@ -199,7 +200,7 @@ pub fn Walk.to_cross_out(self, clues: Clues, sheet: Sheet) -> List<Figure> {
   clues.repertoire.filter(
     it => (@figures.first() else it) == it
       and not sheet.calls[@first.call].crossed_out.has(it)
-      and @failure(clues, sheet, [it]) is not none
+      and @failure(clues, sheet, [it]) is some(:clash | :dead_end)
   )
 }
 
@@ -218,11 +219,21 @@ pub fn Walk.failure(self, clues: Clues, sheet: Sheet, path: Path) -> Failure? {
     if @corrects_a_guess(account, clues, sheet, path) { result is none }
   }
 
+  // If only the chosen figures are wrong, it can be no worse than a provisional dead end.
+  claim every account: Account {
+    if @is_true_in(account, clues, sheet.without_choices(), path) {
+      result is none | some(:provisional_dead_end)
+    }
+  }
+
   walk = Walk { first: @first, figures: path }
-  steps = walk.steps(clues, sheet)
+  heeded = walk.heeded(sheet)
+  unchosen = heeded.without_choices()
+  steps = walk.steps(clues, unchosen)
   last = try steps.last()
   if steps.size < path.size { return none }
-  @failure_of(clues, walk.heeded(sheet), path, last)
+  @failure_of(clues, unchosen, path, last)
+    else @failure_of(clues, heeded, path, last).map(_ => Failure.provisional_dead_end)
 }
 
 fn Walk.failure_of(self, clues: Clues, sheet: Sheet, path: Path, step: Step) -> Failure? {

@@ -100,13 +100,25 @@ test "a figure is a dead end once every open figure after it has failed" {
   it.add([:cross])
   it.try_each([:cross, :cast, :willow, :star])
   expect it.failure([:cross]) is none
-  match each("try", "cross out", "choose") {
+  way = each("try", "cross out", "choose")
+  match way {
     "try" => it.try_each([:corners])
     "cross out" => it.sheet.apply(:cross_out(3, [:corners]))
     else => it.sheet.apply(:choose(3, :star))
   }
 
-  expect it.failure([:cross]) == :dead_end
+  expect it.failure([:cross]) == if way == "choose" { :provisional_dead_end } else { :dead_end }
+}
+
+test "a dead end is provisional though the choice that it rests on is two calls ahead" {
+  var it = wedding(0, :forward, marks: [:cross_out(1, [:corners]), :choose(2, :cross)])
+  it.add([:corners])
+  it.try_each([:cross, :cast, :star])
+  it.add([:willow, :cross])
+  expect it.failure([:corners, :willow, :cross]) == :clash
+  expect it.failure([:corners, :willow]) == :provisional_dead_end
+  expect it.failure([:corners]) == :provisional_dead_end
+  expect it.walk.to_cross_out(it.clues, it.sheet) == []
 }
 
 test "with every figure crossed out for the next call, a figure is a dead end at once" {
