@@ -1,6 +1,6 @@
 import test_tabs { css, open_tab }
 
-import ./helpers { carry, put, read_column, standings }
+import ./helpers { carry, put, read_column, standings, work_out }
 
 with test_tabs
 
@@ -52,4 +52,17 @@ test "a slot draws the figure that was chosen, right or wrong" {
   expect tab.count(css("#call-0 .slot polyline")) == 6
   helpers.choose(tab, 0, "Long corners")
   expect tab.count(css("#call-0 .slot polyline")) == 1
+}
+
+test "no memory covers a call's arrows in a small laptop's window" {
+  set_time_limit(120s)
+  tab = open_tab("/?evening=hall&dance=8")
+  tab.resize(each(1000, 1024, 1112), 768)
+  work_out(tab, 0, "Petronella", "forward")
+  helpers.choose(tab, 1, "Cross over")
+  arrows = tab.bounding_boxes(css("#call-1 .carries button"))
+  memories = tab.bounding_boxes(css(".scrap, .scrap .portrait"))
+  expect arrows.size == 2 and not arrows.any(arrow => memories.any(it => it.overlaps(arrow)))
+  carry(tab, 1, "forward")
+  expect read_column(tab, 2) == "MA KI DC"
 }
