@@ -6,6 +6,7 @@ It's written in Stet, whose pages are experimental, and it has been tried only i
 
     stet run --watch    # serves the page
     stet test           # runs the tests, some of them in Chromium
+    stet test --scripts # also lays out every card, by test/layout.py, which needs Python
     stet prove          # proves the claims
     stet release        # writes the site to site/dist
 
@@ -15,6 +16,7 @@ It's written in Stet, whose pages are experimental, and it has been tried only i
 - Pick a dotted box to choose a call or cross some out. A chosen call's arrows carry the dancers through it, forward or backward, over whatever was pencilled there.
 - A proved stretch gets a Dance button below the hall. Music is off until you turn it on.
 - A hint says where to look, then why, and then offers to pencil it in. If there's a mistake on the card, it points that out first.
+- Every button on the card shows whole, and no memory's words are covered, in windows from 360 to 1920 pixels wide, with the browser's text at 16 or 20 pixels. The card runs down the page in a window under 1000 pixels wide, or 1250 with the larger text.
 - Each dance has its own address, and the browser keeps your work on it. It has its own Undo too, which lasts until the page is reloaded or another tab changes that dance. If a tab has missed what another did, its next move only brings it up to date.
 
 ## The rivals that are left
@@ -103,7 +105,8 @@ The proofs stop at the rules. That the page hands them the right puzzle and card
 - Which tries are kept, which of them are dead ends, which of those rest on a chosen figure, which are offered for crossing out, and when a figure can be added. These agree with a plain model, in drawn sessions in which the card changes too. In all 48 dances, trying every path from either end leaves only the true figure.
 - Each "Show me" opens a walk that fails as its reason says. "Pencil in the walk" and "Cross it out" are each one step for Undo.
 - Undo and Redo agree with a model, in sessions with two dances and three tabs.
-- A hint doesn't cover the part of the card that has the focus. At 1280 by 800 every dance's memories are in sight, and so they are under three long hints, one of them the longest that a blank card leads to. At 390 by 800 those hints show whole, and with less room they say that they scroll.
+- No button on the card is covered or cut off, each takes a click, and no memory's words are covered. That's in all 48 dances, blank, solved and muddled, in ten windows, with both sizes of text, by mouse and by touch.
+- A hint doesn't cover the part of the card that has the focus. At 1280 by 800, with ordinary text, every dance's memories are in sight, and so they are under three long hints, one of them the longest that a blank card leads to. At 390 by 800 those hints show whole, and with less room they say that they scroll.
 - A walk-through works by keyboard alone, and its newest step and its clash are in sight together, in windows from 360 to 1280 pixels wide.
 - All that's drawn, said and saved: the grid, the diagrams, the dance floor, the walk-through, addresses, and that every mark comes back from storage. No test listens to the music.
 

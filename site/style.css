@@ -32,7 +32,8 @@ body {
 
 main { display: flex; flex-direction: column; gap: 0.75rem }
 
-@media (min-width: 1000px) {
+/* The wide layout is chosen in ems, here and in every part, since larger text needs more room. */
+@media (min-width: 62.5em) {
   main { display: grid; grid-template: "hall figures" auto "hall caller" 1fr "card card" auto / clamp(21rem, 44dvh, 27rem) minmax(0, 1fr) }
 }
 

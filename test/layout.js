@@ -1,7 +1,7 @@
 // layout.py runs this in Chromium. The page is opened in a frame, which stands for the window.
 
 // Returns what's wrong with a dance's card: blank, solved, and with the longest titles chosen.
-async function checkDance(dance, windows, textSize) {
+async function checkDance(dance, windows, textSize, pointer) {
   const longest = ["willow", "arch", "corners", "petronella", "poussette"]
     .find(figure => dance.figures.includes(figure));
   const cards = { blank: [], solved: dance.card, muddled: dance.card.map(() => longest) };
@@ -9,13 +9,15 @@ async function checkDance(dance, windows, textSize) {
   for (const [state, figures] of Object.entries(cards)) {
     const frame = await openCard(dance.address, figures);
     const page = frame.contentDocument;
-    if (!frame.contentWindow.matchMedia(`(width: ${frame.width / textSize}em)`).matches) {
-      throw new Error("the size of the browser's text wasn't set");
-    }
+    const device = `(width: ${frame.width / textSize}em) and (pointer: ${pointer})`;
+    if (!frame.contentWindow.matchMedia(device).matches) throw new Error(`${device} wasn't set`);
 
     for (const [width, height] of windows) {
       Object.assign(frame, { width, height });
-      faults.push(...faultsOf(page).map(fault => `${state}, ${width} by ${height}: ${fault}`));
+      const found = faultsOf(page);
+      const isOrdinary = width === 1280 && height === 800 && textSize === 16 && pointer === "fine";
+      if (isOrdinary && depthOfMemories(page) > height) found.push("a memory is out of sight");
+      faults.push(...found.map(fault => `${state}, ${width} by ${height}: ${fault}`));
     }
 
     frame.remove();
@@ -96,6 +98,11 @@ function faultsOf(page) {
   const root = page.documentElement;
   if (root.scrollWidth > root.clientWidth) faults.add("the page is wider than the window");
   return [...faults];
+}
+
+function depthOfMemories(page) {
+  const bottoms = [...page.querySelectorAll(".scrap")].map(it => it.getBoundingClientRect().bottom);
+  return Math.max(...bottoms) + page.defaultView.scrollY;
 }
 
 // A line's box has room above and below its letters, and more so on a memory, which is tilted.

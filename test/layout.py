@@ -18,7 +18,9 @@ import threading
 from concurrent.futures import ThreadPoolExecutor
 
 PROJECT = pathlib.Path(__file__).resolve().parent.parent
-TEXT_SIZES = [16, 20]
+# Each is a size of text and a pointer. Buttons are larger for a finger than for a mouse.
+DEVICES = [(16, "fine"), (20, "fine"), (16, "coarse"), (20, "coarse")]
+POINTER_CODES = {"coarse": 2, "fine": 4}
 # Most of these are just past a change of layout, where the card is tightest. It's packed in another
 # way when the window is under 900 pixels high.
 WINDOWS = [(360, 640), (999, 768), (1000, 768), (1000, 1200), (1112, 768), (1250, 768), (1250, 1200),
@@ -28,12 +30,13 @@ WINDOWS = [(360, 640), (999, 768), (1000, 768), (1000, 1200), (1112, 768), (1250
 class Chromium:
     """One tab, which is driven by the DevTools protocol over a pair of pipes."""
 
-    def __init__(self, profile, text_size):
+    def __init__(self, profile, text_size, pointer):
+        settings = f"defaultFontSize={text_size},primaryPointerType={POINTER_CODES[pointer]}"
         path = os.environ.get("CHROME_PATH") or shutil.which("chromium") or "google-chrome"
         self.process = subprocess.Popen(
             ["sh", "-c", 'exec "$@" 3<&0 4>&1 >/dev/null 2>&1', "sh", path, "--headless",
              "--no-sandbox", "--disable-background-networking", "--remote-debugging-pipe",
-             "--force-prefers-reduced-motion", f"--blink-settings=defaultFontSize={text_size}",
+             "--force-prefers-reduced-motion", f"--blink-settings={settings}",
              f"--user-data-dir={profile}"],
             stdin=subprocess.PIPE, stdout=subprocess.PIPE)
         self.session = {}
@@ -76,17 +79,17 @@ def published_dances():
                "card": card.split(";")[0].split()[1:]}
 
 
-def faults_with(text_size, site_address, windows):
+def faults_with(device, site_address, windows):
     with tempfile.TemporaryDirectory(ignore_cleanup_errors=True) as profile:
-        browser = Chromium(profile, text_size)
+        browser = Chromium(profile, *device)
         try:
             # The folder's listing is a plain page on the same site, to hold the frames.
             browser.call("Page.navigate", url=f"{site_address}/assets/")
             browser.evaluate((PROJECT / "test/layout.js").read_text())
             return [
-                f"{dance['address']}, text {text_size}, {fault}"
+                f"{dance['address']}, text {device[0]}, {device[1]} pointer, {fault}"
                 for dance in published_dances()
-                for fault in browser.evaluate(f"checkDance(...{json.dumps([dance, windows, text_size])})")
+                for fault in browser.evaluate(f"checkDance(...{json.dumps([dance, windows, *device])})")
             ]
         finally:
             browser.close()
@@ -99,7 +102,7 @@ def main():
         threading.Thread(target=server.serve_forever, daemon=True).start()
         address = f"http://127.0.0.1:{server.server_port}"
         with ThreadPoolExecutor() as pool:
-            faults = sum(pool.map(lambda size: faults_with(size, address, windows), TEXT_SIZES), [])
+            faults = sum(pool.map(lambda it: faults_with(it, address, windows), DEVICES), [])
 
     print(*faults, f"{len(faults)} faults", sep="\n")
     sys.exit(1 if faults else 0)

@@ -32,11 +32,12 @@ strong { font: 700 0.85rem / 1.1 var(--font-heading) }
 .choice:has(.pick:hover), .chosen { background: #fff3cf }
 .pick { display: flex; flex: 1; align-items: center; justify-content: start; gap: 0.7rem; padding: 0.25rem; font: 700 1rem var(--font-heading) }
 
-@media (min-width: 1000px) {
-  .call { flex: 1; grid-template: 2rem auto 2rem / minmax(0, 1fr); max-width: 6.5rem; margin-inline: 0.35rem }
+@media (min-width: 62.5em) {
+  .call { grid-template: 2rem auto 2rem / minmax(0, 1fr); margin-inline: 0.35rem }
   .standing { align-self: end }
   .slot { flex-flow: column; min-height: 6.3rem }
   .slot :global(.diagram) { width: 100%; height: 3.6rem; margin-bottom: 0.25rem }
   strong, .option { font-size: min(0.85rem, 1.2vw) }
-  .carries button { rotate: none }
+  /* A touch screen's buttons are larger, and two may not fit between the columns. */
+  .carries button { flex: 0 1 auto; min-width: 0; rotate: none }
 }

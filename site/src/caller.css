@@ -20,7 +20,7 @@ li button { font-size: inherit; font-weight: 700; line-height: inherit; white-sp
 .replies { display: flex; gap: 0.3rem; outline: none }
 
 /* On a narrow screen, a hint follows the player down the card. */
-@media (max-width: 999.9px) {
+@media (width < 62.5em) {
   .hinting { position: sticky; top: 0; z-index: 1 }
   /* A long one may take all but the room for a column of the card. */
   .lengthy, .lengthy ~ :global(*) { --speech: max(32dvh, min(100dvh - 22rem, 24rem)) }
@@ -28,7 +28,7 @@ li button { font-size: inherit; font-weight: 700; line-height: inherit; white-sp
   .hinting ~ :global(*) :global(button) { scroll-margin-top: calc(var(--speech, 32dvh) + 4.5rem) }
 }
 
-@media (min-width: 1000px) {
+@media (min-width: 62.5em) {
   .caller { grid-template-columns: auto 1fr auto; align-items: center }
   .likeness { display: block }
   .replies { flex-direction: column; min-width: 7.5rem }

@@ -15,7 +15,7 @@ live proved_count = game.proved.count(is_proved => is_proved)
 task make_room {
   run while advice.is_explained and walking.walk is not none
 
-  if Window.matches_media("(min-width: 1000px)") { Window.scroll_to("hall") }
+  if Window.matches_media("(min-width: 62.5em)") { Window.scroll_to("hall") }
 }
 
 pub view Caller() {

@@ -10,29 +10,32 @@ header {
   border-bottom: 3px double #c9705f;
 }
 h2 { margin: 0; font-size: 1.45rem; font-style: italic }
-.tools { display: flex; margin-left: auto }
+.tools { display: flex; flex-wrap: wrap; margin-left: auto }
 
 /* On a narrow screen the dance runs down the page, with each column's memories beside it. */
-.timeline { --cell: 44px; --heading: 2rem; display: grid; gap: 0.6rem; max-width: 28rem; margin-inline: auto }
-.moment { display: grid; grid-template: "rows column . scraps" / 2.8rem auto 0.8rem 1fr }
+.timeline { --cell: 44px; --heading: 32px; display: grid; gap: 0.6rem; max-width: 28rem; margin-inline: auto }
+.moment { display: grid; grid-template: "rows column . scraps" / 2.8rem auto 0.8rem minmax(0, 1fr) }
 
-@media (min-width: 1000px) {
+/* On a wide one, columns and calls take turns along one row, and the memories have the row below. */
+@media (min-width: 62.5em) {
   .timeline {
-    --cell: clamp(34px, 3.2vw, 44px);
+    --cell: clamp(2.125rem, 3.2vw, 44px);
     --heading: 1.5rem;
-    display: flex;
+    grid-template-rows: auto auto;
+    grid-auto-flow: column;
+    grid-auto-columns: auto minmax(0, 7.2rem);
     align-items: start;
     justify-content: space-between;
     gap: 0;
     max-width: none;
   }
-  .moment { grid-template: "rows column" ". scraps" / auto calc(2 * var(--cell) + 2px) }
+  .moment { grid-row: span 2; grid-template: "rows column" ". scraps" / auto calc(2 * var(--cell) + 2px); grid-template-rows: subgrid }
   .moment:not(:first-child) :global(.row-names) { display: none }
 }
 
 /* In a short window the card is packed tighter, to keep the memories in sight. */
-@media (min-width: 1000px) and (max-height: 899px) {
+@media (min-width: 62.5em) and (max-height: 899px) {
   .lost-card { padding-top: 0.2rem }
   header { margin-bottom: 0.3rem; padding-bottom: 0.1rem }
-  .timeline { --cell: clamp(34px, 2.9vw, 44px) }
+  .timeline { --cell: clamp(2.125rem, 2.9vw, 44px) }
 }

@@ -21,7 +21,7 @@ polyline { fill: none; stroke: #b5342a; stroke-width: 0.07; marker-end: url(#arr
   .repertoire:has(article:nth-of-type(5)) { grid-template-columns: repeat(3, 1fr) }
 }
 
-@media (min-width: 1000px) {
+@media (min-width: 62.5em) {
   article + article { border-left: 1px solid var(--rule) }
   /* A long hint needs most of this list's room. */
   .squeezed { padding-block: 0.35rem }

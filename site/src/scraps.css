@@ -1,4 +1,5 @@
 .scraps { display: grid; gap: 0.7rem; align-content: start; grid-area: scraps }
+.scraps:empty { display: none }
 
 .scrap {
   position: relative;
@@ -14,7 +15,7 @@
 .kept { --verdict: var(--good); background: #edf5e4 }
 .broken { --verdict: var(--bad); background: #fde9e3; border-color: var(--bad) }
 
-figcaption { display: flex; align-items: center; gap: 0.35rem; margin: 0 0 0.2rem; color: var(--ink) }
+figcaption { display: flex; flex-wrap: wrap; align-items: center; gap: 0 0.35rem; margin: 0 0 0.2rem; color: var(--ink) }
 /* The portrait pins the scrap by its corner. */
 figcaption :global(.portrait) { margin: -0.75rem 0 0 -0.9rem }
 b { font-size: 0.85rem }
@@ -22,11 +23,11 @@ b { font-size: 0.85rem }
 q { display: block; font: italic 0.92rem / 1.2 var(--font-heading) }
 
 /* Side by side, a scrap is wider than its column, and spreads under the calls next to it. */
-@media (min-width: 1000px) {
+@media (min-width: 62.5em) {
   .scraps { width: min(13vw, 11rem); margin-top: 0.7rem; justify-self: center }
 }
 
-@media (min-width: 1000px) and (max-height: 899px) {
+@media (min-width: 62.5em) and (max-height: 899px) {
   .scraps { gap: 0.5rem; margin-top: 0.55rem }
   .scrap { padding: 0.2rem 0.45rem 0.3rem }
   figcaption { margin: 0; line-height: 1.2 }

@@ -53,12 +53,12 @@ q { font: italic 0.88rem / 1.1 var(--font-heading) }
 .crossed b { color: var(--faint); text-decoration: line-through 2px var(--bad) }
 
 /* On a narrow screen, a clash takes the room of the figures that can't be added. */
-@media (max-width: 999.9px) {
+@media (width < 62.5em) {
   #walk { width: 100%; max-width: 30rem; margin-inline: auto }
   .blocked { display: none }
 }
 
-@media (min-width: 1000px) {
+@media (min-width: 62.5em) {
   #walk {
     --counter: min(1.4rem, 1.7vw);
     grid-template: "title actions close" auto "so-far so-far so-far" 1fr "figures figures figures" auto / 1fr auto auto;
