@@ -142,6 +142,27 @@ test "Show me opens a reason's walk-through with its tries made, and leaves the 
   expect tab.is_focused(css("#show-3")) and tab.stored(:local, "lost-card") == saved
 }
 
+test "a hint that goes by what's crossed out for the next call says so" {
+  set_time_limit(120s)
+  (dance, skipped, reason) = each(
+    (
+      "hall&dance=6",
+      11,
+      "Long corners would need Dougal at top door, and then no figure 3 that’s still open fits what Dougal remembers.",
+    ),
+    (
+      "wedding&dance=5",
+      4,
+      "Cross over would need Callum at third door, and then no figure 4 fits the grid.",
+    ),
+  )
+  tab = open_tab("/?evening={dance}")
+  explain_hint(tab, skipped)
+  index = tab.texts(css(".speech li span")).find(reason) else panic("the hint says {speech(tab)}")
+  tab.click(css("#show-{index}"))
+  expect tab.texts(css(".step .mark")) == ["dead end"] and tab.count(css(".failure")) == 1
+}
+
 test "after Show me, the hint's button crosses the figure out, and the walk-through's chooses it" {
   tab = open_tab("/?evening=wedding&dance=5")
   explain_hint(tab, 4)
