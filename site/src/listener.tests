@@ -257,12 +257,27 @@ fn Listener.hear_objection(edit self, hint: Hint, walk: Walk, reason: Str) -> Fi
     expect tellers.size == 1 and not @broken(hint, tellers, walk.to, said).is_empty()
     @note(walk, "against a memory")
   } else {
-    some([number, evidence]) = gaps(trouble, "and then no figure _ fits _") else panic("{reason}")
-    expect number_in(number) == walk.onward().call() + 1
+    some([which, evidence]) = gaps(trouble, "and then no figure _ fits _") else panic("{reason}")
+    @hear_which_figures(walk.onward(), which)
     @hear_dead_end(hint, walk.onward(), landing, evidence)
   }
 
   figure
+}
+
+// A plain “no figure 3” speaks of all the dance's figures. If any is left out, the hint has to say
+// so.
+fn Listener.hear_which_figures(edit self, walk: Walk, which: Str) {
+  left = @figures_left(walk.call())
+  if which == "{walk.call() + 1}" {
+    expect left == @puzzle.clues.repertoire
+  } else {
+    expect which == "{walk.call() + 1} that’s still open" and left != @puzzle.clues.repertoire
+    @note(
+      walk,
+      if @sheet.calls[walk.call()].chosen is none { "some crossed out" } else { "one chosen" },
+    )
+  }
 }
 
 // Each figure has to fail on the evidence that's named, and all of that has to play a part.
@@ -348,6 +363,8 @@ test "every word of every dance's hints is true, and each kind of hint is heard"
     "dead end in grid",
     "dead end in memories",
     "dead end in both",
+    "some crossed out",
+    "one chosen",
   ] {
     expect heard.has("{kind}, forward") and heard.has("{kind}, backward")
   }
