@@ -15,7 +15,7 @@ It's written in Stet, whose pages are experimental, and it has been tried only i
 - Pick a square to put a dancer there, or use the arrow keys and type initials. The dancer under the pointer or the focus is ringed in every column.
 - Pick a dotted box to choose a call or cross some out. A chosen call's arrows carry the dancers through it, forward or backward, over whatever was pencilled there.
 - A proved stretch gets a Dance button below the hall. Music is off until you turn it on.
-- A hint says where to look, then why, and then offers to pencil it in. If there's a mistake on the card, it points that out first.
+- A hint says where to look, then why, and then offers to pencil it in. If there's a mistake on the card, it points that out first. When it looks ahead to a call that has a figure chosen or crossed out, it says "no figure 3 that's still open fits".
 - Every button on the card shows whole, and no memory's words are covered, in windows from 360 to 1920 pixels wide, with the browser's text at 16 or 20 pixels. The card runs down the page in a window under 1000 pixels wide, or 1250 with the larger text.
 - Each dance has its own address, and the browser keeps your work on it. It has its own Undo too, which lasts until the page is reloaded or another tab changes that dance. If a tab has missed what another did, its next move only brings it up to date.
 

@@ -6,7 +6,7 @@ import ./memories { Memory }
 import ./objections { Clash, Objection, Trial }
 import ./places { Dancer }
 import ./puzzle { Puzzle }
-import ./sheet { Move, Sheet }
+import ./sheet { Call, Move, Sheet }
 import ./walks { Walk }
 import ./words { place_name }
 
@@ -154,8 +154,11 @@ fn why_not(sheet: Sheet, trial: Trial, objection: Objection) -> Text {
     :clash(:misfit(dancer)) =>
       "{outcome}, but {words.obstacle(sheet.columns[trial.to()], objection.lineup, dancer)}."
     :clash(:against(_)) => "{outcome}, against {evidence(clashes)}."
-    :dead_end(_) =>
-      "{outcome}, and then no figure {trial.next().call + 1} fits {evidence(clashes)}."
+    :dead_end(_) => {
+      next = trial.next().call
+      proviso = if sheet.calls[next] == Call {} { "" } else { " that’s still open" }
+      "{outcome}, and then no figure {next + 1}{proviso} fits {evidence(clashes)}."
+    }
   }
 }
 
