@@ -1,6 +1,6 @@
-import test_tabs { css, open_tab, wait }
+import test_tabs { BrowserTab, css, open_tab, wait }
 
-import ./helpers { carry, choose, read_column, some_move }
+import ./helpers { carry, choose, read_column, solve_first_dance, some_move, work_out }
 
 test "whatever was saved, the sheet has the puzzle's shape and its given lineups" (
   saved: SavedSheet,
@@ -65,4 +65,62 @@ test "moves that couldn't be stored aren't taken for another tab's, and are stor
   tab.press_in(css("#cell-1-4"), "d")
   tab.reload()
   expect read_column(tab, 1) == "AM .K D."
+}
+
+fn says_work_is_unread(tab: BrowserTab) -> Bool {
+  tab.is_visible("Some saved work couldn’t be read.")
+}
+
+// Returns the saved text.
+fn play_three_dances(tab: BrowserTab) -> Text {
+  tab.visit("/?evening=kitchen&dance=1")
+  solve_first_dance(tab)
+  tab.visit("/?evening=kitchen&dance=11")
+  work_out(tab, 0, "Under the arch", "forward")
+  tab.visit("/?evening=hall&dance=8")
+  work_out(tab, 0, "Petronella", "forward")
+  tab.stored(:local, "lost-card") else panic("the work should be saved")
+}
+
+// Reads After 1 in each of those dances, and then whether the first has its tick.
+fn look_at_three_dances(tab: BrowserTab) -> List<Text> {
+  var seen = List<Text>()
+  for dance in ["kitchen&dance=1", "kitchen&dance=11", "hall&dance=8"] {
+    tab.visit("/?evening={dance}")
+    seen.push(read_column(tab, 1))
+  }
+
+  tab.click("Programme")
+  seen + [if tab.is_visible("The Kitchen, dance 1, solved") { "ticked" } else { "unticked" }]
+}
+
+test "one bad word in the save costs only its own dance, and the page says so" with test_tabs {
+  set_time_limit(120s)
+  tab = open_tab("/")
+  damaged = play_three_dances(tab).replace("arch", "arrch")
+  tab.store(:local, "lost-card", damaged, is_heard: false)
+  tab.visit("/")
+  expect tab.is_visible("The Village Hall, dance 8") and says_work_is_unread(tab)
+  expect look_at_three_dances(tab) == ["KM CI DA", ".. .. ..", "AM IK CD", "ticked"]
+
+  tab.reload()
+  choose(tab, 1, "Cross over")
+  expect says_work_is_unread(tab) and tab.stored(:local, "lost-card.unread") == damaged
+  tab.reload()
+  expect tab.is_visible("Figure 2: Cross over") and not says_work_is_unread(tab)
+  expect look_at_three_dances(tab) == ["KM CI DA", ".. .. ..", "AM IK CD", "ticked"]
+}
+
+test "a save with no sheets to be found starts afresh, and the page says so" with test_tabs {
+  set_time_limit(120s)
+  tab = open_tab("/")
+  expect not says_work_is_unread(tab)
+  _ = play_three_dances(tab)
+  damaged = each("nonsense", "", `{}`)
+  tab.store(:local, "lost-card", damaged, is_heard: false)
+  expect look_at_three_dances(tab) == [".. .. ..", ".. .. ..", ".. .. ..", "unticked"]
+  tab.reload()
+  expect says_work_is_unread(tab)
+  choose(tab, 1, "Cross over")
+  expect tab.stored(:local, "lost-card.unread") == damaged
 }
