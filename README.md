@@ -38,13 +38,20 @@ Two things must always hold. On a card with no mistake, crossing out the figures
 
 Five things must always hold. Walking changes no mark, proved call or tick until you pencil in or cross out. A walk-through goes only by the clues and your card, never the answer. On a card with no mistake, a walk of the true figures never fails. If you've crossed out no true figure, walking the true figures from Start or Finish in place of a wrong choice never fails, whatever is pencilled. If your pencilled dancers and crossings out are right, the true figure is never offered for crossing out, whichever figures you've chosen.
 
+## A damaged save
+
+All 48 sheets are one saved text, which can be damaged by hand or by another version of the page. A sheet that can't be read costs only that dance, even if the text is no longer JSON. If no sheet can be found in it, everything starts afresh. Either way, and also if it has a name that the page doesn't know, the page says "Some saved work couldn't be read". The next move sets the old text aside under "lost-card.unread", if there's room, and the words go at the first reload after that.
+
+One thing must always hold. One dance's unreadable sheet never costs another its marks or its tick.
+
 ## Limits
 
 - **Crossing out a true figure rules nothing out.** In Village Hall 7, work backward with Long corners, Half reel and Long corners, and cross out all of figure 3's other choices. Figure 4 is right, and by those marks it has no rival, but it doesn't count, since figure 3 was really a Half star. Likewise, the caller goes on naming a rival if all that stops it is a true figure that's crossed out for another call.
 - **The page can't tell a guessed dancer from a sure one,** so a wrong one can still fail the true figure, and get it offered for crossing out. A rival's walk still begins with the dancers in its own column, and any other walk goes by all that's pencilled. That includes a guess's lineup, which stays when its figure is rubbed out or crossed out.
 - **Start over doesn't ask first,** and Undo brings the sheet back only until the page is reloaded.
 - **The plain address stays plain,** and opens whichever dance was last worked on. That suits a bookmark, but a reload or a shared link may show another dance.
-- **All 48 sheets are one saved text.** If any of it can't be read, which takes a change by hand or by another version of the page, every sheet and tick starts afresh, and the old text is only set aside. A browser that's killed can also lose its last minute.
+- **The page can't bring back work that it has set aside.** Nor does it notice damage that still reads as a sheet, such as one figure's name in place of another's. It then leaves out any mark that doesn't belong in that dance.
+- **A browser that's killed can lose its last minute.**
 
 ## The rules that it keeps
 
@@ -63,7 +70,7 @@ Your card:
 
 - Placing, rubbing out, choosing, crossing out and carrying each change only the marks that they should, and never the opening or the final lineup. Undo and Redo are only tested.
 - A figure is never both chosen and crossed out. A card with no mistake never has a call marked "doesn't fit".
-- Saving a dance leaves your work on the others alone, and never takes a tick away. A save is turned down exactly when another tab has changed that card unseen. A card that's loaded has its dance's size, start and finish, and chooses only that dance's figures. All this supposes that the saved text can be read (see Limits), and that two tabs don't save in the same instant. That your marks come back is only tested.
+- Saving a dance leaves your work on the others alone, and never takes a tick away. A save is turned down exactly when another tab has changed that card unseen. A card that's loaded has its dance's size, start and finish, and chooses only that dance's figures. All this is about the sheets that could be read, and supposes that two tabs don't save in the same instant. Reading them, from a sound text or a damaged one, is only tested.
 
 What hints pencil in (their words are only tested):
 
@@ -104,6 +111,7 @@ The proofs stop at the rules. That the page hands them the right puzzle and card
 - The search for a call's rivals ends. What it counts as proved, and the rivals that it leaves, agree with a slow model that lists every way through the worked-out calls, in all 48 dances. Its speed was measured by hand.
 - Which tries are kept, which of them are dead ends, which of those rest on a chosen figure, which are offered for crossing out, and when a figure can be added. These agree with a plain model, in drawn sessions in which the card changes too. In all 48 dances, trying every path from either end leaves only the true figure.
 - Each "Show me" opens a walk that fails as its reason says. "Pencil in the walk" and "Cross it out" are each one step for Undo.
+- Damage to one sheet costs no other its marks or its tick, and a lost sheet is announced and its text set aside. That's tried with drawn slips anywhere in the sheet or its name.
 - Undo and Redo agree with a model, in sessions with two dances and three tabs.
 - No button on the card is covered or cut off, each takes a click, and no memory's words are covered. That's in all 48 dances, blank, solved and muddled, in ten windows, with both sizes of text, by mouse and by touch.
 - A hint doesn't cover the part of the card that has the focus. At 1280 by 800, with ordinary text, every dance's memories are in sight, and so they are under three long hints, one of them the longest that a blank card leads to. At 390 by 800 those hints show whole, and with less room they say that they scroll.
@@ -118,7 +126,7 @@ It's all in site/src.
 |-|-|
 | The dance | places, figures, lineup, memories, routes |
 | Puzzles | clues, puzzle, setter, programme |
-| Solving | sheet, trail, objections, deductions, rivals, stretches, hints, encouragement, progress |
+| Solving | sheet, trail, objections, deductions, rivals, stretches, hints, encouragement, progress, salvage |
 | Walk-throughs | steps, walks |
 | What the claims speak of | accounts, doubts, proofs/ |
 | Names, words and the tune | cast, words, tune |
@@ -127,4 +135,4 @@ It's all in site/src.
 
 Puzzles are made in the browser from fixed seeds. A change to the setter, the reasoner or the list of figures changes the dances, and sheets that people have saved will no longer match them. So pinned.tests compares them all with golden/dances.txt. If it fails, undo the change, and leave that file alone.
 
-It uses Stet's look, icons, dialog, menus, tooltips, shortcuts and extra/undo. It leaves extra/data_table's table and grid, since the card isn't rows of records: it's a chain of small floor plans with calls between them, which turns on its side on a phone. The arrow keys do use that package's `cells`. It leaves toasts too, since the caller's words have to stay while they're read. A walk-through isn't in a dialog or a sheet, which would shut off the card, or in extra/panes, since it has nothing to resize. Its tries aren't in extra/tree_view, since only those from the point where the walk stands are shown.
+It uses Stet's look, icons, dialog, menus, tooltips, shortcuts and extra/undo. It leaves extra/data_table's table and grid, since the card isn't rows of records: it's a chain of small floor plans with calls between them, which turns on its side on a phone. The arrow keys do use that package's `cells`. It leaves toasts too, since the caller's words have to stay while they're read, and one about a damaged save would lie over the card. A walk-through isn't in a dialog or a sheet, which would shut off the card, or in extra/panes, since it has nothing to resize. Its tries aren't in extra/tree_view, since only those from the point where the walk stands are shown.

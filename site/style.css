@@ -27,6 +27,7 @@ body {
 
 .masthead { display: flex; flex-wrap: wrap; align-items: center; gap: 0.4rem 0.6rem; padding: 0.7rem 0 }
 .masthead h1 { margin: 0 auto 0 0; color: var(--paper); font-size: 1.75rem }
+.masthead .alert { margin: 0; padding-block: 0.25rem }
 .masthead button { background: #ffffff1c; color: var(--paper) }
 .masthead button:hover { background: #fff3 }
 

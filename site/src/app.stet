@@ -50,6 +50,9 @@ view Masthead() {
 
   <header class="masthead">
     <h1>"The Caller’s Lost Card"</h1>
+    if game.has_unread_work {
+      <p class="alert warning" role="alert">"Some saved work couldn’t be read."</p>
+    }
     <button on.click={@is_choosing = true}><Icon name={icons.list_music}/>"Programme"</button>
     <button on.click={@is_reading = true}><Icon name={icons.book_open}/>"How to play"</button>
     <music.Switch/>

@@ -54,8 +54,8 @@ fn some_progress(edit rng: random.Rng) -> Progress {
 
 // Loads the page on a text, and makes a move in a dance that it hasn't got, so that what the page
 // has read is saved again. Every sheet but the victim's has to be as it was, and if that one is
-// lost, the page has to say so and set the text aside.
-fn expect_only_loss(before: Progress, victim: Str?, damaged: Str) {
+// lost, the page has to say so and set the text aside. Returns whether it said so.
+fn expect_only_loss(before: Progress, victim: Str?, damaged: Str) -> Bool {
   tab = open_blank_tab()
   tab.store(:local, "lost-card", damaged)
   tab.visit("/?evening=kitchen&dance=5")
@@ -67,6 +67,7 @@ fn expect_only_loss(before: Progress, victim: Str?, damaged: Str) {
 
   expect is_told or after.sheets.size > before.sheets.size
   expect tab.stored(:local, "lost-card.unread") == if is_told { some(damaged) } else { none }
+  is_told
 }
 
 test "whatever is done to one dance's sheet, the others keep their marks and ticks" (seed: Int) {
@@ -78,5 +79,26 @@ test "whatever is done to one dance's sheet, the others keep their marks and tic
   from = rng.below(if rng.below(4) == 0 { victim.size + 4 } else { entry.size })
   to = from + rng.below(if rng.below(4) == 0 { entry.size - from + 1 } else { 2 })
   spoiled = "{entry[..from]}{slips[rng.below(slips.size)]}{entry[to..]}"
-  expect_only_loss(before, victim, json.encode(before).replace(entry, spoiled))
+  _ = expect_only_loss(before, victim, json.encode(before).replace(entry, spoiled))
+}
+
+test "a slip in a name, or outside the sheets, costs no other sheet and is announced" {
+  set_time_limit(120s)
+  var rng = random.new(1)
+  before = some_progress(edit rng)
+  (word, slip, victim): (Str, Str, Str?) = each(
+    ("kitchen-11", "kitchen-1", "kitchen-11"),
+    ("kitchen-12", "kitchen-1", "kitchen-12"),
+    ("wedding-5", "weding-5", "wedding-5"),
+    ("sheets", "sheeets", none),
+    (`"wedding"`, `"weding"`, none),
+    (`"number":5}}`, `"numb`, none),
+  )
+  expect expect_only_loss(before, victim, json.encode(before).replace(word, slip))
+}
+
+test "a save that's only laid out differently is read without a word" {
+  var rng = random.new(1)
+  before = some_progress(edit rng)
+  expect not expect_only_loss(before, none, json.pretty(json.encode(before)))
 }

@@ -4,11 +4,21 @@ import storage
 
 import ./programme { Dance, Evening, Number }
 import ./progress { Progress }
+import ./salvage
 import ./sheet { Move, Sheet }
 import ./stretches
 import ./trail { Trail }
 
-live saved = storage.slot("lost-card", Progress {})
+const storage_key = "lost-card"
+
+live saved = storage.slot(
+  storage_key,
+  Progress {},
+  from_text: salvage.read,
+  on.outside_change: _ = find_damage(),
+)
+
+pub var has_unread_work = false
 var trails = Map<Dance, Trail>()
 
 // This is read once, so that playing in another tab doesn't change the dance in this one.
@@ -24,6 +34,16 @@ pub live proved = stretches.proved_calls(@puzzle, @working)
 pub live is_solved = not @proved.has(false)
 pub live can_undo = @trails.get(@dance)?.can_undo(@working) == true
 pub live can_redo = @trails.get(@dance)?.can_redo(@working) == true
+
+task check_on_opening { _ = find_damage() }
+
+// Returns the saved text if some of it can't be read, and has the page say so until it's reloaded.
+fn find_damage() -> Text? {
+  text = try Storage.get(:local, storage_key)
+  if salvage.read_whole(text) is not none { return none }
+  @has_unread_work = true
+  text
+}
 
 fn dance_in_address() -> Dance? {
   evening = try Evening.from_name(try router.query("evening"))
@@ -70,5 +90,8 @@ pub fn step_forward() {
 fn keep(sheet: Sheet) -> Bool {
   (current, given, seen) = (@dance, @clues, @working)
   is_finished = not stretches.proved_calls(@puzzle, sheet).has(false)
+
+  // The slot can't tell that a text was salvaged, so it wouldn't set that aside by itself.
+  if find_damage() is some(text) { _ = Storage.set(:local, "{storage_key}.unread", text) }
   @saved.change(it => it.save(current, given, seen, sheet, is_finished))
 }

@@ -72,6 +72,7 @@ test "sheets and ticks that the first release saved still open" with test_tabs {
   tab.reload()
   expect tab.is_visible("The Wedding, dance 3") and read_column(tab, 1) == ".. .. .. R."
   expect tab.texts(css("#call-1 .option.crossed")) == ["Arch"]
+  expect not tab.is_visible("Some saved work couldn’t be read.")
   tab.click("Programme")
   expect tab.is_visible("1 of 48 cards recovered")
   tab.click("The Kitchen, dance 1, solved")

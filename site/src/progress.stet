@@ -2,6 +2,7 @@
 import json { Json }
 
 import ./clues { Clues }
+import ./lineup { Lineup }
 import ./places { Dancer }
 import ./programme { Dance }
 import ./sheet { Call, Sheet }
@@ -13,7 +14,11 @@ pub SavedSheet is Json
 pub data Progress { sheets: Map<Text, SavedSheet> = Map(), latest: Dance = Dance {} }
 pub Progress is Json
 
-fn key_of(dance: Dance) -> Text { "{dance.evening.name}-{dance.number}" }
+pub fn key_of(dance: Dance) -> Text { "{dance.evening.name}-{dance.number}" }
+
+pub fn occupants_of(lineup: Lineup) -> List<Dancer?> {
+  List.filled_by(lineup.size(), place => lineup.dancer_at(place))
+}
 
 // A dance stays solved even if its sheet is wiped for another go.
 pub fn Progress.has_solved(self, dance: Dance) -> Bool {
@@ -44,7 +49,7 @@ pub fn Progress.save(
   }
 
   if @sheet_for(dance, clues) != seen { return false }
-  columns = sheet.columns.map(lineup => List.filled_by(lineup.size(), it => lineup.dancer_at(it)))
+  columns = sheet.columns.map(occupants_of)
   was_solved = is_solved or @has_solved(dance)
   @sheets[key_of(dance)] = SavedSheet { columns, calls: sheet.calls, was_solved }
   @latest = dance

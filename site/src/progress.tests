@@ -124,3 +124,23 @@ test "a save with no sheets to be found starts afresh, and the page says so" wit
   choose(tab, 1, "Cross over")
   expect tab.stored(:local, "lost-card.unread") == damaged
 }
+
+test "damage that comes while the page is open costs only its own dance too" with test_tabs {
+  set_time_limit(120s)
+  tab = open_tab("/")
+  damaged = play_three_dances(tab).replace("arch", "arrch")
+  is_heard = each(true, false)
+  tab.store(:local, "lost-card", damaged, is_heard: is_heard)
+  wait(1s)
+  expect says_work_is_unread(tab) == is_heard
+  choose(tab, 1, "Cross over")
+  expect says_work_is_unread(tab) and tab.stored(:local, "lost-card.unread") == damaged
+  expect look_at_three_dances(tab) == ["KM CI DA", ".. .. ..", "AM IK CD", "ticked"]
+}
+
+test "at 1280 by 800, the news of a damaged save leaves the memories in sight" with test_tabs {
+  tab = open_tab("/?evening=wedding&dance=6")
+  tab.store(:local, "lost-card", "nonsense")
+  tab.reload()
+  expect says_work_is_unread(tab) and helpers.is_in_sight(tab, ".alert, .scrap", 1280, 800)
+}
