@@ -15,6 +15,7 @@ import subprocess
 import sys
 import tempfile
 import threading
+import time
 from concurrent.futures import ThreadPoolExecutor
 
 PROJECT = pathlib.Path(__file__).resolve().parent.parent
@@ -85,6 +86,8 @@ def faults_with(device, site_address, windows):
         try:
             # The folder's listing is a plain page on the same site, to hold the frames.
             browser.call("Page.navigate", url=f"{site_address}/assets/")
+            while browser.evaluate("location.pathname + document.readyState") != "/assets/complete":
+                time.sleep(0.1)
             browser.evaluate((PROJECT / "test/layout.js").read_text())
             return [
                 f"{dance['address']}, text {device[0]}, {device[1]} pointer, {fault}"
