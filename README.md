@@ -31,7 +31,7 @@ Two things must always hold. On a card with no mistake, crossing out the figures
 - **Clashes.** A step clashes if it puts a dancer where that column has someone else, or if the column has that dancer elsewhere. Otherwise the column's dancers fill their gaps and walk on with the rest, and the step clashes if it then breaks a memory of that column. The page says who is in the way, or shows every broken memory. Nothing can be added after a clash, and a step with no clash is never called right or proved.
 - **Walking a rival.** If the first call has a chosen figure and you begin with another, that walk sets aside the dancers pencilled in every column ahead of it, and every chosen figure, and says so. Start, Finish, the memories and your crossings out still count, and it still begins with whoever is pencilled in its own column. Each first figure that you've tried is judged in its own way, whichever is on show.
 - **Dead ends.** A figure that you've tried is marked as failed if it clashes, or if every figure still open for the next call has been tried after it and failed. Open means the chosen figure, or else all that aren't crossed out. So if they're all crossed out, any figure before them is a dead end. One that wouldn't be a dead end with no figure chosen for any later call is still marked, but reads "Long corners is a dead end only if the figures you've chosen are right."
-- **Back to the card.** "Pencil in the walk" chooses and carries each step on show, even one that clashes, and ends the walk-through. "Cross it out" is offered for a first figure that has failed even with no figure chosen for any later call, and isn't crossed out yet. It goes back to where the walk began, and keeps your tries. Each is one step for Undo.
+- **Back to the card.** "Pencil in the walk" chooses and carries each step on show, even one that clashes, and ends the walk-through. Where a rival's walk has gaps, the dancers that it set aside stay on the card, and are carried too. "Cross it out" is offered for a first figure that has failed even with no figure chosen for any later call, and isn't crossed out yet. It goes back to where the walk began, and keeps your tries. Each is one step for Undo.
 - **As the card changes,** the walk and its failures are judged afresh, and the walk stops at its first clash. The steps after it come back if the clash goes, unless you've taken a step back since.
 - **It isn't saved.** Closing it, beginning another (by "Show me" too), changing dance or reloading ends it.
 - **"Show me",** beside each reason in a "Try each call" hint, opens that walk-through with its tries already made. If the next call has a chosen figure, only that one has been tried.
