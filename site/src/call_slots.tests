@@ -1,6 +1,6 @@
 import test_tabs { css, open_tab }
 
-import ./helpers { carry, put, read_column, standings, work_out }
+import ./helpers { carry, cross_out, put, read_column, standings, work_out }
 
 with test_tabs
 
@@ -9,21 +9,18 @@ test "calls are proved from both ends, once the dancers are carried through them
   helpers.choose(tab, 0, "Long corners")
   expect tab.is_visible("Figure 1: Long corners") and standings(tab) == ["", "", "", ""]
   carry(tab, 0, "forward")
-  helpers.choose(tab, 3, "Half reel")
-  carry(tab, 3, "backward")
+  work_out(tab, 3, "Half reel", "backward")
   expect read_column(tab, 1) == "KM CI DA" and read_column(tab, 3) == "MK DA CI"
 
   // Long corners would also leave Dougal where he remembers, so the reel is only a guess so far.
   expect standings(tab) == ["proved", "", "", ""]
-  tab.click("Figure 4: Half reel")
-  tab.click("Cross out Long corners")
+  cross_out(tab, 3, ["Long corners"])
   expect standings(tab) == ["proved", "", "", "proved"]
 }
 
 test "a wrong call breaks a memory, and a changed one doesn't fit until it's carried again" {
   tab = open_tab("/")
-  helpers.choose(tab, 0, "Half reel")
-  carry(tab, 0, "forward")
+  work_out(tab, 0, "Half reel", "forward")
   expect read_column(tab, 1) == "DK CI AM" and tab.texts(css(".verdict")) == ["no"]
   expect standings(tab) == ["", "", "", ""]
   helpers.choose(tab, 0, "Long corners")

@@ -1,23 +1,24 @@
 import test_tabs { BrowserTab, becomes_true, css, open_tab }
 
 import ./helpers {
-  carry, choose, failed_figures, is_in_sight, put, read_column, read_walk, solve_first_dance,
+  Speech, begin_walk, carry, choose, cross_out, explain_hint, failed_figures, is_in_sight, put,
+  read_column, read_repertoire, read_walk, saved_text, solve_first_dance, speech, work_forward,
+  work_out,
 }
 import ./programme
 
 with test_tabs
 
-fn speech(tab: BrowserTab) -> List<Text> { tab.texts(css(".speech h2, .speech p, .speech li")) }
-
 test "a hint nudges, then explains, and then writes on the card" {
   tab = open_tab("/")
   tab.click("Hint")
-  expect speech(tab) == ["Where was Isla after figure 2?"]
+  expect speech(tab) == Speech { headline: "Where was Isla after figure 2?" }
   expect tab.texts(css(".scrap.hinted b")) == ["Isla"]
     and tab.texts(css(".hinted h3")) == ["After 2"]
   tab.click("Tell me more")
-  expect speech(tab)[1]
-    == "Going by what Isla remembers, the only place left is the top row, window side."
+  expect speech(tab).reasons
+    == ["Going by what Isla remembers, the only place left is the top row, window side."]
+  expect not tab.is_visible("Show me")
   tab.click("Pencil it in")
   expect read_column(tab, 2) == "I. .. .." and tab.count(css(".hinted")) == 0
 }
@@ -26,52 +27,47 @@ test "a hint goes when the card changes, and Undo doesn't bring it back" {
   tab = open_tab("/")
   tab.click("Hint")
   put(tab, 1, 0, "Angus")
-  expect speech(tab)[0] == "0 of 4 calls proved"
+  expect speech(tab).headline == "0 of 4 calls proved"
   tab.click("Undo")
-  expect speech(tab)[0] == "I’ve lost my card! What did I call?"
+  expect speech(tab).headline == "I’ve lost my card! What did I call?"
 }
 
 test "the caller says how things stand, and calls the whole dance when it's solved" {
   tab = open_tab("/")
   choose(tab, 0, "Half reel")
-  expect speech(tab)[1].starts_with("To prove figure 1,")
+  expect speech(tab).remark.starts_with("To prove figure 1,")
   carry(tab, 0, "forward")
-  expect speech(tab)[1] == "That’s not how Angus remembers it after figure 1."
-  choose(tab, 0, "Long corners")
-  carry(tab, 0, "forward")
-  expect speech(tab)[0] == "1 of 4 calls proved"
+  expect speech(tab).remark == "That’s not how Angus remembers it after figure 1."
+  work_out(tab, 0, "Long corners", "forward")
+  expect speech(tab).headline == "1 of 4 calls proved"
   solve_first_dance(tab)
-  expect speech(tab)[1] == "Long corners, Half star, Strip the willow, Half reel."
+  expect speech(tab).remark == "Long corners, Half star, Strip the willow, Half reel."
   expect tab.texts(css(".caption")) == ["1. Long corners!"] and not tab.is_visible("Hint")
 }
 
 test "the caller says what a call that fits still needs" {
   tab = open_tab("/?evening=kitchen&dance=11")
-  choose(tab, 0, "Under the arch")
-  carry(tab, 0, "forward")
-  choose(tab, 1, "Petronella")
-  carry(tab, 1, "forward")
-  expect speech(tab) == [
-    "0 of 4 calls proved",
-    "Figure 1 fits so far, but it isn’t proved. Work on from it, or rule out Petronella.",
-  ]
+  work_forward(tab, ["Under the arch", "Petronella"])
+  expect speech(tab) == Speech {
+    headline: "0 of 4 calls proved",
+    remark: "Figure 1 fits so far, but it isn’t proved. Work on from it, or rule out Petronella.",
+  }
+
   tab.click("Figure 1: Under the arch")
   tab.click("Rub out")
-  expect speech(tab)[1]
+  expect speech(tab).remark
     == "Figure 2 fits so far, but it isn’t proved. First prove the figures between it and the start, or the finish."
   tab.click("Undo")
-  tab.click("Figure 1: Under the arch")
-  tab.click("Cross out Petronella")
-  expect speech(tab)[0] == "2 of 4 calls proved"
+  expect tab.is_visible("Figure 1: Under the arch")
+  cross_out(tab, 0, ["Petronella"])
+  expect speech(tab).headline == "2 of 4 calls proved"
 }
 
 test "the caller doesn't ask for rivals to be crossed out when they all are" {
   tab = open_tab("/?evening=kitchen&dance=11")
-  tab.click("Figure 1: choose")
-  for figure in tab.texts(css(".pick")) { tab.click("Cross out {figure}") }
-  tab.click(css(".pick", text: "Petronella"))
-  carry(tab, 0, "forward")
-  expect speech(tab)[1]
+  cross_out(tab, 0, read_repertoire(tab))
+  work_out(tab, 0, "Petronella", "forward")
+  expect speech(tab).remark
     == "Figure 1 fits so far, but it isn’t proved. Look again at what you’ve crossed out for it."
 }
 
@@ -97,9 +93,8 @@ test "with the longest kind of hint, whatever the keyboard reaches on the card i
   tab.resize(width, height)
   tab.press_in(css("#cell-2-0"), "f")
   tab.press_in(css("#cell-4-0"), "r")
-  tab.click("Hint")
-  tab.click("Tell me more")
-  expect tab.count(css(".speech li")) > 2
+  explain_hint(tab, 0)
+  expect speech(tab).reasons.size > 2
 
   tab.focus(css("#cell-0-0"))
   for (key, presses) in [("tab", 18), ("left", 12), ("down", 3), ("right", 12), ("shift+tab", 22)] {
@@ -112,26 +107,18 @@ test "with the longest kind of hint, whatever the keyboard reaches on the card i
   expect tab.is_focused("Undo")
 }
 
-fn explain_hint(tab: BrowserTab, skipped: Int) {
-  for _ in 0..skipped {
-    for button in ["Hint", "Tell me more", "Pencil it in"] { tab.click(button) }
-  }
-
-  for button in ["Hint", "Tell me more"] { tab.click(button) }
-}
-
 test "only the reasons for ruling out a figure can be shown" {
   tab = open_tab("/?evening=wedding&dance=5")
   skipped = each(0, 3)
   explain_hint(tab, skipped)
-  expect tab.count(css(".speech li")) == 1
+  expect speech(tab).reasons.size == 1
   expect tab.texts(css(".speech button")) == if skipped == 0 { [] } else { ["Show me"] }
 }
 
 test "Show me opens a reason's walk-through with its tries made, and leaves the card alone" {
   tab = open_tab("/?evening=wedding&dance=5")
   explain_hint(tab, 4)
-  saved = tab.stored(:local, "lost-card")
+  saved = saved_text(tab)
   tab.click(css("#show-0"))
   expect tab.texts(css("#walk h2")) == ["Walk-through backward from Finish"]
   expect read_walk(tab) == ["RM AF CI KD", "MR FA IC DK"]
@@ -139,7 +126,7 @@ test "Show me opens a reason's walk-through with its tries made, and leaves the 
   tab.click(css("#show-3"))
   expect read_walk(tab) == ["RM AF CI KD", "DM AF CI KR"]
   tab.click("Close the walk-through")
-  expect tab.is_focused(css("#show-3")) and tab.stored(:local, "lost-card") == saved
+  expect tab.is_focused(css("#show-3")) and saved_text(tab) == saved
 }
 
 test "a hint that goes by what's crossed out for the next call says so" {
@@ -158,7 +145,8 @@ test "a hint that goes by what's crossed out for the next call says so" {
   )
   tab = open_tab("/?evening={dance}")
   explain_hint(tab, skipped)
-  index = tab.texts(css(".speech li span")).find(reason) else panic("the hint says {speech(tab)}")
+  reasons = speech(tab).reasons
+  index = reasons.find(reason) else panic("the hint says {reasons}")
   tab.click(css("#show-{index}"))
   expect tab.texts(css(".step .mark")) == ["dead end"] and tab.count(css(".failure")) == 1
 }
@@ -187,14 +175,14 @@ fn shows_last_reason(tab: BrowserTab) -> Bool {
   bottom_of(tab, ".speech li:last-child") < tab.bounding_box(css(".more")).y + 1.0
 }
 
-// These are the longest hint that a blank card leads to, the ticket's, and the one with the most
-// memories.
+// These are the longest hint that a blank card leads to, one whose four reasons each look a figure
+// ahead, and the one with the most memories.
 fn open_long_hint(width: Int, height: Int) -> BrowserTab {
   (dance, skipped) = each(("hogmanay&dance=1", 3), ("wedding&dance=5", 4), ("wedding&dance=6", 0))
   tab = open_tab("/?evening={dance}")
   tab.resize(width, height)
   explain_hint(tab, skipped)
-  expect tab.count(css(".speech li")) >= 4
+  expect speech(tab).reasons.size >= 4
   tab
 }
 
@@ -216,7 +204,7 @@ test "at 1280 by 800, a long hint's memories are in sight beside a walk-through 
   set_time_limit(120s)
   tab = open_tab("/?evening=wedding&dance=6")
   tab.resize(1280, 800)
-  helpers.begin_walk(tab, "forward", "Start")
+  begin_walk(tab, "forward", "Start")
   explain_hint(tab, 0)
   expect is_in_sight(tab, ".scrap.hinted, .speech, #walk", 1280, 800) and says_it_scrolls(tab)
 }

@@ -1,14 +1,15 @@
 // Calls that take several worked-out figures to prove, as a player sees them on the page.
 import test_tabs { BrowserTab, css, open_tab, wait }
 
-import ./helpers { read_column, standings, work_out }
+import ./helpers {
+  cross_out, read_column, read_repertoire, speech, standings, work_forward, work_out,
+}
 
 with test_tabs
 
-// Chooses each figure in turn, from figure 1 on, and carries the dancers through it.
-fn forward(evening: Str, number: Int, figures: List<Text>) -> BrowserTab {
+fn open_worked(evening: Str, number: Int, figures: [Str]) -> BrowserTab {
   tab = open_tab("/?evening={evening}&dance={number}")
-  for call, figure in figures { work_out(tab, call, figure, "forward") }
+  work_forward(tab, figures)
   tab
 }
 
@@ -19,11 +20,11 @@ fn shown(tab: BrowserTab) -> (Text, List<Int>, List<Text>) {
     if standing == "proved" { proved.push(call + 1) }
   }
 
-  (tab.texts(css(".speech h2")).join(""), proved, tab.texts(css(".controls button")))
+  (speech(tab).headline, proved, tab.texts(css(".controls button")))
 }
 
 test "three calls count together, until a dancer is rubbed out of the last" {
-  tab = forward("wedding", 5, ["Long corners", "Strip the willow"])
+  tab = open_worked("wedding", 5, ["Long corners", "Strip the willow"])
   expect shown(tab) == ("0 of 5 calls proved", [], [])
   work_out(tab, 2, "Cast off", "forward")
   expect shown(tab) == ("3 of 5 calls proved", [1, 2, 3], ["Dance figures 1–3"])
@@ -32,7 +33,7 @@ test "three calls count together, until a dancer is rubbed out of the last" {
 }
 
 test "three calls that count together are danced to their end" {
-  tab = forward("kitchen", 11, ["Under the arch", "Petronella", "Under the arch"])
+  tab = open_worked("kitchen", 11, ["Under the arch", "Petronella", "Under the arch"])
   expect shown(tab) == ("3 of 4 calls proved", [1, 2, 3], ["Dance figures 1–3"])
   tab.set_frame_rate(5)
   tab.click("Dance figures 1–3")
@@ -50,7 +51,7 @@ test "working backward, two calls count once a third is worked out, rightly or n
 }
 
 test "a call counts if all the ways to dance on begin with it, whichever was taken" {
-  tab = forward("hall", 12, ["Under the arch"])
+  tab = open_worked("hall", 12, ["Under the arch"])
   (second, third) = each(("Circle left", "Under the arch"), ("Under the arch", "Cast off"))
   work_out(tab, 1, second, "forward")
   work_out(tab, 2, third, "forward")
@@ -58,19 +59,18 @@ test "a call counts if all the ways to dance on begin with it, whichever was tak
 }
 
 test "crossing out the only other way to dance on proves the rest" {
-  tab = forward("hall", 12, ["Under the arch", "Circle left", "Under the arch"])
-  tab.click("Figure 2: Circle left")
-  tab.click("Cross out Under the arch")
+  tab = open_worked("hall", 12, ["Under the arch", "Circle left", "Under the arch"])
+  cross_out(tab, 1, ["Under the arch"])
   expect shown(tab) == ("3 of 5 calls proved", [1, 2, 3], ["Dance figures 1–3"])
 }
 
 test "a fourth call can prove the three before it, and not itself" {
-  tab = forward("hogmanay", 5, ["Strip the willow", "Cross over", "Half reel", "Circle left"])
+  tab = open_worked("hogmanay", 5, ["Strip the willow", "Cross over", "Half reel", "Circle left"])
   expect shown(tab) == ("3 of 6 calls proved", [1, 2, 3], ["Dance figures 1–3"])
 }
 
 test "it can take five worked-out calls to prove the first two" {
-  tab = forward("hogmanay", 9, ["Strip the willow", "Poussette", "Half star", "Long corners"])
+  tab = open_worked("hogmanay", 9, ["Strip the willow", "Poussette", "Half star", "Long corners"])
   expect shown(tab) == ("0 of 6 calls proved", [], [])
   work_out(tab, 4, "Under the arch", "forward")
   expect shown(tab) == ("2 of 6 calls proved", [1, 2], ["Dance figures 1–2"])
@@ -83,10 +83,6 @@ test "a rival still stands if all that rules it out is crossing out a true figur
   work_out(tab, 4, "Long corners", "backward")
   work_out(tab, 3, "Half reel", "backward")
   work_out(tab, 2, "Long corners", "backward")
-  tab.click("Figure 3: Long corners")
-  for figure in tab.texts(css(".pick")) {
-    if figure != "Long corners" { tab.click("Cross out {figure}") }
-  }
-
+  cross_out(tab, 2, read_repertoire(tab).filter(figure => figure != "Long corners"))
   expect shown(tab) == ("1 of 5 calls proved", [5], ["Dance figure 5"])
 }

@@ -3,7 +3,7 @@ import json
 import random
 import test_tabs { css, open_blank_tab }
 
-import ./helpers { some_move }
+import ./helpers { saved_text, some_move, store_text, unread_text }
 import ./programme { Dance }
 import ./progress { Progress }
 import ./sheet { Sheet }
@@ -57,16 +57,15 @@ fn some_progress(edit rng: random.Rng) -> Progress {
 // lost, the page has to say so and set the text aside. Returns whether it said so.
 fn expect_only_loss(before: Progress, victim: Str?, damaged: Str) -> Bool {
   tab = open_blank_tab()
-  tab.store(:local, "lost-card", damaged)
+  store_text(tab, damaged)
   tab.visit("/?evening=kitchen&dance=5")
   is_told = tab.is_visible("Some saved work couldn’t be read.")
   tab.press_in(css("#cell-1-0"), "a")
-  after =
-    json.decode<Progress>(tab.stored(:local, "lost-card") else panic("the move should be saved"))
+  after = json.decode<Progress>(saved_text(tab) else panic("the move should be saved"))
   for name, sheet in before.sheets { expect name == victim or after.sheets.get(name) == sheet }
 
   expect is_told or after.sheets.size > before.sheets.size
-  expect tab.stored(:local, "lost-card.unread") == if is_told { some(damaged) } else { none }
+  expect unread_text(tab) == if is_told { some(damaged) } else { none }
   is_told
 }
 

@@ -1,7 +1,7 @@
 import random
 import test_tabs { css, open_tab, wait }
 
-import ./helpers { read_column }
+import ./helpers { read_column, saved_text, store_text }
 
 with test_tabs
 
@@ -31,7 +31,7 @@ test "a tab that hasn't heard of another's work doesn't write over it, and catch
   other.press_in(css("#cell-2-0"), "i")
   tab = open_tab("/")
   for key in ["a", "m", "ctrl+z"] { tab.press_in(css("#cell-1-0"), key) }
-  tab.store(:local, "lost-card", other.stored(:local, "lost-card"), is_heard: false)
+  store_text(tab, saved_text(other), is_heard: false)
 
   match each("c", "ctrl+z", "ctrl+shift+z", "Start over") {
     "Start over" => tab.click("Start over")

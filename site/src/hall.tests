@@ -1,7 +1,7 @@
 import test_tabs { BrowserTab, css, open_tab, wait }
 
 import ./cast { Person }
-import ./helpers { begin_walk, carry, choose, put, walk }
+import ./helpers { begin_walk, cross_out, put, solve_first_dance, walk, work_out }
 
 with test_tabs
 
@@ -29,11 +29,9 @@ fn open_hall() -> BrowserTab {
 
 test "only a proved figure can be danced, and it ends in its lineup" {
   tab = open_hall()
-  choose(tab, 0, "Half reel")
-  carry(tab, 0, "forward")
+  work_out(tab, 0, "Half reel", "forward")
   expect tab.count(css(".controls button")) == 0 and read_floor(tab) == "AM CI DK"
-  choose(tab, 0, "Long corners")
-  carry(tab, 0, "forward")
+  work_out(tab, 0, "Long corners", "forward")
   tab.click("Dance figure 1")
   wait(2s)
   expect tab.texts(css(".caption")) == ["1. Long corners!"] and read_floor(tab) == ".M CI D."
@@ -43,10 +41,8 @@ test "only a proved figure can be danced, and it ends in its lineup" {
 
 test "a stretch that was proved backward begins partway through the dance" {
   tab = open_hall()
-  choose(tab, 3, "Half reel")
-  carry(tab, 3, "backward")
-  choose(tab, 2, "Strip the willow")
-  carry(tab, 2, "backward")
+  work_out(tab, 3, "Half reel", "backward")
+  work_out(tab, 2, "Strip the willow", "backward")
   tab.click("Dance figures 3–4")
   expect tab.texts(css(".caption")) == ["3. Strip the willow!"] and read_floor(tab) == "IC MK DA"
   wait(4200ms)
@@ -57,8 +53,7 @@ test "a stretch that was proved backward begins partway through the dance" {
 
 test "the dancing ends when it's stopped, or when its proof is undone" {
   tab = open_hall()
-  choose(tab, 0, "Long corners")
-  carry(tab, 0, "forward")
+  work_out(tab, 0, "Long corners", "forward")
   tab.click("Dance figure 1")
   wait(2s)
   buttons = each("Stop", "Undo Redo")
@@ -69,7 +64,7 @@ test "the dancing ends when it's stopped, or when its proof is undone" {
 
 test "midway through a later figure, just the dancers whom it moves are out of their places" {
   tab = open_hall()
-  helpers.solve_first_dance(tab)
+  solve_first_dance(tab)
   wait(5800ms)
   expect tab.texts(css(".caption")) == ["2. Half star!"] and read_floor(tab) == ".. .. DA"
 }
@@ -82,7 +77,7 @@ test "a set of four couples stands in four rows" {
 test "someone who asks for less motion isn't danced at until they ask for it" {
   tab = open_hall()
   tab.set_reduced_motion(true)
-  helpers.solve_first_dance(tab)
+  solve_first_dance(tab)
   expect tab.texts(css(".caption")) == ["Start"]
   tab.click("Dance it all")
   expect tab.texts(css(".caption")) == ["1. Long corners!"]
@@ -90,13 +85,10 @@ test "someone who asks for less motion isn't danced at until they ask for it" {
 
 test "each end's stretch has its own button, and the unproved calls between them have none" {
   tab = open_hall()
-  choose(tab, 0, "Long corners")
-  carry(tab, 0, "forward")
-  choose(tab, 3, "Half reel")
-  carry(tab, 3, "backward")
+  work_out(tab, 0, "Long corners", "forward")
+  work_out(tab, 3, "Half reel", "backward")
   expect tab.texts(css(".controls button")) == ["Dance figure 1"]
-  tab.click("Figure 4: Half reel")
-  tab.click("Cross out Long corners")
+  cross_out(tab, 3, ["Long corners"])
   expect tab.texts(css(".controls button")) == ["Dance figure 1", "Dance figure 4"]
 }
 
@@ -131,8 +123,7 @@ test "a walk backward has only the pencilled dancers, who are joined as they arr
 
 test "a proved figure and a walk-through take turns on the floor" {
   tab = open_hall()
-  choose(tab, 0, "Long corners")
-  carry(tab, 0, "forward")
+  work_out(tab, 0, "Long corners", "forward")
   begin_walk(tab, "backward", "Finish")
   expect read_floor(tab) == "CI DA MK"
   tab.click("Dance figure 1")

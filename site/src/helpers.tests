@@ -46,6 +46,40 @@ pub fn work_out(tab: BrowserTab, call: Int, figure: Str, direction: Str) {
   carry(tab, call, direction)
 }
 
+// Works out each figure in turn, from figure 1 on.
+pub fn work_forward(tab: BrowserTab, figures: [Str]) {
+  for call, figure in figures { work_out(tab, call, figure, "forward") }
+}
+
+pub fn cross_out(tab: BrowserTab, call: Int, figures: [Text]) {
+  tab.click(css("#call-{call} .slot"))
+  for figure in figures { tab.click("Cross out {figure}") }
+  tab.press("escape")
+}
+
+// Lists the titles of the dance's figures.
+pub fn read_repertoire(tab: BrowserTab) -> List<Text> { tab.texts(css(".repertoire h3")) }
+
+// This is what the caller says. A hint has reasons in place of a remark.
+pub data Speech { headline: Text, remark: Text = "", reasons: List<Text> = [] }
+
+pub fn speech(tab: BrowserTab) -> Speech {
+  Speech {
+    headline: tab.texts(css(".speech h2")).join(""),
+    remark: tab.texts(css(".speech p")).join(""),
+    reasons: tab.texts(css(".speech li span")),
+  }
+}
+
+// Pencils in some hints, and then asks for the next one and its reasons.
+pub fn explain_hint(tab: BrowserTab, skipped: Int) {
+  for _ in 0..skipped {
+    for button in ["Hint", "Tell me more", "Pencil it in"] { tab.click(button) }
+  }
+
+  for button in ["Hint", "Tell me more"] { tab.click(button) }
+}
+
 pub fn begin_walk(tab: BrowserTab, direction: Str, column: Str) {
   tab.click(test_tabs.role(:button, "Walk through from {column}"))
   tab.click("Walk {direction} from {column}")
@@ -79,12 +113,21 @@ pub fn standings(tab: BrowserTab) -> List<Text> {
 }
 
 pub fn solve_first_dance(tab: BrowserTab) {
-  for call, figure in ["Long corners", "Half star", "Strip the willow"] {
-    choose(tab, call, figure)
-    carry(tab, call, "forward")
-  }
-
+  work_forward(tab, ["Long corners", "Half star", "Strip the willow"])
   choose(tab, 3, "Half reel")
+}
+
+// This isn't taken from the code, so that a change which would lose people's work fails the tests.
+const storage_key = "lost-card"
+
+pub fn saved_text(tab: BrowserTab) -> Text? { tab.stored(:local, storage_key) }
+
+// Returns the damaged text that the page has set aside, if any.
+pub fn unread_text(tab: BrowserTab) -> Text? { tab.stored(:local, "{storage_key}.unread") }
+
+// Replaces the saved text, as another tab would. A tab that's asleep doesn't hear of that.
+pub fn store_text(tab: BrowserTab, text: Str?, is_heard: Bool = true) {
+  tab.store(:local, storage_key, text, is_heard: is_heard)
 }
 
 // Says whether every match is wholly inside the window. Scrolling is rounded to a pixel.

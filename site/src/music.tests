@@ -1,14 +1,13 @@
 import test_tabs { css, open_tab, wait }
 
-import ./helpers { carry, choose }
+import ./helpers { work_out }
 
 test "the music is off until it's asked for, and the dance goes on with it" with test_tabs {
   tab = open_tab("/")
   tab.set_frame_rate(5)
   expect tab.attribute("Music", "aria-pressed") == "false"
   tab.click("Music")
-  choose(tab, 0, "Long corners")
-  carry(tab, 0, "forward")
+  work_out(tab, 0, "Long corners", "forward")
   tab.click("Dance figure 1")
   wait(5s)
   expect tab.attribute("Music", "aria-pressed") == "true"

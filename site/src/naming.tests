@@ -1,47 +1,41 @@
 // The rivals that the caller names, as a player reads them on the page.
 import test_tabs { BrowserTab, css, open_tab }
 
-import ./helpers { begin_walk, carry, choose, is_in_sight, work_out }
+import ./helpers {
+  begin_walk, carry, choose, cross_out, is_in_sight, read_repertoire, saved_text, speech, work_out,
+}
 
 with test_tabs
 
 const wedding = "/?evening=wedding&dance=5"
 
-fn count(tab: BrowserTab) -> Text { tab.texts(css(".speech h2")).join("") }
-
-fn remark(tab: BrowserTab) -> Text { tab.texts(css(".speech p")).join("") }
-
 fn naming(number: Int, rivals: Str) -> Text {
   "Figure {number} fits so far, but it isn’t proved. Work on from it, or rule out {rivals}."
-}
-
-fn cross_out(tab: BrowserTab, call: Int, figure: Str) {
-  tab.click(css("#call-{call} .slot"))
-  tab.click("Cross out {figure}")
-  tab.press("escape")
 }
 
 test "the list shrinks as rivals are crossed out, and follows Undo" {
   tab = open_tab(wedding)
   work_out(tab, 0, "Long corners", "forward")
-  expect remark(tab) == naming(1, "Cross over and Half star")
-  cross_out(tab, 0, "Cross over")
-  expect remark(tab) == naming(1, "Half star")
-  cross_out(tab, 0, "Half star")
-  expect count(tab) == "1 of 5 calls proved" and remark(tab).starts_with("Follow a dancer")
+  expect speech(tab).remark == naming(1, "Cross over and Half star")
+  cross_out(tab, 0, ["Cross over"])
+  expect speech(tab).remark == naming(1, "Half star")
+  cross_out(tab, 0, ["Half star"])
+  expect speech(tab).headline == "1 of 5 calls proved"
+    and speech(tab).remark.starts_with("Follow a dancer")
   tab.click("Undo")
-  expect remark(tab) == naming(1, "Half star")
+  expect speech(tab).remark == naming(1, "Half star")
 }
 
 test "working on rules out a rival, and crosses nothing out" {
   tab = open_tab("/?evening=kitchen&dance=3")
   work_out(tab, 0, "Poussette", "forward")
-  expect remark(tab) == naming(1, "Cast off and Long corners")
+  expect speech(tab).remark == naming(1, "Cast off and Long corners")
   work_out(tab, 1, "Cast off", "forward")
-  expect remark(tab) == naming(1, "Cast off and Long corners")
+  expect speech(tab).remark == naming(1, "Cast off and Long corners")
   work_out(tab, 2, "Long corners", "forward")
-  expect remark(tab) == naming(1, "Cast off") and count(tab) == "0 of 4 calls proved"
-  saved = tab.stored(:local, "lost-card") else panic("the working should be saved")
+  expect speech(tab).remark == naming(1, "Cast off")
+    and speech(tab).headline == "0 of 4 calls proved"
+  saved = saved_text(tab) else panic("the working should be saved")
   expect saved.split_text(`"crossed_out":[]`).list().size - 1 == 4
 }
 
@@ -49,38 +43,39 @@ test "a crossing out further on rules out a rival" {
   tab = open_tab(wedding)
   work_out(tab, 0, "Long corners", "forward")
   work_out(tab, 1, "Strip the willow", "forward")
-  expect remark(tab) == naming(1, "Cross over and Half star")
-  cross_out(tab, 1, "Half star")
-  expect remark(tab) == naming(1, "Cross over")
+  expect speech(tab).remark == naming(1, "Cross over and Half star")
+  cross_out(tab, 1, ["Half star"])
+  expect speech(tab).remark == naming(1, "Cross over")
 }
 
 test "working backward, rivals are named only at the finish or next to a proved call" {
   tab = open_tab(wedding)
   work_out(tab, 4, "Half star", "backward")
-  expect remark(tab) == naming(5, "Cross over, Cast off, Strip the willow and Long corners")
+  expect speech(tab).remark == naming(5, "Cross over, Cast off, Strip the willow and Long corners")
   work_out(tab, 3, "Strip the willow", "backward")
-  expect remark(tab) == naming(4, "Cast off") and count(tab) == "1 of 5 calls proved"
+  expect speech(tab).remark == naming(4, "Cast off")
+    and speech(tab).headline == "1 of 5 calls proved"
   work_out(tab, 2, "Cast off", "backward")
-  expect remark(tab)
+  expect speech(tab).remark
     == "Figure 3 fits so far, but it isn’t proved. First prove the figures between it and the start, or the finish."
 }
 
 test "a wrong figure has the true one for a rival, and with that crossed out none may be left" {
   tab = open_tab(wedding)
   work_out(tab, 0, "Half star", "forward")
-  expect remark(tab) == naming(1, "Cross over and Long corners")
-  cross_out(tab, 0, "Long corners")
-  expect remark(tab) == naming(1, "Cross over")
-  cross_out(tab, 0, "Cross over")
-  expect remark(tab)
+  expect speech(tab).remark == naming(1, "Cross over and Long corners")
+  cross_out(tab, 0, ["Long corners"])
+  expect speech(tab).remark == naming(1, "Cross over")
+  cross_out(tab, 0, ["Cross over"])
+  expect speech(tab).remark
     == "Figure 1 fits so far, but it isn’t proved. Look again at what you’ve crossed out for it."
 }
 
 // Hovering scrolls the page to the speech, whose words must then fit without scrolling inside it.
 fn expect_whole(tab: BrowserTab, width: Int) {
   tab.hover(css(".speech"))
-  (speech, words) = (tab.bounding_box(css(".speech")), tab.bounding_box(css(".speech p")))
-  expect words.y + words.height < speech.y + speech.height + 1.0
+  (box, words) = (tab.bounding_box(css(".speech")), tab.bounding_box(css(".speech p")))
+  expect words.y + words.height < box.y + box.height + 1.0
   expect is_in_sight(tab, ".speech", width, 800)
   expect not tab.overflows_horizontally(css("html, .speech"))
 }
@@ -91,14 +86,15 @@ test "five rivals are named once the lineups are full, and none is cut off" {
   tab = open_tab("/?evening=hogmanay&dance=2")
   tab.resize(width, 800)
   choose(tab, 0, "Poussette")
-  expect remark(tab)
+  expect speech(tab).remark
     == "To prove figure 1, fill the lineups on both sides of it. Its arrows carry the dancers through."
   carry(tab, 0, "forward")
-  expect remark(tab)
+  expect speech(tab).remark
     == naming(1, "Cast off, Strip the willow, Under the arch, Half star and Half reel")
   expect_whole(tab, width)
   work_out(tab, 1, "Under the arch", "forward")
-  expect remark(tab) == naming(2, "Half reel") and count(tab) == "1 of 6 calls proved"
+  expect speech(tab).remark == naming(2, "Half reel")
+    and speech(tab).headline == "1 of 6 calls proved"
 }
 
 // No dance has more than six figures, and no five have longer titles than these.
@@ -107,14 +103,12 @@ test "the longest list shows whole, beside a walk-through too" {
   tab = open_tab("/?evening=hogmanay&dance=4")
   tab.set_frame_rate(4)
   for call, figure in ["Strip the willow", "Circle left", "Under the arch", "Half reel"] {
-    tab.click(css("#call-{call} .slot"))
-    for other in tab.texts(css(".pick")) { tab.click("Cross out {other}") }
-    tab.click(css(".pick", text: figure))
-    carry(tab, call, "forward")
+    cross_out(tab, call, read_repertoire(tab))
+    work_out(tab, call, figure, "forward")
   }
 
   work_out(tab, 4, "Half reel", "forward")
-  expect remark(tab)
+  expect speech(tab).remark
     == naming(5, "Strip the willow, Under the arch, Circle left, Long corners and Petronella")
   for is_walking in [false, true] {
     if is_walking { begin_walk(tab, "forward", "After 4") }

@@ -3,7 +3,7 @@
 import test_tabs { css, open_tab }
 
 import ./cast { initial_of, name_of }
-import ./helpers { read_column, rows_of, standings }
+import ./helpers { read_column, read_repertoire, rows_of, standings, store_text }
 import ./memories { Memory }
 import ./programme { Dance, all_dances }
 import ./puzzle { Puzzle }
@@ -57,7 +57,7 @@ test "every address opens the dance that was published there" with test_tabs {
 
   tab = open_tab("/{address_of(dance)}")
   expect tab.texts(css(".lost-card h2")) == [dance.title()]
-  expect tab.texts(css(".repertoire h3")) == clues.repertoire.map(figure => copy figure.title)
+  expect read_repertoire(tab) == clues.repertoire.map(figure => copy figure.title)
   expect read_column(tab, clues.call_count) == rows_of(clues.finish)
   expect tab.texts(css(".scrap b")) == clues.memories.map(memory => name_of(memory.teller))
   expect tab.texts(css(".scrap q"))
@@ -68,7 +68,7 @@ const first_release_save: [u8] = embed "golden/saved.json"
 
 test "sheets and ticks that the first release saved still open" with test_tabs {
   tab = open_tab("/")
-  tab.store(:local, "lost-card", first_release_save.utf8_lossy())
+  store_text(tab, first_release_save.utf8_lossy())
   tab.reload()
   expect tab.is_visible("The Wedding, dance 3") and read_column(tab, 1) == ".. .. .. R."
   expect tab.texts(css("#call-1 .option.crossed")) == ["Arch"]

@@ -1,6 +1,9 @@
 import test_tabs { BrowserTab, css, open_tab, wait }
 
-import ./helpers { carry, choose, read_column, solve_first_dance, some_move, work_out }
+import ./helpers {
+  carry, choose, read_column, saved_text, solve_first_dance, some_move, store_text, unread_text,
+  work_out,
+}
 
 test "whatever was saved, the sheet has the puzzle's shape and its given lineups" (
   saved: SavedSheet,
@@ -30,8 +33,7 @@ test "every mark on a sheet comes back from its saved text" (
 
 test "the sheet outlasts a reload" with test_tabs {
   tab = open_tab("/")
-  choose(tab, 0, "Long corners")
-  carry(tab, 0, "forward")
+  work_out(tab, 0, "Long corners", "forward")
   tab.reload()
   expect read_column(tab, 1) == "KM CI DA" and tab.is_visible("Dance figure 1")
 }
@@ -47,10 +49,9 @@ test "two tabs share a sheet, and Undo in one can't erase the other's work" with
 
 test "the game can be played when storage is damaged and full" with test_tabs {
   tab = open_tab("/")
-  tab.store(:local, "lost-card", "nonsense")
+  store_text(tab, "nonsense")
   tab.set_storage_full(true)
-  choose(tab, 0, "Long corners")
-  carry(tab, 0, "forward")
+  work_out(tab, 0, "Long corners", "forward")
   expect read_column(tab, 1) == "KM CI DA"
 }
 
@@ -79,7 +80,7 @@ fn play_three_dances(tab: BrowserTab) -> Text {
   work_out(tab, 0, "Under the arch", "forward")
   tab.visit("/?evening=hall&dance=8")
   work_out(tab, 0, "Petronella", "forward")
-  tab.stored(:local, "lost-card") else panic("the work should be saved")
+  saved_text(tab) else panic("the work should be saved")
 }
 
 // Reads After 1 in each of those dances, and then whether the first has its tick.
@@ -98,14 +99,14 @@ test "one bad word in the save costs only its own dance, and the page says so" w
   set_time_limit(120s)
   tab = open_tab("/")
   damaged = play_three_dances(tab).replace("arch", "arrch")
-  tab.store(:local, "lost-card", damaged, is_heard: false)
+  store_text(tab, damaged, is_heard: false)
   tab.visit("/")
   expect tab.is_visible("The Village Hall, dance 8") and says_work_is_unread(tab)
   expect look_at_three_dances(tab) == ["KM CI DA", ".. .. ..", "AM IK CD", "ticked"]
 
   tab.reload()
   choose(tab, 1, "Cross over")
-  expect says_work_is_unread(tab) and tab.stored(:local, "lost-card.unread") == damaged
+  expect says_work_is_unread(tab) and unread_text(tab) == damaged
   tab.reload()
   expect tab.is_visible("Figure 2: Cross over") and not says_work_is_unread(tab)
   expect look_at_three_dances(tab) == ["KM CI DA", ".. .. ..", "AM IK CD", "ticked"]
@@ -117,12 +118,12 @@ test "a save with no sheets to be found starts afresh, and the page says so" wit
   expect not says_work_is_unread(tab)
   _ = play_three_dances(tab)
   damaged = each("nonsense", "", `{}`)
-  tab.store(:local, "lost-card", damaged, is_heard: false)
+  store_text(tab, damaged, is_heard: false)
   expect look_at_three_dances(tab) == [".. .. ..", ".. .. ..", ".. .. ..", "unticked"]
   tab.reload()
   expect says_work_is_unread(tab)
   choose(tab, 1, "Cross over")
-  expect tab.stored(:local, "lost-card.unread") == damaged
+  expect unread_text(tab) == damaged
 }
 
 test "damage that comes while the page is open costs only its own dance too" with test_tabs {
@@ -130,17 +131,17 @@ test "damage that comes while the page is open costs only its own dance too" wit
   tab = open_tab("/")
   damaged = play_three_dances(tab).replace("arch", "arrch")
   is_heard = each(true, false)
-  tab.store(:local, "lost-card", damaged, is_heard: is_heard)
+  store_text(tab, damaged, is_heard: is_heard)
   wait(1s)
   expect says_work_is_unread(tab) == is_heard
   choose(tab, 1, "Cross over")
-  expect says_work_is_unread(tab) and tab.stored(:local, "lost-card.unread") == damaged
+  expect says_work_is_unread(tab) and unread_text(tab) == damaged
   expect look_at_three_dances(tab) == ["KM CI DA", ".. .. ..", "AM IK CD", "ticked"]
 }
 
 test "at 1280 by 800, the news of a damaged save leaves the memories in sight" with test_tabs {
   tab = open_tab("/?evening=wedding&dance=6")
-  tab.store(:local, "lost-card", "nonsense")
+  store_text(tab, "nonsense")
   tab.reload()
   expect says_work_is_unread(tab) and helpers.is_in_sight(tab, ".alert, .scrap", 1280, 800)
 }

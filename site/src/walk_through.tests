@@ -1,8 +1,8 @@
 import test_tabs { BrowserTab, css, open_tab, role, wait }
 
 import ./helpers {
-  begin_walk, carry, choose, failed_figures, is_in_sight, put, read_column, read_places, read_walk,
-  standings, walk, work_out,
+  begin_walk, choose, failed_figures, is_in_sight, put, read_column, read_places, read_walk,
+  saved_text, standings, store_text, walk, work_out,
 }
 
 with test_tabs
@@ -51,7 +51,7 @@ test "a walk stops at a broken memory, and goes on once that's taken back" {
   expect read_walk(tab)[1..] == ["RM CI DK FA", "CI DK FA MR", "DK FA MR CI"] and can_add(tab)
   expect outcome(tab) == ["Cast off has no clash. Pick one to walk as figure 4."]
   expect tab.is_disabled("Undo") and tab.is_disabled("Start over")
-  expect tab.count(css(".controls button")) == 0 and tab.stored(:local, "lost-card") is none
+  expect tab.count(css(".controls button")) == 0 and saved_text(tab) is none
   expect failed_figures(tab) == []
 
   tab.click("Pencil in the walk")
@@ -176,8 +176,7 @@ test "a dead end can be crossed out for its own call, and the walk-through goes 
 
   expect failed_figures(tab).size == 4 and step_marks(tab) == []
   walk(tab, ["Long corners"])
-  expect step_marks(tab) == ["dead end", "failed"]
-    and tab.texts(css(".failure b")) == ["Cross over"]
+  expect step_marks(tab) == ["dead end", "failed"] and offered(tab) == ["Cross over"]
   tab.click("Cross it out: Cross over")
   expect tab.texts(css(".option.crossed")) == ["Cross"]
     and tab.texts(css("#call-4 .option.crossed")) == ["Cross"]
@@ -185,14 +184,12 @@ test "a dead end can be crossed out for its own call, and the walk-through goes 
   expect tab.count(css(".failure")) == 0
     and tab.is_focused("Walk Cross over, crossed out, dead end")
   tab.click("Undo")
-  expect tab.is_disabled("Start over") and tab.texts(css(".failure b")) == ["Cross over"]
+  expect tab.is_disabled("Start over") and offered(tab) == ["Cross over"]
 }
 
 test "a crossed-out figure needn't be tried, though it can be" {
   tab = open_tab(wedding)
-  tab.click("Figure 4: choose")
-  tab.click("Cross out Long corners")
-  tab.press("escape")
+  helpers.cross_out(tab, 3, ["Long corners"])
   begin_walk(tab, "backward", "Finish")
   walk(tab, ["Cross over"])
   try_each(tab, ["Cross over", "Cast off", "Strip the willow", "Half star"])
@@ -209,7 +206,7 @@ fn says_set_aside(tab: BrowserTab) -> Bool {
 test "a wrong guess doesn't fail the true figure that's walked in its place" {
   tab = open_tab(wedding)
   work_out(tab, 0, "Half star", "forward")
-  saved = tab.stored(:local, "lost-card")
+  saved = saved_text(tab)
   begin_walk(tab, "forward", "Start")
   walk(tab, ["Cast off"])
   expect tab.texts(css(".memory b")) == ["Dougal"] and offered(tab) == ["Cast off"]
@@ -218,13 +215,13 @@ test "a wrong guess doesn't fail the true figure that's walked in its place" {
   walk(tab, ["Long corners", "Strip the willow"])
   expect read_walk(tab)[1..] == ["RM CI DK FA", "CI DK FA MR"]
   expect step_marks(tab) == [] and offered(tab) == [] and says_set_aside(tab)
-  expect tab.stored(:local, "lost-card") == saved
+  expect saved_text(tab) == saved
 
   tab.click("Pencil in the walk")
   expect read_column(tab, 1) == "RM CI DK FA" and read_column(tab, 2) == "CI DK FA MR"
   tab.click("Undo")
   expect tab.is_visible("Figure 1: Half star") and read_column(tab, 1) == "IC MA DK FR"
-  expect tab.stored(:local, "lost-card") == saved
+  expect saved_text(tab) == saved
 }
 
 test "a lucky guess doesn't fail its rivals, though its lineup does once the choice is rubbed out" {
@@ -292,11 +289,10 @@ test "a dead end is offered for crossing out once it no longer rests on a chosen
   walk(tab, ["Cross over"])
   try_each(tab, ["Cast off"])
   is_by_trying = each(true, false)
-  if not is_by_trying { tab.click("Figure 4: Cast off") }
   for figure in ["Cross over", "Strip the willow", "Half star", "Long corners"] {
     expect outcome(tab) == ["Cross over is a dead end only if the figures you’ve chosen are right."]
     expect offered(tab) == []
-    if is_by_trying { try_each(tab, [figure]) } else { tab.click("Cross out {figure}") }
+    if is_by_trying { try_each(tab, [figure]) } else { helpers.cross_out(tab, 3, [figure]) }
   }
 
   expect outcome(tab)
@@ -328,11 +324,10 @@ test "pencilling in is choosing and carrying the steps on show, even one that cl
   for it in [tab, by_hand] { put(it, 3, 0, "Angus") }
   tab.click("Pencil in the walk")
   for (call, figure) in [(4, "Half star"), (3, "Strip the willow")] {
-    choose(by_hand, call, figure)
-    carry(by_hand, call, "backward")
+    work_out(by_hand, call, figure, "backward")
   }
 
-  expect tab.stored(:local, "lost-card") == by_hand.stored(:local, "lost-card")
+  expect saved_text(tab) == saved_text(by_hand)
   expect read_column(tab, 3) == "DK FA MR CI" and standings(tab) == standings(by_hand)
 }
 
@@ -343,9 +338,9 @@ test "a tab that missed another's work writes nothing, and keeps its walk-throug
   tab = open_tab(wedding)
   begin_walk(tab, "forward", "Start")
   walk(tab, ["Cast off"])
-  tab.store(:local, "lost-card", other.stored(:local, "lost-card"), is_heard: false)
+  store_text(tab, saved_text(other), is_heard: false)
   tab.click(each("Pencil in the walk", "Cross it out: Cast off"))
-  expect tab.stored(:local, "lost-card") == other.stored(:local, "lost-card")
+  expect saved_text(tab) == saved_text(other)
   expect read_column(tab, 2) == "I. .. .. .." and read_walk(tab).size == 2
 }
 
@@ -358,9 +353,7 @@ fn tab_to(tab: BrowserTab, target: Str, key: Str = "tab") {
   panic("the keyboard doesn't reach {target}")
 }
 
-fn has_tick(tab: BrowserTab) -> Bool {
-  (tab.stored(:local, "lost-card") else "").contains(`"was_solved":true`)
-}
+fn has_tick(tab: BrowserTab) -> Bool { (saved_text(tab) else "").contains(`"was_solved":true`) }
 
 test "a whole dance is walked by keyboard alone, and gets its tick once it's pencilled in" {
   set_time_limit(120s)
