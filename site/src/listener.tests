@@ -1,11 +1,11 @@
-// A listener takes each hint at its word, and checks what was said against a plain model of the
-// floor. The model shares only the figures with the code, and has its own names for everything
-// else.
+// A listener takes each hint at its word, and checks what was said against the plain model of the
+// floor.
 import random
 
 import ./figures { Figure }
 import ./hints { Hint, hint_for }
 import ./memories { Memory }
+import ./plain_floor { Floor, Leg, floor_of, is_broken, merged, place_in }
 import ./programme { all_dances }
 import ./puzzle { Puzzle }
 import ./sheet { Move, Sheet }
@@ -13,52 +13,6 @@ import ./sheet { Move, Sheet }
 const names: List<Text> = [
   "Angus", "Morag", "Callum", "Isla", "Dougal", "Kirsty", "Fergus", "Rhona",
 ]
-
-// A floor lists who is in each place.
-pub type Floor = List<Int?>
-
-// A walk crosses one call, from one column to the next or the one before.
-pub data Walk { from: Int, to: Int }
-
-pub fn Walk.call(self) -> Int { min(@from, @to) }
-fn Walk.is_forward(self) -> Bool { @to > @from }
-pub fn Walk.onward(self) -> Walk { Walk { from: @to, to: @to * 2 - @from } }
-
-pub fn Walk.follow(self, figure: Figure, floor: Floor) -> Floor {
-  var moved = List<Int?>.filled(floor.size, none)
-  for place in 0..floor.size {
-    goal = figure.destination(floor.size / 2, place)
-    if @is_forward() { moved[goal] = floor[place] } else { moved[place] = floor[goal] }
-  }
-
-  moved
-}
-
-pub fn place_in(floor: Floor, dancer: Int) -> Int? { floor.find_where(it => it == dancer) }
-
-pub fn is_broken(memory: Memory, floor: Floor) -> Bool {
-  at = place_in(floor, memory.teller) else return false
-  match memory.scrap {
-    :stood(place) => at != place
-    :in_row(row) => at / 2 != row
-    :on_side(side) => (at % 2 == 0) != (side == :window)
-    :opposite(other) => place_in(floor, other) is some(there) and there != at ^ 1
-    :held_hands(other) => place_in(floor, other) is some(there) and (there - at).abs() != 2
-  }
-}
-
-// Returns none if that would put someone in two places, or two people in one.
-pub fn merged(a: Floor, b: Floor) -> Floor? {
-  var both = copy a
-  for place, occupant in b {
-    dancer = occupant else continue
-    if a[place] == dancer { continue }
-    if a[place] is not none or place_in(a, dancer) is not none { return none }
-    both[place] = dancer
-  }
-
-  both
-}
 
 // Returns what stands in each gap of a pattern such as "Where was _?", if the text has that form.
 fn gaps(text: Str, pattern: Str) -> List<Text>? {
@@ -92,10 +46,7 @@ fn tellers_in(testimony: Str) -> List<Int> {
 // `heard` collects the kinds of sentence that have been checked.
 data Listener { puzzle: Puzzle, sheet: Sheet, heard: Set<Text> = Set() }
 
-fn Listener.floor(self, column: Int) -> Floor {
-  lineup = @sheet.columns[column]
-  List.filled_by(lineup.size(), place => lineup.dancer_at(place).map(it => Int(it)))
-}
+fn Listener.floor(self, column: Int) -> Floor { floor_of(@sheet.columns[column]) }
 
 fn Listener.figures_left(self, call: Int) -> List<Figure> {
   marks = @sheet.calls[call]
@@ -110,7 +61,7 @@ fn Listener.place_named(self, name: Str) -> Int {
   places.find(name.replace(" row,", "").replace(" side", "")) else panic("not a place: {name}")
 }
 
-fn Listener.walk_named(self, heading: Str) -> Walk {
+fn Listener.leg_named(self, heading: Str) -> Leg {
   some([way, title]) = gaps(heading, "_ from “_”") else panic("not a heading: {heading}")
   from = match title {
     "Start" => 0
@@ -119,7 +70,7 @@ fn Listener.walk_named(self, heading: Str) -> Walk {
   }
 
   expect way is "forward" | "backward"
-  Walk { from, to: if way == "forward" { from + 1 } else { from - 1 } }
+  Leg { from, to: if way == "forward" { from + 1 } else { from - 1 } }
 }
 
 // Returns the memories that the floor goes against, of those that the hint credits and points at.
@@ -134,11 +85,11 @@ fn Listener.broken(self, hint: Hint, tellers: [Int], column: Int, floor: Floor) 
 
 fn Listener.hear(edit self, hint: Hint) {
   if gaps(hint.nudge, "Try each call for figure _, working _._") is some([number, heading, extra]) {
-    walk = @walk_named(heading)
-    expect number_in(number) == walk.call() + 1 and hint.call == walk.call()
-    struck = hint.reasons.map(reason => @hear_objection(hint, walk, reason))
-    expect hint.move == :cross_out(walk.call(), struck)
-    @watch_walks(hint, walk, struck)
+    leg = @leg_named(heading)
+    expect number_in(number) == leg.call() + 1 and hint.call == leg.call()
+    struck = hint.reasons.map(reason => @hear_objection(hint, leg, reason))
+    expect hint.move == :cross_out(leg.call(), struck)
+    @watch_walks(hint, leg, struck)
     looks_ahead = hint.reasons.any(reason => reason.contains("and then"))
     expect extra == if looks_ahead { " You’ll need to look one figure further." } else { "" }
     return
@@ -153,13 +104,13 @@ fn Listener.hear(edit self, hint: Hint) {
     expect hint.move == :choose(call, figure) and hint.call == call
     @heard.add("last figure")
   } else if gaps(hint.nudge, "You know figure _. Follow it _.") is some([number, heading]) {
-    walk = @walk_named(heading)
-    expect number_in(number) == walk.call() + 1 and @sheet.calls[walk.call()].chosen is not none
-    expect hint.move == :carry(walk.call(), if walk.is_forward() { :forward } else { :backward })
-    expect hint.call == walk.call() and hint.column == walk.to
-    @note(walk, "carry")
+    leg = @leg_named(heading)
+    expect number_in(number) == leg.call() + 1 and @sheet.calls[leg.call()].chosen is not none
+    expect hint.move == :carry(leg.call(), if leg.is_forward() { :forward } else { :backward })
+    expect hint.call == leg.call() and hint.column == leg.to
+    @note(leg, "carry")
   } else if gaps(hint.nudge, "Follow _ _.") is some([name, heading]) {
-    @hear_same_place(hint, dancer_named(name), @walk_named(heading), reason)
+    @hear_same_place(hint, dancer_named(name), @leg_named(heading), reason)
   } else if gaps(hint.nudge, "Where was _ after figure _?") is some([name, number]) {
     @hear_only_place(hint, dancer_named(name), number_in(number), reason)
   } else {
@@ -169,17 +120,17 @@ fn Listener.hear(edit self, hint: Hint) {
 
 // Each reason's walk-through has to fail as the reason says, with nothing left for the player to
 // try.
-fn Listener.watch_walks(self, hint: Hint, walk: Walk, struck: [Figure]) {
+fn Listener.watch_walks(self, hint: Hint, leg: Leg, struck: [Figure]) {
   expect hint.walks.size == hint.reasons.size
   for index, shown in hint.walks {
     [step] = shown.steps(@puzzle.clues, @sheet) else panic("there should be one step")
     expect step.figure == struck[index]
-      and step.trial.from() == walk.from
-      and step.trial.to() == walk.to
+      and step.trial.from() == leg.from
+      and step.trial.to() == leg.to
     expect shown.failure(@puzzle.clues, @sheet, [step.figure])
       == if not hint.reasons[index].contains("and then") {
         :clash
-      } else if @has_untested_rivals(walk.onward().call()) {
+      } else if @has_untested_rivals(leg.onward().call()) {
         :provisional_dead_end
       } else {
         :dead_end
@@ -192,18 +143,18 @@ fn Listener.has_untested_rivals(self, call: Int) -> Bool {
   marks.chosen is not none and marks.crossed_out.size < @puzzle.clues.repertoire.size - 1
 }
 
-fn Listener.note(edit self, walk: Walk, kind: Str) {
-  @heard.add("{kind}, {if walk.is_forward() { "forward" } else { "backward" }}")
+fn Listener.note(edit self, leg: Leg, kind: Str) {
+  @heard.add("{kind}, {if leg.is_forward() { "forward" } else { "backward" }}")
 }
 
-fn Listener.hear_same_place(edit self, hint: Hint, dancer: Int, walk: Walk, reason: Str) {
+fn Listener.hear_same_place(edit self, hint: Hint, dancer: Int, leg: Leg, reason: Str) {
   some([spot]) = gaps(reason, "Every figure that’s left leads to the _.") else panic("{reason}")
   place = @place_named(spot)
-  left = @figures_left(walk.call())
-  expect left.size > 1 and left.all(it => walk.follow(it, @floor(walk.from))[place] == dancer)
-  expect hint.move == :put(walk.to, place, dancer)
-  expect hint.call == walk.call() and hint.column == walk.to
-  @note(walk, "same place")
+  left = @figures_left(leg.call())
+  expect left.size > 1 and left.all(it => leg.follow(it, @floor(leg.from))[place] == dancer)
+  expect hint.move == :put(leg.to, place, dancer)
+  expect hint.call == leg.call() and hint.column == leg.to
+  @note(leg, "same place")
 }
 
 fn Listener.hear_only_place(edit self, hint: Hint, dancer: Int, column: Int, reason: Str) {
@@ -227,11 +178,11 @@ fn Listener.hear_only_place(edit self, hint: Hint, dancer: Int, column: Int, rea
 }
 
 // Checks one line of why a figure is ruled out, and returns that figure.
-fn Listener.hear_objection(edit self, hint: Hint, walk: Walk, reason: Str) -> Figure {
-  pattern = if walk.is_forward() { "_ would leave _, _." } else { "_ would need _, _." }
+fn Listener.hear_objection(edit self, hint: Hint, leg: Leg, reason: Str) -> Figure {
+  pattern = if leg.is_forward() { "_ would leave _, _." } else { "_ would need _, _." }
   some([title, whereabouts, trouble]) = gaps(reason, pattern) else panic("{reason}")
   figure = figure_named(title)
-  expect @figures_left(walk.call()).has(figure)
+  expect @figures_left(leg.call()).has(figure)
 
   var said = List<Int?>.filled(@floor(0).size, none)
   for item in items_in(whereabouts) {
@@ -240,26 +191,26 @@ fn Listener.hear_objection(edit self, hint: Hint, walk: Walk, reason: Str) -> Fi
   }
 
   // Going by the sheet, everyone who is named would really be there.
-  arrived = walk.follow(figure, @floor(walk.from))
-  landing = merged(@floor(walk.to), arrived) else copy arrived
+  arrived = leg.follow(figure, @floor(leg.from))
+  landing = merged(@floor(leg.to), arrived) else copy arrived
   expect every place, occupant in said { occupant is none or occupant == landing[place] }
 
   if gaps(trouble, "but _ is in the way") is some([name]) {
-    place = place_in(@floor(walk.to), dancer_named(name)) else panic("{reason}")
+    place = place_in(@floor(leg.to), dancer_named(name)) else panic("{reason}")
     expect said[place] is some(mover) and mover != dancer_named(name)
-    @note(walk, "in the way")
+    @note(leg, "in the way")
   } else if gaps(trouble, "but _ is already at _") is some([name, spot]) {
-    expect @floor(walk.to)[@place_named(spot)] == dancer_named(name)
-    expect place_in(said, dancer_named(name)) is some(place) and @floor(walk.to)[place] is none
-    @note(walk, "somewhere else")
+    expect @floor(leg.to)[@place_named(spot)] == dancer_named(name)
+    expect place_in(said, dancer_named(name)) is some(place) and @floor(leg.to)[place] is none
+    @note(leg, "somewhere else")
   } else if trouble.strip_prefix("against ") is some(testimony) {
     tellers = tellers_in(testimony)
-    expect tellers.size == 1 and not @broken(hint, tellers, walk.to, said).is_empty()
-    @note(walk, "against a memory")
+    expect tellers.size == 1 and not @broken(hint, tellers, leg.to, said).is_empty()
+    @note(leg, "against a memory")
   } else {
     some([which, evidence]) = gaps(trouble, "and then no figure _ fits _") else panic("{reason}")
-    @hear_which_figures(walk.onward(), which)
-    @hear_dead_end(hint, walk.onward(), landing, evidence)
+    @hear_which_figures(leg.onward(), which)
+    @hear_dead_end(hint, leg.onward(), landing, evidence)
   }
 
   figure
@@ -267,21 +218,21 @@ fn Listener.hear_objection(edit self, hint: Hint, walk: Walk, reason: Str) -> Fi
 
 // A plain “no figure 3” speaks of all the dance's figures. If any is left out, the hint has to say
 // so.
-fn Listener.hear_which_figures(edit self, walk: Walk, which: Str) {
-  left = @figures_left(walk.call())
-  if which == "{walk.call() + 1}" {
+fn Listener.hear_which_figures(edit self, leg: Leg, which: Str) {
+  left = @figures_left(leg.call())
+  if which == "{leg.call() + 1}" {
     expect left == @puzzle.clues.repertoire
   } else {
-    expect which == "{walk.call() + 1} that’s still open" and left != @puzzle.clues.repertoire
+    expect which == "{leg.call() + 1} that’s still open" and left != @puzzle.clues.repertoire
     @note(
-      walk,
-      if @sheet.calls[walk.call()].chosen is none { "some crossed out" } else { "one chosen" },
+      leg,
+      if @sheet.calls[leg.call()].chosen is none { "some crossed out" } else { "one chosen" },
     )
   }
 }
 
 // Each figure has to fail on the evidence that's named, and all of that has to play a part.
-fn Listener.hear_dead_end(edit self, hint: Hint, walk: Walk, start: Floor, evidence: Str) {
+fn Listener.hear_dead_end(edit self, hint: Hint, leg: Leg, start: Floor, evidence: Str) {
   tellers: List<Int> = if evidence == "the grid" {
     []
   } else {
@@ -289,9 +240,9 @@ fn Listener.hear_dead_end(edit self, hint: Hint, walk: Walk, start: Floor, evide
   }
 
   var uses_grid = false, cited = List<Memory>()
-  for figure in @figures_left(walk.call()) {
-    if merged(@floor(walk.to), walk.follow(figure, start)) is some(floor) {
-      broken = @broken(hint, tellers, walk.to, floor)
+  for figure in @figures_left(leg.call()) {
+    if merged(@floor(leg.to), leg.follow(figure, start)) is some(floor) {
+      broken = @broken(hint, tellers, leg.to, floor)
       expect not broken.is_empty()
       cited.extend(broken)
     } else {
@@ -302,7 +253,7 @@ fn Listener.hear_dead_end(edit self, hint: Hint, walk: Walk, start: Floor, evide
   expect uses_grid == evidence.contains("the grid")
   expect tellers.all(teller => cited.any(it => it.teller == teller))
   @note(
-    walk,
+    leg,
     "dead end in {if tellers.is_empty() { "grid" } else if uses_grid { "both" } else { "memories" }}",
   )
 }

@@ -1,13 +1,12 @@
-// A walker does by hand what README.md says that a walk-through does, on the listener's plain model
-// of the floor. Of the code, it shares only the figures and the sheet's own moves.
+// A walker does by hand what README.md says that a walk-through does, on the plain model of the
+// floor. Of the code, it shares only the figures and the sheet's own moves.
 import random
 
 import ./clues { Clues }
 import ./figures { Direction, Figure }
 import ./helpers { some_move }
-import ./lineup { Lineup }
-import ./listener { Floor, is_broken, merged, place_in }
 import ./memories { Memory }
+import ./plain_floor { Floor, Leg, floor_of, is_broken, merged, place_in }
 import ./programme { all_dances }
 import ./sheet { Sheet }
 import ./walks { Failure, Walk, leaving }
@@ -15,10 +14,6 @@ import ./walks { Failure, Walk, leaving }
 data Seen { floor: Floor, in_the_way: List<Int> = [], broken: List<Memory> = [] }
 
 fn Seen.clashes(self) -> Bool { @in_the_way.size + @broken.size > 0 }
-
-fn floor_of(lineup: Lineup) -> Floor {
-  List.filled_by(lineup.size(), place => lineup.dancer_at(place).map(it => Int(it)))
-}
 
 // `way` is 1 or -1.
 data Walker {
@@ -30,14 +25,14 @@ data Walker {
   tries: List<List<Figure>> = [],
 }
 
-fn Walker.crossing(self, depth: Int) -> listener.Walk {
-  listener.Walk { from: @from + depth * @way, to: @from + (depth + 1) * @way }
+fn Walker.leg(self, depth: Int) -> Leg {
+  Leg { from: @from + depth * @way, to: @from + (depth + 1) * @way }
 }
 
-fn Walker.goes_on(self, depth: Int) -> Bool { 0 <= @crossing(depth).to <= @clues.call_count }
+fn Walker.goes_on(self, depth: Int) -> Bool { 0 <= @leg(depth).to <= @clues.call_count }
 
 fn Walker.sets_aside(self, path: [Figure]) -> Bool {
-  chosen = @sheet.calls[@crossing(0).call()].chosen
+  chosen = @sheet.calls[@leg(0).call()].chosen
   chosen is not none and path.size > 0 and chosen != path[0]
 }
 
@@ -49,8 +44,8 @@ fn Walker.card_ahead(self, path: [Figure], column: Int) -> Floor {
 fn Walker.look(self, path: [Figure]) -> List<Seen> {
   var seen = List<Seen>(), floor = floor_of(@sheet.columns[@from])
   for depth, figure in path {
-    column = @crossing(depth).to
-    (moved, card) = (@crossing(depth).follow(figure, floor), @card_ahead(path, column))
+    column = @leg(depth).to
+    (moved, card) = (@leg(depth).follow(figure, floor), @card_ahead(path, column))
     if merged(card, moved) is some(both) {
       floor = both
       broken = @clues.memories.filter(it => it.column == column and is_broken(it, both))
@@ -76,7 +71,7 @@ fn Walker.has_failed(self, path: List<Figure>, trusts_choices: Bool) -> Bool {
   if not @tries.has(path) { return false }
   if @look(path).any(it => it.clashes()) { return true }
   if not @goes_on(path.size) { return false }
-  marks = @sheet.calls[@crossing(path.size).call()]
+  marks = @sheet.calls[@leg(path.size).call()]
   @clues.repertoire.all(figure => {
     is_open = if marks.chosen is none or not trusts_choices or @sets_aside(path) {
       not marks.crossed_out.has(figure)
@@ -117,7 +112,7 @@ fn Walker.expect_same(self, walk: Walk) {
     }
   }
 
-  crossed = @sheet.calls[@crossing(0).call()].crossed_out
+  crossed = @sheet.calls[@leg(0).call()].crossed_out
   expect walk.to_cross_out(@clues, @sheet) == @clues.repertoire.filter(
     it => @has_failed([it], false)
       and not crossed.has(it)
@@ -126,8 +121,8 @@ fn Walker.expect_same(self, walk: Walk) {
 
   var by_hand = copy @sheet, pencilled = copy @sheet
   for depth in 0..seen.size {
-    by_hand.apply(:choose(@crossing(depth).call(), @walked[depth]))
-    by_hand.apply(:carry(@crossing(depth).call(), if @way == 1 { :forward } else { :backward }))
+    by_hand.apply(:choose(@leg(depth).call(), @walked[depth]))
+    by_hand.apply(:carry(@leg(depth).call(), if @way == 1 { :forward } else { :backward }))
   }
 
   for move in walk.moves(@clues, @sheet) { pencilled.apply(move) }
