@@ -32,6 +32,35 @@ test "a hint goes when the card changes, and Undo doesn't bring it back" {
   expect speech(tab).headline == "I’ve lost my card! What did I call?"
 }
 
+test "hints undo a wrong guess in two steps" {
+  tab = open_tab("/?evening=wedding&dance=5")
+  work_out(tab, 0, "Half star", "forward")
+  explain_hint(tab, 0)
+  expect speech(tab)
+    == Speech { headline: "Something’s amiss with figure 1.", reasons: ["It wasn’t Half star."] }
+  tab.click("Pencil it in")
+  expect tab.is_visible("Figure 1: choose") and read_column(tab, 1) == "IC MA DK FR"
+  explain_hint(tab, 0)
+  expect speech(tab) == Speech {
+    headline: "Someone’s astray after figure 1.",
+    reasons: ["Angus, Morag, Callum, Isla and Rhona stood somewhere else."],
+  }
+
+  tab.click("Pencil it in")
+  expect read_column(tab, 1) == ".. .. DK F."
+}
+
+test "the caller objects to the earliest broken memory, ahead of a figure that doesn't fit" {
+  tab = open_tab("/")
+  work_out(tab, 0, "Long corners", "forward")
+  choose(tab, 0, "Half star")
+  expect speech(tab).remark == "Figure 1 doesn’t fit the dancers on either side of it."
+  put(tab, 3, 0, "Dougal")
+  expect speech(tab).remark == "That’s not how Dougal remembers it after figure 3."
+  put(tab, 2, 5, "Isla")
+  expect speech(tab).remark == "That’s not how Isla remembers it after figure 2."
+}
+
 test "the caller says how things stand, and calls the whole dance when it's solved" {
   tab = open_tab("/")
   choose(tab, 0, "Half reel")

@@ -1,6 +1,6 @@
 import test_tabs { css, open_tab }
 
-import ./helpers { choose, read_column, solve_first_dance }
+import ./helpers { choose, read_column, solve_first_dance, speech, work_forward }
 
 with test_tabs
 
@@ -26,6 +26,23 @@ test "a solved dance leads to the next, and keeps its tick when it's wiped" {
   tab.click("Programme")
   expect tab.is_visible("1 of 48 cards recovered")
     and tab.is_visible("The Kitchen, dance 1, solved")
+}
+
+test "an evening's last dance leads to the next evening" {
+  tab = open_tab("/?evening=kitchen&dance=12")
+  work_forward(tab, ["Under the arch", "Strip the willow", "Half reel"])
+  choose(tab, 3, "Cast off")
+  tab.click("Next dance")
+  expect tab.is_visible("The Village Hall, dance 1")
+}
+
+test "the programme's last dance leads nowhere" {
+  set_time_limit(120s)
+  tab = open_tab("/?evening=hogmanay&dance=12")
+  work_forward(tab, ["Petronella", "Long corners", "Circle left", "Petronella", "Half reel"])
+  choose(tab, 5, "Long corners")
+  expect speech(tab).headline == "That’s my card! Take your partners for The Minister’s Return."
+  expect not tab.is_visible("Next dance") and not tab.is_visible("Hint")
 }
 
 test "an address that names no dance opens the one that was last worked on" {

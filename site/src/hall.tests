@@ -140,3 +140,21 @@ test "someone who asks for less motion sees each step at once" {
   walk(tab, ["Long corners"])
   expect read_floor(tab) == "KM CI DA"
 }
+
+test "at one frame a second, a dance and a walk-through both slow down" {
+  tab = open_tab("/")
+  tab.set_frame_rate(1)
+  work_out(tab, 0, "Long corners", "forward")
+  tab.click("Dance figure 1")
+  wait(10s)
+  expect tab.texts(css(".caption")) == ["1. Long corners!"]
+  wait(10s)
+  expect tab.texts(css(".caption")) == ["After 1"]
+
+  begin_walk(tab, "forward", "Start")
+  walk(tab, ["Long corners"])
+  wait(5s)
+  expect tab.count(css("#hall.walking")) == 1 and read_floor(tab) == ".M CI D."
+  wait(7s)
+  expect tab.count(css("#hall.walking")) == 0 and read_floor(tab) == "KM CI DA"
+}

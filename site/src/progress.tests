@@ -112,6 +112,25 @@ test "one bad word in the save costs only its own dance, and the page says so" w
   expect look_at_three_dances(tab) == ["KM CI DA", ".. .. ..", "AM IK CD", "ticked"]
 }
 
+test "a save that's cut short keeps the sheets before the cut" with test_tabs {
+  set_time_limit(120s)
+  tab = open_tab("/")
+  store_text(tab, play_three_dances(tab).cut_text("petronella").0, is_heard: false)
+  tab.visit("/")
+  expect tab.is_visible("The Kitchen, dance 1") and says_work_is_unread(tab)
+  expect look_at_three_dances(tab) == ["KM CI DA", "DK AM CI", ".. .. ..", "ticked"]
+}
+
+test "damage that still reads isn't noticed, and another dance's figure is left out"
+    with test_tabs {
+  set_time_limit(120s)
+  tab = open_tab("/")
+  store_text(tab, play_three_dances(tab).replace("arch", "cross"), is_heard: false)
+  tab.visit("/?evening=kitchen&dance=11")
+  expect not says_work_is_unread(tab) and tab.is_visible("Figure 1: choose")
+  expect read_column(tab, 1) == "DK AM CI"
+}
+
 test "a save with no sheets to be found starts afresh, and the page says so" with test_tabs {
   set_time_limit(120s)
   tab = open_tab("/")

@@ -1,8 +1,8 @@
 import test_tabs { BrowserTab, css, open_tab, role, wait }
 
 import ./helpers {
-  begin_walk, choose, failed_figures, is_in_sight, put, read_column, read_places, read_walk,
-  saved_text, standings, store_text, walk, work_out,
+  begin_walk, choose, explain_hint, failed_figures, is_in_sight, put, read_column, read_places,
+  read_walk, saved_text, speech, standings, store_text, walk, work_out,
 }
 
 with test_tabs
@@ -298,6 +298,45 @@ test "a dead end is offered for crossing out once it no longer rests on a chosen
   expect outcome(tab)
     == ["Cross over is a dead end. Nothing that’s still open for figure 4 can follow it."]
   expect offered(tab) == ["Cross over"]
+}
+
+test "a hint cites one memory, and its walk shows them all" {
+  set_time_limit(120s)
+  tab = open_tab("/?evening=wedding&dance=6")
+  explain_hint(tab, 3)
+  expect speech(tab).reasons[0]
+    == "Cast off would leave Isla at top door and Morag at bottom door, against what Isla remembers."
+  tab.click(css("#show-0"))
+  expect read_walk(tab)[1..] == ["CI DK FA RM"] and offered(tab) == ["Cast off"]
+  expect outcome(tab)[0] == "Cast off clashes. It breaks 2 memories:"
+  expect tab.texts(css(".memory b")) == ["Isla", "Angus"]
+}
+
+test "Show me offers nothing if its dead end rests on a choice, though the hint crosses it out" {
+  set_time_limit(120s)
+  tab = open_tab("/?evening=wedding&dance=6")
+  choose(tab, 1, "Cross over")
+  explain_hint(tab, 0)
+  expect speech(tab).reasons[0]
+    == "Cross over would leave Angus at top door, and then no figure 2 that’s still open fits what Angus remembers."
+  tab.click(css("#show-0"))
+  expect read_walk(tab)[1..] == ["MA IC KD RF"] and offered(tab) == []
+  expect outcome(tab) == ["Cross over is a dead end only if the figures you’ve chosen are right."]
+  tab.click("Pencil it in")
+  expect tab.texts(css("#call-0 .option.crossed")) == ["Cross", "Cast", "Willow", "Poussette"]
+}
+
+test "pencilling in a rival's walk that has gaps carries the dancers that it set aside" {
+  tab = open_tab(wedding)
+  put(tab, 2, 7, "Rhona")
+  put(tab, 3, 0, "Dougal")
+  choose(tab, 2, "Cross over")
+  begin_walk(tab, "forward", "After 2")
+  walk(tab, ["Cast off", "Strip the willow"])
+  expect read_walk(tab)[1..] == [".. .. .R ..", ".. .R .. .."] and says_set_aside(tab)
+  tab.click("Pencil in the walk")
+  expect tab.is_visible("Figure 3: Cast off") and tab.is_visible("Figure 4: Strip the willow")
+  expect read_column(tab, 3) == "D. .. .R .." and read_column(tab, 4) == ".. .R .. .D"
 }
 
 test "the walk is judged afresh when the card changes, here or in another tab" {
