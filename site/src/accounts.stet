@@ -1,8 +1,8 @@
 // The claims about puzzles, hints and proved calls all speak of accounts.
 import ./clues { Card, Clues }
-import ./figures { Direction }
 import ./lineup { Lineup, going_back_undoes }
-import ./sheet { Move, Sheet, ends_of }
+import ./sheet { Move, Sheet }
+import ./trials { Trial }
 
 // An account is one story of how the dance went, with a figure for each call and a lineup for each
 // column. It may or may not be the true one.
@@ -88,17 +88,17 @@ pub spec fn Account.is_correction(self, sheet: Sheet, move: Move) -> Bool {
 }
 
 // Dancers who are in their true places are still in them once they're followed through a true call.
-pub proof fn stay_true(account: Account, call: Int, direction: Direction, start: Lineup) {
-  require account.is_danced(call)
+pub proof fn stay_true(account: Account, trial: Trial, start: Lineup) {
+  require account.is_danced(trial.call)
 
-  spec before = account.lineups[ends_of(call, direction).0]
-  spec after = account.lineups[ends_of(call, direction).1]
+  spec before = account.lineups[trial.from()]
+  spec after = account.lineups[trial.to()]
   claim if start.couples == before.couples and start.is_part_of(before) {
-    start.through(account.card[call], direction: direction).is_part_of(after)
+    start.through(account.card[trial.call], direction: trial.direction).is_part_of(after)
   }
 
   // This is for going backward.
-  going_back_undoes(account.lineups[call], account.card[call])
+  going_back_undoes(account.lineups[trial.call], account.card[trial.call])
 }
 
 // The calls decide the lineups.

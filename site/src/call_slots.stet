@@ -8,7 +8,7 @@ import ./diagrams { Diagram }
 import ./figures { Direction, Figure }
 import ./game
 import ./performance
-import ./sheet { ends_of }
+import ./trials { Trial }
 
 pub view CallSlot(call: Int) {
   live marks = game.working.calls[call]
@@ -88,14 +88,14 @@ view Choice(call: Int, figure: Figure) {
 
 view Carry(call: Int, direction: Direction) {
   live label = "Carry the dancers {direction.name} through figure {call + 1}"
-  live ends = ends_of(call, direction)
+  live trial = Trial { call, direction }
 
-  if game.working.calls[call].chosen is not none and not game.working.is_given(@ends.1) {
+  if game.working.calls[call].chosen is not none and not game.working.is_given(@trial.to()) {
     <button
       class="icon small"
       aria-label={@label}
       data-tip={@label}
-      disabled={game.working.columns[@ends.0].is_empty()}
+      disabled={game.working.columns[@trial.from()].is_empty()}
       on.click={game.play(:carry(call, direction))}
     >
       <Icon name={if direction == :forward { icons.arrow_right } else { icons.arrow_left }}/>

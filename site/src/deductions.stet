@@ -4,9 +4,10 @@ import ./accounts { Account, stay_true }
 import ./clues { Clues }
 import ./figures { Direction, Figure }
 import ./memories { Memory, verdict_stands }
-import ./objections { Objection, Trial }
+import ./objections { Objection, is_blocked, objections_to }
 import ./places { Dancer, Place }
 import ./sheet { Move, Sheet }
+import ./trials { Trial }
 
 pub type Deduction =
   // Every other figure is crossed out.
@@ -78,7 +79,7 @@ spec fn Reasoner.is_carried(self, trial: Trial) -> Bool {
 
 spec fn Reasoner.is_weeded(self, trial: Trial) -> Bool {
   every figure in @clues.repertoire {
-    not (@is_left(trial.call, figure) and trial.is_blocked(@clues, @sheet, figure))
+    not (@is_left(trial.call, figure) and is_blocked(@clues, @sheet, trial, figure))
   }
 }
 
@@ -257,7 +258,7 @@ fn Reasoner.same_place(self) -> Deduction? {
         prove every account: Account {
           if @allows(account) { account.lineups[trial.to()].place_of(dancer) == end }
         } by {
-          stay_true(account, trial.call, trial.direction, start)
+          stay_true(account, trial, start)
           prove @options(trial.call).has(account.card[trial.call])
           prove account.card[trial.call].follow(start.couples, place, trial.direction) == end
         }
@@ -290,7 +291,7 @@ fn Reasoner.rule_out(self, looks_ahead: Bool) -> Deduction? {
 
     if looks_ahead and not @has_call(trial.next().call) { continue }
     if @sheet.columns[trial.from()].is_empty() { continue }
-    objections = trial.objections(@clues, @sheet, looks_ahead)
+    objections = objections_to(@clues, @sheet, trial, looks_ahead)
     left = @options(trial.call).size - objections.size
     if not objections.is_empty() and left < fewest_left {
       fewest_left = left

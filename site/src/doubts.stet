@@ -4,9 +4,9 @@ import ./accounts { Account }
 import ./clues { Clues }
 import ./figures { Figure }
 import ./lineup { going_back_undoes }
-import ./objections { Trial }
 import ./puzzle { Puzzle }
 import ./sheet { Sheet }
+import ./trials { Trial }
 
 // Says whether a call is worked out, a dancer and a memory at a time.
 pub spec fn shows_working(clues: Clues, sheet: Sheet, call: Int) -> Bool {

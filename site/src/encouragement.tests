@@ -2,8 +2,8 @@ import random { Rng }
 
 import ./figures { Direction, Figure }
 import ./programme { all_dances }
-import ./sheet { ends_of }
 import ./stretches { proved_calls }
+import ./trials { Trial }
 
 // Works in from one end with figures that fit, right or not. It crosses some out along the way, and
 // may leave a call unchosen or a lineup unfilled.
@@ -13,9 +13,10 @@ fn attempt(edit rng: Rng, puzzle: Puzzle) -> Sheet {
   var sheet = Sheet.blank(clues)
   for step in 0..1 + rng.below(clues.call_count - 1) {
     call = if direction == :forward { step } else { clues.call_count - 1 - step }
-    (from, to) = ends_of(call, direction)
+    trial = Trial { call, direction }
+    start = sheet.columns[trial.from()]
     fitting = clues.repertoire.filter(
-      it => clues.is_remembered(to, sheet.columns[from].through(it, direction: direction))
+      it => clues.is_remembered(trial.to(), start.through(it, direction: direction))
     )
     if fitting.is_empty() { break }
     crossed_in_two = rng.below(3)

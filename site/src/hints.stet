@@ -3,10 +3,11 @@ import ./cast { name_of }
 import ./clues { Clues }
 import ./deductions { Deduction, Reasoner }
 import ./memories { Memory }
-import ./objections { Clash, Objection, Trial }
+import ./objections { Clash, Objection }
 import ./places { Dancer }
 import ./puzzle { Puzzle }
 import ./sheet { Call, Move, Sheet }
+import ./trials { Trial }
 import ./walks { Walk }
 import ./words { place_name }
 

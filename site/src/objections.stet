@@ -1,11 +1,12 @@
 // Tries a figure for one call, to see whether the sheet and the memories rule it out.
 import ./accounts { Account, stay_true }
 import ./clues { Clues }
-import ./figures { Direction, Figure }
+import ./figures { Figure }
 import ./lineup { Lineup }
 import ./memories { Memory }
 import ./places { Dancer }
-import ./sheet { Sheet, ends_of }
+import ./sheet { Sheet }
+import ./trials { Trial }
 
 // A misfit is a dancer who would land somewhere that the grid doesn't allow.
 pub type Clash = misfit(Dancer) | against(Memory)
@@ -15,13 +16,6 @@ pub type Fault = clash(Clash) | dead_end(List<Clash>)
 
 // `lineup` is where the figure would leave the dancers.
 pub data Objection { figure: Figure, lineup: Lineup, fault: Fault }
-
-// A trial follows the dancers through one call, in one direction.
-pub data Trial { call: Int, direction: Direction }
-
-pub fn Trial.from(self) -> Int { ends_of(@call, @direction).0 }
-pub fn Trial.to(self) -> Int { ends_of(@call, @direction).1 }
-pub fn Trial.next(self) -> Trial { Trial { ..self, call: @call + @direction.step } }
 
 pub fn Clash.dancers(self) -> List<Dancer> {
   match self {
@@ -37,21 +31,12 @@ pub fn Fault.clashes(self) -> List<Clash> {
   }
 }
 
-// Says whether an account agrees with the sheet, and with the clues on both sides of this call.
-pub spec fn Trial.is_part_of(self, account: Account, clues: Clues, sheet: Sheet) -> Bool {
-  account.agrees_with(sheet)
-    and account.is_danced(@call)
-    and clues.repertoire.has(account.card[@call])
-    and clues.is_remembered(@call, account.lineups[@call])
-    and clues.is_remembered(@call + 1, account.lineups[@call + 1])
-}
-
 // Says whether a figure takes a full lineup to one that the grid or a memory goes against.
-pub spec fn Trial.is_blocked(self, clues: Clues, sheet: Sheet, figure: Figure) -> Bool {
-  start = sheet.columns.get(@from()) else return false
-  pencilled = sheet.columns.get(@to()) else return false
+pub spec fn is_blocked(clues: Clues, sheet: Sheet, trial: Trial, figure: Figure) -> Bool {
+  start = sheet.columns.get(trial.from()) else return false
+  pencilled = sheet.columns.get(trial.to()) else return false
   start.is_full()
-    and is_refused(clues, @to(), pencilled, start.through(figure, direction: @direction))
+    and is_refused(clues, trial.to(), pencilled, start.through(figure, direction: trial.direction))
 }
 
 spec fn is_refused(clues: Clues, column: Int, pencilled: Lineup, arriving: Lineup) -> Bool {
@@ -61,26 +46,31 @@ spec fn is_refused(clues: Clues, column: Int, pencilled: Lineup, arriving: Lineu
 }
 
 // With `looks_ahead`, a figure is also ruled out if no figure can follow it.
-pub fn Trial.objections(self, clues: Clues, sheet: Sheet, looks_ahead: Bool) -> List<Objection> {
+pub fn objections_to(
+  clues: Clues,
+  sheet: Sheet,
+  trial: Trial,
+  looks_ahead: Bool,
+) -> List<Objection> {
   // There's never an objection to a figure that could have been the call.
   claim every account: Account {
-    if @is_part_of(account, clues, sheet)
-        and (not looks_ahead or @next().is_part_of(account, clues, sheet)) {
-      every objection in result { objection.figure != account.card[@call] }
+    if trial.is_part_of(account, clues, sheet)
+        and (not looks_ahead or trial.next().is_part_of(account, clues, sheet)) {
+      every objection in result { objection.figure != account.card[trial.call] }
     }
   }
 
   // There's always one to a figure that goes straight against the grid or a memory.
-  claim every figure in sheet.calls[@call].options(clues.repertoire) {
-    if @is_blocked(clues, sheet, figure) { not result.is_empty() }
+  claim every figure in sheet.calls[trial.call].options(clues.repertoire) {
+    if is_blocked(clues, sheet, trial, figure) { not result.is_empty() }
   }
 
   var found = List<Objection>()
-  for figure in sheet.calls[@call].options(clues.repertoire) {
-    (lineup, clash) = @attempt(clues, sheet, sheet.columns[@from()], figure)
+  for figure in sheet.calls[trial.call].options(clues.repertoire) {
+    (lineup, clash) = attempt(clues, sheet, trial, sheet.columns[trial.from()], figure)
     if clash is some(clash_found) {
       found.push(Objection { figure, lineup, fault: :clash(clash_found) })
-    } else if looks_ahead and @next().dead_end(clues, sheet, lineup) is some(clashes) {
+    } else if looks_ahead and dead_end(clues, sheet, trial.next(), lineup) is some(clashes) {
       found.push(Objection { figure, lineup, fault: :dead_end(clashes) })
     }
   }
@@ -89,45 +79,46 @@ pub fn Trial.objections(self, clues: Clues, sheet: Sheet, looks_ahead: Bool) -> 
 }
 
 // Returns the clash for each of the call's figures, or none if one of them can be danced.
-fn Trial.dead_end(self, clues: Clues, sheet: Sheet, start: Lineup) -> List<Clash>? {
+fn dead_end(clues: Clues, sheet: Sheet, trial: Trial, start: Lineup) -> List<Clash>? {
   claim every account: Account {
-    if @is_part_of(account, clues, sheet) and @starts_from(account, start) { result is none }
+    if trial.is_part_of(account, clues, sheet) and trial.starts_from(account, start) {
+      result is none
+    }
   }
 
   var clashes = List<Clash>()
-  for figure in sheet.calls[@call].options(clues.repertoire) {
-    clashes.push(try @attempt(clues, sheet, start, figure).1)
+  for figure in sheet.calls[trial.call].options(clues.repertoire) {
+    clashes.push(try attempt(clues, sheet, trial, start, figure).1)
   }
 
   clashes
 }
 
-pub spec fn Trial.starts_from(self, account: Account, start: Lineup) -> Bool {
-  account.lineups.get(@from()) is some(truth)
-    and start.couples == truth.couples
-    and start.is_part_of(truth)
-}
-
-fn Trial.attempt(
-  self,
+fn attempt(
   clues: Clues,
   sheet: Sheet,
+  trial: Trial,
   start: Lineup,
   figure: Figure,
 ) -> (Lineup, Clash?) {
   claim every account: Account {
-    if @is_part_of(account, clues, sheet)
-        and @starts_from(account, start)
-        and figure == account.card[@call] {
+    if trial.is_part_of(account, clues, sheet)
+        and trial.starts_from(account, start)
+        and figure == account.card[trial.call] {
       result.1 is none
         and result.0.couples == start.couples
-        and result.0.is_part_of(account.lineups[@to()])
+        and result.0.is_part_of(account.lineups[trial.to()])
     }
   } by {
-    stay_true(account, @call, @direction, start)
+    stay_true(account, trial, start)
   }
 
-  arrive(clues, @to(), sheet.columns[@to()], start.through(figure, direction: @direction))
+  arrive(
+    clues,
+    trial.to(),
+    sheet.columns[trial.to()],
+    start.through(figure, direction: trial.direction),
+  )
 }
 
 // Brings dancers into a column, to join those who are pencilled there.

@@ -6,9 +6,9 @@ import ./doubts { has_true_side, is_rival, rival_has_false_figure }
 import ./figures { Figure }
 import ./lineup { Lineup, full_is_whole, going_back_undoes }
 import ./memories { Memory }
-import ./objections { Trial }
 import ./places { Dancer }
 import ./puzzle { Puzzle }
+import ./trials { Trial }
 
 part proofs/rivals
 

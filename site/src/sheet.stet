@@ -6,6 +6,7 @@ import ./clues { Clues }
 import ./figures { Direction, Figure }
 import ./lineup { Lineup }
 import ./places { Dancer, Place }
+import ./trials { Trial }
 
 pub data Call { chosen: Figure? = none, crossed_out: List<Figure> = [] }
 pub Call is Json
@@ -24,14 +25,6 @@ pub type Move =
   | cross_out(call: Int, figures: List<Figure>)
   | restore(call: Int, figure: Figure)
   | carry(call: Int, direction: Direction)
-
-// Returns the column that a call is followed from, and the one that it's followed to.
-pub fn ends_of(call: Int, direction: Direction) -> (Int, Int) {
-  match direction {
-    :forward => (call, call + 1)
-    :backward => (call + 1, call)
-  }
-}
 
 pub fn Sheet.blank(clues: Clues) -> Sheet {
   claim result.calls.size == clues.call_count and result.columns[clues.call_count] == clues.finish
@@ -117,7 +110,7 @@ pub fn Sheet.apply(edit self, move: Move) {
     :choose(call, figure) => @calls[call].choose(figure)
     :cross_out(call, figures) => @calls[call].cross_out(figures)
     :restore(call, figure) => @calls[call].crossed_out.retain(other => other != figure)
-    :carry(call, direction) => @carry(call, direction)
+    :carry(call, direction) => @carry(Trial { call, direction })
   }
 }
 
@@ -166,17 +159,17 @@ spec fn Sheet.is_crossed_after(self, move: Move, call: Int, figure: Figure) -> B
 }
 
 // Follows everyone who is placed on one side of a call through its figure, to the other side.
-fn Sheet.carry(edit self, call: Int, direction: Direction) {
-  figure = @calls[call].chosen else return
-  (from, to) = ends_of(call, direction)
+fn Sheet.carry(edit self, trial: Trial) {
+  figure = @calls[trial.call].chosen else return
+  (from, to) = (trial.from(), trial.to())
   if @is_given(to) { return }
-  carried = @columns[from].through(figure, direction: direction)
+  carried = @columns[from].through(figure, direction: trial.direction)
   prove every account: Account {
-    if account.agrees_with(self) and account.is_danced(call) {
+    if account.agrees_with(self) and account.is_danced(trial.call) {
       carried.is_part_of(account.lineups[to])
     }
   } by {
-    stay_true(account, call, direction, @columns[from])
+    stay_true(account, trial, @columns[from])
   }
 
   @columns[to] = @columns[to].overlaid(carried)
@@ -215,7 +208,7 @@ pub fn Sheet.is_at_odds(self, call: Int) -> Bool {
   claim every account: Account {
     if account.agrees_with(self) and account.is_danced(call) { not result }
   } by {
-    stay_true(account, call, :forward, @columns[call])
+    stay_true(account, Trial { call, direction: :forward }, @columns[call])
   }
 
   // Between two full lineups, every figure that doesn't lead from one to the other is marked.

@@ -4,9 +4,9 @@ import ./clues { Clues }
 import ./figures { Figure }
 import ./lineup { Lineup }
 import ./memories { Memory }
-import ./objections { Trial }
 import ./places { Dancer }
 import ./sheet { Sheet }
+import ./trials { Trial }
 
 pub data Step {
   trial: Trial,
@@ -56,7 +56,7 @@ pub fn take_step(clues: Clues, sheet: Sheet, trial: Trial, start: Lineup, figure
       not result.clashes() and trial.next().starts_from(account, result.lineup)
     }
   } by {
-    stay_true(account, trial.call, trial.direction, start)
+    stay_true(account, trial, start)
   }
 
   pencilled = sheet.columns[trial.to()]

@@ -7,10 +7,10 @@ import ./doubts {
   shows_working,
 }
 import ./figures { Figure }
-import ./objections { Trial }
 import ./puzzle { Puzzle }
 import ./rivals { Evidence, could_be_called, heeds, unrivaled_calls }
 import ./sheet { Sheet }
+import ./trials { Trial }
 
 part proofs/stretches
 

@@ -5,7 +5,6 @@ import ./figures { Direction, Figure }
 import ./lineup { Lineup, dance_through }
 import ./memories { Memory }
 import ./programme { Dance, all_dances }
-import ./sheet { ends_of }
 import ./places { Couples }
 
 expect join_up([]) == []
@@ -101,7 +100,7 @@ test "a call that's proved by looking ahead doesn't show whether the next guess 
 // Lists the ways to work in from one end that no memory along the way goes against.
 fn tries(puzzle: Puzzle, direction: Direction, length: Int) -> List<List<Figure>> {
   if length == 0 { return [[]] }
-  column = ends_of(call_at(puzzle, direction, length - 1), direction).1
+  column = Trial { call: call_at(puzzle, direction, length - 1), direction }.to()
   tries(puzzle, direction, length - 1)
     .flat_map(start => puzzle.clues.repertoire.map(figure => start + [figure]))
     .filter(it => puzzle.clues.is_remembered(column, worked(puzzle, direction, it).columns[column]))

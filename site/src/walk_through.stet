@@ -12,8 +12,9 @@ import ./places { Dancer }
 import ./portraits { Counter, Portrait }
 import ./rehearsal
 import ./steps { Step }
+import ./trials { Trial }
 import ./walking
-import ./walks { Failure, Walk, leaving }
+import ./walks { Failure, Walk }
 import ./words
 
 fn title_of(column: Int) -> Text { words.column_title(game.clues.call_count, column) }
@@ -24,7 +25,7 @@ pub view Footprints(column: Int) {
   <menus.Menu id="walk-from-{column}" class="footprints icon" aria-label={@label} data-tip={@label}>
     view label() { <Icon name={icons.footprints}/> }
     for direction in Direction.all {
-      if leaving(game.working, column, direction) is some(first) {
+      if Trial.leaving(game.working, column, direction) is some(first) {
         <menus.MenuItem on.click={open(Walk(first))}>
           "Walk {direction.name} from {title_of(column)}"
         </menus.MenuItem>

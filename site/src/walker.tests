@@ -9,7 +9,8 @@ import ./memories { Memory }
 import ./plain_floor { Floor, Leg, floor_of, is_broken, merged, place_in }
 import ./programme { all_dances }
 import ./sheet { Sheet }
-import ./walks { Failure, Walk, leaving }
+import ./trials { Trial }
+import ./walks { Failure, Walk }
 
 data Seen { floor: Floor, in_the_way: List<Int> = [], broken: List<Memory> = [] }
 
@@ -136,7 +137,7 @@ test "a walk-through agrees with the walker, as it and the card change" (seed: I
   (blank, direction) = (Sheet.blank(clues), Direction.all[rng.below(2)])
   from = rng.below(clues.call_count) + (if direction == :backward { 1 } else { 0 })
   var walker = Walker { clues, sheet: blank, from, way: direction.step }
-  var walk = Walk(leaving(blank, from, direction) else panic("the card should go on"))
+  var walk = Walk(Trial.leaving(blank, from, direction) else panic("the card should go on"))
 
   // Half of the sessions begin with a guess for the first call, worked through.
   if rng.below(2) == 0 {

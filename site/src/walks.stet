@@ -3,10 +3,11 @@
 // answer.
 import ./accounts { Account }
 import ./clues { Clues }
-import ./figures { Direction, Figure }
-import ./objections { Objection, Trial }
+import ./figures { Figure }
+import ./objections { Objection }
 import ./sheet { Call, Move, Sheet }
 import ./steps { Step, take_step }
+import ./trials { Trial }
 
 // A path is the figures that lead from the beginning of a walk to some point in it.
 pub type Path = List<Figure>
@@ -31,12 +32,6 @@ pub fn Walk.showing(clues: Clues, sheet: Sheet, first: Trial, objection: Objecti
   }
 
   Walk { first, figures, tried }
-}
-
-// Returns the first call of a walk from a column, or none if the card doesn't go on that way.
-pub fn leaving(sheet: Sheet, column: Int, direction: Direction) -> Trial? {
-  call = if direction == :forward { column } else { column - 1 }
-  if 0 <= call < sheet.calls.size { Trial { call, direction } } else { none }
 }
 
 pub fn Walk.begins_like(self, other: Walk) -> Bool {
@@ -151,7 +146,7 @@ pub fn Walk.steps(self, clues: Clues, sheet: Sheet) -> List<Step> {
 pub fn Walk.next(self, clues: Clues, sheet: Sheet) -> Trial? {
   steps = @steps(clues, sheet)
   last = steps.last() else return @first
-  if last.clashes() { none } else { leaving(sheet, last.trial.to(), @first.direction) }
+  if last.clashes() { none } else { Trial.leaving(sheet, last.trial.to(), @first.direction) }
 }
 
 pub fn Walk.add(edit self, clues: Clues, sheet: Sheet, figure: Figure) {
@@ -249,7 +244,7 @@ fn Walk.failure_of(self, clues: Clues, sheet: Sheet, path: Path, step: Step) -> 
 
   if not @tried.has(path) { return none }
   if step.clashes() { return :clash }
-  next = try leaving(sheet, step.trial.to(), step.trial.direction)
+  next = try Trial.leaving(sheet, step.trial.to(), step.trial.direction)
   open = sheet.calls[next.call].options(clues.repertoire)
   prove every account: Account {
     if account.is_possible(clues) and account.agrees_with(sheet) {

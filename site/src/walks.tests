@@ -1,4 +1,5 @@
 import ./cast { name_of }
+import ./figures { Direction }
 import ./helpers { rows_of }
 import ./programme { Dance }
 import ./sheet { Move }
@@ -11,7 +12,7 @@ fn wedding(column: Int, direction: Direction, marks: List<Move> = []) -> Table {
   clues = Dance { evening: :wedding, number: 5 }.puzzle().clues
   var sheet = Sheet.blank(clues)
   for move in marks { sheet.apply(move) }
-  first = leaving(sheet, column, direction) else panic("the card should go on")
+  first = Trial.leaving(sheet, column, direction) else panic("the card should go on")
   Table { clues, sheet, walk: Walk(first) }
 }
 
@@ -32,8 +33,9 @@ fn Table.story(self) -> List<Text> {
 
 test "a walk can begin wherever the card goes on" {
   sheet = wedding(0, :forward).sheet
-  expect leaving(sheet, 0, :backward) is none and leaving(sheet, 5, :forward) is none
-  expect leaving(sheet, 4, :forward)?.call == 4 and leaving(sheet, 1, :backward)?.call == 0
+  expect Trial.leaving(sheet, 0, :backward) is none and Trial.leaving(sheet, 5, :forward) is none
+  expect Trial.leaving(sheet, 4, :forward)?.call == 4
+    and Trial.leaving(sheet, 1, :backward)?.call == 0
 }
 
 test "nothing can be added after a broken memory, until it's taken back" {

@@ -64,7 +64,7 @@ proof fn rival_dances_on(search: Search, account: Account, trial: Trial, lineup:
     or lineup != puzzle.lineups[trial.from()]
 
   prove account.is_danced(trial.call)
-  stay_true(account, trial.call, trial.direction, lineup)
+  stay_true(account, trial, lineup)
   if lineup.is_full() { full_is_whole(lineup, account.lineups[trial.from()]) }
   going_back_undoes(account.lineups[trial.call], figure)
   going_back_undoes(puzzle.lineups[trial.call], figure)
