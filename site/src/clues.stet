@@ -22,6 +22,20 @@ pub fn Clues.is_remembered(self, column: Int, lineup: Lineup) -> Bool {
   @memories.all(memory => memory.column != column or memory.verdict(lineup) == true)
 }
 
+// Lists the column's memories that the dancers who are placed already go against.
+pub fn Clues.broken_by(self, column: Int, lineup: Lineup) -> List<Memory> {
+  claim every memory: Memory {
+    result.has(memory)
+      == (@memories.has(memory) and memory.column == column and memory.verdict(lineup) == false)
+  }
+
+  claim every whole: Lineup {
+    if lineup.is_part_of(whole) and @is_remembered(column, whole) { result.is_empty() }
+  }
+
+  @memories.filter(memory => memory.column == column and memory.verdict(lineup) == false)
+}
+
 // A card fits if dancing it bears out every memory, and ends in the final lineup.
 pub spec fn Clues.fits(self, card: [Figure]) -> Bool { @fits_from(0, @opening(), card) }
 

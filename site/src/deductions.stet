@@ -26,8 +26,8 @@ pub spec fn Deduction.holds_in(self, account: Account) -> Bool {
     :carry(trial) => account.is_danced(trial.call)
     :only_place(column, dancer, place, _) => account.lineups.get(column)?.place_of(dancer) == place
     :same_place(trial, dancer, place) => account.lineups.get(trial.to())?.place_of(dancer) == place
-    :rule_out(trial, objections) =>
-      account.card.get(trial.call) is some(figure) and objections.all(it => it.figure != figure)
+    :rule_out(trial, objections) => account.card.get(trial.call) is some(figure)
+      and objections.all(it => it.step.figure != figure)
   }
 }
 
@@ -41,12 +41,12 @@ pub fn Deduction.move(self) -> Move {
     :carry(trial) => :carry(trial.call, trial.direction)
     :only_place(column, dancer, place, _) => :put(column, place, dancer)
     :same_place(trial, dancer, place) => :put(trial.to(), place, dancer)
-    :rule_out(trial, objections) => :cross_out(trial.call, objections.map(it => it.figure))
+    :rule_out(trial, objections) => :cross_out(trial.call, objections.map(it => it.step.figure))
   }
 }
 
 pub fn Deduction.looks_ahead(self) -> Bool {
-  self is :rule_out(_, objections) and objections.any(it => it.fault is :dead_end(_))
+  self is :rule_out(_, objections) and objections.any(it => it.is_dead_end())
 }
 
 pub data Reasoner { clues: Clues, sheet: Sheet, looks_ahead: Bool = true }
@@ -222,7 +222,7 @@ fn Reasoner.only_place_for(self, column: Int, dancer: Dancer) -> Deduction? {
     if pencilled.dancer_at(place) is not none { continue }
     var tried = copy pencilled
     tried.put(dancer, place)
-    broken = @clues.memories.first_where(it => it.column == column and it.verdict(tried) == false)
+    broken = @clues.broken_by(column, tried).first()
     prove every account: Account {
       if @allows(account) and account.lineups[column].place_of(dancer) == place { broken is none }
     } by {

@@ -2,11 +2,13 @@
 import ./cast { name_of }
 import ./clues { Clues }
 import ./deductions { Deduction, Reasoner }
+import ./lineup { Lineup }
 import ./memories { Memory }
-import ./objections { Clash, Objection }
+import ./objections { Objection }
 import ./places { Dancer }
 import ./puzzle { Puzzle }
 import ./sheet { Call, Move, Sheet }
+import ./steps { Step }
 import ./trials { Trial }
 import ./walks { Walk }
 import ./words { place_name }
@@ -125,11 +127,11 @@ fn explain(clues: Clues, sheet: Sheet, step: Deduction) -> Hint {
     :rule_out(trial, objections) => Hint {
       nudge: "Try each call for figure {trial.call + 1}, working {heading(clues, trial)}."
         + (if step.looks_ahead() { " You’ll need to look one figure further." } else { "" }),
-      reasons: objections.map(objection => why_not(sheet, trial, objection)),
-      walks: objections.map(objection => Walk.showing(clues, sheet, trial, objection)),
+      reasons: objections.map(objection => why_not(sheet, objection)),
+      walks: objections.map(objection => Walk.showing(objection)),
       move,
       call: trial.call,
-      memories: memories_in(objections.flat_map(objection => objection.fault.clashes())),
+      memories: memories_in(objections.flat_map(objection => citations_for(sheet, objection))),
     }
   }
 }
@@ -147,26 +149,49 @@ fn testimony(memories: [Memory]) -> Text {
   "what {words.list(tellers.map(name_of))} {if tellers.size == 1 { "remembers" } else { "remember" }}"
 }
 
-fn why_not(sheet: Sheet, trial: Trial, objection: Objection) -> Text {
-  clashes = objection.fault.clashes()
-  verb = if trial.direction == :forward { "leave" } else { "need" }
-  outcome = "{objection.figure.title} would {verb} {whereabouts(objection, clashes)}"
-  match objection.fault {
-    :clash(:misfit(dancer)) =>
-      "{outcome}, but {words.obstacle(sheet.columns[trial.to()], objection.lineup, dancer)}."
-    :clash(:against(_)) => "{outcome}, against {evidence(clashes)}."
-    :dead_end(_) => {
-      next = trial.next().call
-      proviso = if sheet.calls[next] == Call {} { "" } else { " that’s still open" }
-      "{outcome}, and then no figure {next + 1}{proviso} fits {evidence(clashes)}."
-    }
+// A walk-through shows all that a step clashes with, but a hint cites just one thing. A misfit is a
+// dancer who would land somewhere that the grid doesn't allow.
+type Citation = misfit(Dancer) | against(Memory)
+
+fn cite(sheet: Sheet, step: Step) -> Citation {
+  if step.broken.first() is some(memory) { return :against(memory) }
+  misfit = step.lineup.first_misfit(sheet.columns[step.trial.to()])
+  :misfit(misfit else panic("a clash that breaks no memory has someone in the way"))
+}
+
+fn citations_for(sheet: Sheet, objection: Objection) -> List<Citation> {
+  if objection.is_dead_end() { return objection.onward.map(step => cite(sheet, step)) }
+  [cite(sheet, objection.step)]
+}
+
+fn Citation.dancers(self) -> List<Dancer> {
+  match self {
+    :misfit(dancer) => [dancer]
+    :against(memory) => memory.dancers()
   }
 }
 
-// Says where the figure puts the first few dancers who have a part in the clashes.
-fn whereabouts(objection: Objection, clashes: [Clash]) -> Text {
-  lineup = objection.lineup
-  involved = distinct(clashes.flat_map(clash => clash.dancers())).filter_map(dancer => {
+fn why_not(sheet: Sheet, objection: Objection) -> Text {
+  step = objection.step
+  cited = citations_for(sheet, objection)
+  verb = if step.trial.direction == :forward { "leave" } else { "need" }
+  outcome = "{step.figure.title} would {verb} {whereabouts(step.lineup, cited)}"
+  if objection.is_dead_end() {
+    next = step.trial.next().call
+    proviso = if sheet.calls[next] == Call {} { "" } else { " that’s still open" }
+    return "{outcome}, and then no figure {next + 1}{proviso} fits {evidence(cited)}."
+  }
+
+  match cited[0] {
+    :misfit(dancer) =>
+      "{outcome}, but {words.obstacle(sheet.columns[step.trial.to()], step.lineup, dancer)}."
+    :against(_) => "{outcome}, against {evidence(cited)}."
+  }
+}
+
+// Says where a lineup has the first few dancers who are cited.
+fn whereabouts(lineup: Lineup, cited: [Citation]) -> Text {
+  involved = distinct(cited.flat_map(it => it.dancers())).filter_map(dancer => {
     "{name_of(dancer)} at {words.short_place_name(lineup.couples, try lineup.place_of(dancer))}"
   })
 
@@ -177,18 +202,18 @@ fn whereabouts(objection: Objection, clashes: [Clash]) -> Text {
   words.list(involved[..min(involved.size, 2)])
 }
 
-fn evidence(clashes: [Clash]) -> Text {
-  memories = memories_in(clashes)
+fn evidence(cited: [Citation]) -> Text {
+  memories = memories_in(cited)
   if memories.is_empty() { return "the grid" }
-  if memories.size == clashes.size {
+  if memories.size == cited.size {
     testimony(memories)
   } else {
     "both the grid and {testimony(memories)}"
   }
 }
 
-fn memories_in(clashes: [Clash]) -> List<Memory> {
-  clashes.filter_map(clash => if clash is :against(memory) { some(memory) } else { none })
+fn memories_in(cited: [Citation]) -> List<Memory> {
+  cited.filter_map(it => if it is :against(memory) { some(memory) } else { none })
 }
 
 fn distinct(dancers: [Dancer]) -> List<Dancer> {

@@ -247,5 +247,5 @@ fn could_stand(puzzle: Puzzle, column: Int, lineup: Lineup) -> Bool {
 
   is_given = column == 0 or column == puzzle.card.size
   (not is_given or lineup.is_part_of(puzzle.lineups[column]))
-    and puzzle.clues.memories.all(it => it.column != column or it.verdict(lineup) != false)
+    and puzzle.clues.broken_by(column, lineup).is_empty()
 }

@@ -1,4 +1,5 @@
-// One step of a walk-through: a figure is followed into the next column, and judged there.
+// One step: a figure is followed into the next column, and judged there. Hints and walk-throughs
+// both go by this.
 import ./accounts { Account, stay_true }
 import ./clues { Clues }
 import ./figures { Figure }
@@ -67,7 +68,7 @@ pub fn take_step(clues: Clues, sheet: Sheet, trial: Trial, start: Lineup, figure
   }
 
   lineup = pencilled.overlaid(arriving)
-  Step { trial, figure, start, lineup, broken: broken_by(clues, trial.to(), lineup) }
+  Step { trial, figure, start, lineup, broken: clues.broken_by(trial.to(), lineup) }
 }
 
 fn dancers_in_the_way(pencilled: Lineup, arriving: Lineup) -> List<Dancer> {
@@ -85,19 +86,4 @@ fn dancers_in_the_way(pencilled: Lineup, arriving: Lineup) -> List<Dancer> {
   }
 
   found
-}
-
-fn broken_by(clues: Clues, column: Int, lineup: Lineup) -> List<Memory> {
-  claim every memory: Memory {
-    result.has(memory)
-      == (clues.memories.has(memory)
-        and memory.column == column
-        and memory.verdict(lineup) == false)
-  }
-
-  claim every whole: Lineup {
-    if lineup.is_part_of(whole) and clues.is_remembered(column, whole) { result.is_empty() }
-  }
-
-  clues.memories.filter(memory => memory.column == column and memory.verdict(lineup) == false)
 }

@@ -22,16 +22,11 @@ pub type Failure = clash | dead_end | provisional_dead_end
 pub fn Walk.new(first: Trial) -> Walk { Walk { first } }
 
 // Returns a walk of a figure that's been ruled out, with the tries that rule it out already made.
-pub fn Walk.showing(clues: Clues, sheet: Sheet, first: Trial, objection: Objection) -> Walk {
-  figures: Path = [objection.figure]
+pub fn Walk.showing(objection: Objection) -> Walk {
+  figures: Path = [objection.step.figure]
   var tried = Set.of([figures])
-  if objection.fault is :dead_end(_) {
-    for next in sheet.calls[first.next().call].options(clues.repertoire) {
-      tried.add([objection.figure, next])
-    }
-  }
-
-  Walk { first, figures, tried }
+  for next in objection.onward { tried.add([objection.step.figure, next.figure]) }
+  Walk { first: objection.step.trial, figures, tried }
 }
 
 pub fn Walk.begins_like(self, other: Walk) -> Bool {
