@@ -44,6 +44,11 @@ pub spec fn Account.agrees_with(self, sheet: Sheet) -> Bool {
     }
 }
 
+// Says whether an account is possible, and leaves no mistake on the sheet except in chosen figures.
+pub spec fn Account.agrees_but_for_choices(self, clues: Clues, sheet: Sheet) -> Bool {
+  @is_possible(clues) and @has_dancers_of(sheet) and @survives_crossings_out(sheet)
+}
+
 pub spec fn Account.has_dancers_of(self, sheet: Sheet) -> Bool {
   @has_shape_of(sheet)
     and every column, lineup in sheet.columns { lineup.is_part_of(@lineups[column]) }

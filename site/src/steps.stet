@@ -50,8 +50,10 @@ pub fn take_step(clues: Clues, sheet: Sheet, trial: Trial, start: Lineup, figure
   }
 
   // Dancers who are in their true places never clash in a true figure, and stay in true places.
+  // What's chosen or crossed out makes no difference.
   claim every account: Account {
-    if trial.is_part_of(account, clues, sheet)
+    if account.has_dancers_of(sheet)
+        and trial.keeps_to_clues(account, clues)
         and trial.starts_from(account, start)
         and figure == account.card[trial.call] {
       not result.clashes() and trial.next().starts_from(account, result.lineup)

@@ -26,10 +26,15 @@ pub fn Trial.to(self) -> Int {
 // This may be off the end of the card.
 pub fn Trial.next(self) -> Trial { Trial { ..self, call: @call + @direction.step } }
 
-// Says whether an account agrees with the sheet, and with the clues on both sides of this call.
+// Says whether an account agrees with the sheet, and with the clues about this call.
 pub spec fn Trial.is_part_of(self, account: Account, clues: Clues, sheet: Sheet) -> Bool {
-  account.agrees_with(sheet)
-    and account.is_danced(@call)
+  account.agrees_with(sheet) and @keeps_to_clues(account, clues)
+}
+
+// Says whether an account dances one of the dance's figures here, and bears out the memories on
+// both sides of it.
+pub spec fn Trial.keeps_to_clues(self, account: Account, clues: Clues) -> Bool {
+  account.is_danced(@call)
     and clues.repertoire.has(account.card[@call])
     and clues.is_remembered(@call, account.lineups[@call])
     and clues.is_remembered(@call + 1, account.lineups[@call + 1])

@@ -37,6 +37,10 @@ spec fn Walk.call_at(self, depth: Int) -> Int {
   if @first.direction == :forward { @first.call + depth } else { @first.call - depth }
 }
 
+spec fn Walk.has_figures_of(self, account: Account, path: [Figure]) -> Bool {
+  every depth, figure in path { account.card.get(@call_at(depth)) == figure }
+}
+
 // Says whether an account could be the true one, with no mistake on the sheet, and has a path's
 // figures.
 spec fn Walk.is_true_in(
@@ -46,9 +50,7 @@ spec fn Walk.is_true_in(
   sheet: Sheet,
   path: [Figure],
 ) -> Bool {
-  account.is_possible(clues)
-    and account.agrees_with(sheet)
-    and every depth, figure in path { account.card.get(@call_at(depth)) == figure }
+  account.is_possible(clues) and account.agrees_with(sheet) and @has_figures_of(account, path)
 }
 
 // Says whether a path has a possible account's figures, in place of a wrong choice for its first
@@ -67,19 +69,21 @@ spec fn Walk.corrects_a_guess(
     and account.survives_crossings_out(sheet)
     and (sheet.is_given(@first.from()) or @first.starts_from(account, sheet.columns[@first.from()]))
     and account.card.get(@first.call) != guess
-    and every depth, figure in path { account.card.get(@call_at(depth)) == figure }
+    and @has_figures_of(account, path)
 }
 
-// Says whether the walk begins with another figure than the one that's chosen for its first call.
-pub fn Walk.is_of_rival(self, sheet: Sheet) -> Bool {
+pub fn Walk.is_of_rival(self, sheet: Sheet) -> Bool { @begins_with_rival(sheet, @figures) }
+
+// Says whether a path begins with another figure than the one that's chosen for the first call.
+fn Walk.begins_with_rival(self, sheet: Sheet, path: [Figure]) -> Bool {
   chosen = sheet.calls[@first.call].chosen else return false
-  (@figures.first() else chosen) != chosen
+  (path.first() else chosen) != chosen
 }
 
-// Returns as much of the sheet as the walk goes by. What's pencilled ahead of a rival may have come
-// from the very choice that it's to test, and so may the other choices.
-fn Walk.heeded(self, sheet: Sheet) -> Sheet {
-  claim if @figures.size > 0 and sheet.calls[@first.call].chosen is some(it) and it != @figures[0] {
+// Returns as much of the sheet as a path is judged by. What's pencilled ahead of a rival may have
+// come from the very choice that it's to test, and so may the other choices.
+fn Walk.sheet_to_go_by(self, sheet: Sheet, path: [Figure]) -> Sheet {
+  claim if path.size > 0 and sheet.calls[@first.call].chosen is some(it) and it != path[0] {
     result.calls == sheet.calls.map(marks => Call { crossed_out: marks.crossed_out })
       and every column, lineup in result.columns {
         is_kept = column == 0 or column == sheet.calls.size or column == @first.from()
@@ -89,7 +93,7 @@ fn Walk.heeded(self, sheet: Sheet) -> Sheet {
     result == sheet
   }
 
-  if not @is_of_rival(sheet) { return sheet }
+  if not @begins_with_rival(sheet, path) { return sheet }
   sheet.pencilled_only_in(@first.from()).without_choices()
 }
 
@@ -101,7 +105,7 @@ pub fn Walk.steps(self, clues: Clues, sheet: Sheet) -> List<Step> {
       and step.trial == Trial { call: @call_at(depth), direction: @first.direction }
       and step.start
         == (if depth == 0 { sheet.columns[@first.from()] } else { result[depth - 1].lineup })
-      and step.is_judged_by(clues, @heeded(sheet))
+      and step.is_judged_by(clues, @sheet_to_go_by(sheet, @figures))
   }
 
   // The walk stops at its first clash, and nowhere else.
@@ -110,25 +114,40 @@ pub fn Walk.steps(self, clues: Clues, sheet: Sheet) -> List<Step> {
 
   // With no mistake in what it goes by, a walk of the true figures never clashes.
   claim every account: Account {
-    if @is_true_in(account, clues, @heeded(sheet), @figures) {
+    if @is_true_in(account, clues, @sheet_to_go_by(sheet, @figures), @figures) {
       every step in result {
         not step.clashes() and step.trial.next().starts_from(account, step.lineup)
       }
     }
   }
 
-  heeded = @heeded(sheet)
+  @follow(clues, @sheet_to_go_by(sheet, @figures), @figures)
+}
+
+// Takes a path's steps as far as the first clash. `sheet` is the one that the path goes by.
+fn Walk.follow(self, clues: Clues, sheet: Sheet, path: [Figure]) -> List<Step> {
+  // The true figures keep the dancers in their true places, whatever is chosen.
+  claim every account: Account {
+    if account.agrees_but_for_choices(clues, sheet) and @has_figures_of(account, path) {
+      every step in result {
+        not step.clashes() and step.trial.next().starts_from(account, step.lineup)
+      }
+    }
+  }
+
   var steps = List<Step>(), trial = @first, start = sheet.columns[@first.from()]
-  for depth, figure in @figures {
+  for depth, figure in path {
     invariant steps.size == depth and start.couples == sheet.columns[0].couples
     invariant trial == Trial { call: @call_at(depth), direction: @first.direction }
     invariant start
       == if depth == 0 { sheet.columns[@first.from()] } else { steps[depth - 1].lineup }
     invariant every account: Account {
-      if @is_true_in(account, clues, heeded, @figures) { trial.starts_from(account, start) }
+      if account.agrees_but_for_choices(clues, sheet) and @has_figures_of(account, path) {
+        trial.starts_from(account, start)
+      }
     }
 
-    step = take_step(clues, heeded, trial, start, figure)
+    step = take_step(clues, sheet, trial, start, figure)
     steps.push(step)
     if step.clashes() { break }
     (trial, start) = (trial.next(), step.lineup)
@@ -180,9 +199,7 @@ pub fn Walk.to_cross_out(self, clues: Clues, sheet: Sheet) -> List<Figure> {
   // If the pencilled dancers and the crossings out are right, the true figure is never offered,
   // whichever figures are chosen.
   claim every account: Account {
-    if account.is_possible(clues)
-        and account.has_dancers_of(sheet)
-        and account.survives_crossings_out(sheet) {
+    if account.agrees_but_for_choices(clues, sheet) {
       every figure in result { account.card.get(@first.call) != figure }
     }
   }
@@ -216,49 +233,53 @@ pub fn Walk.failure(self, clues: Clues, sheet: Sheet, path: Path) -> Failure? {
     }
   }
 
-  walk = Walk { first: @first, figures: path }
-  heeded = walk.heeded(sheet)
-  unchosen = heeded.without_choices()
-  steps = walk.steps(clues, unchosen)
-  last = try steps.last()
+  basis = @sheet_to_go_by(sheet, path)
+  steps = @follow(clues, basis, path)
+
+  // A figure that comes after a clash is never reached, so it hasn't failed.
   if steps.size < path.size { return none }
-  @failure_of(clues, unchosen, path, last)
-    else @failure_of(clues, heeded, path, last).map(_ => Failure.provisional_dead_end)
+  @failure_from(clues, basis, path, try steps.last())
 }
 
-fn Walk.failure_of(self, clues: Clues, sheet: Sheet, path: Path, step: Step) -> Failure? {
+// This is the rule for failing. `failure` has found the path's last step and the sheet that it goes
+// by, so this can go on through the later tries without walking each from the beginning.
+fn Walk.failure_from(self, clues: Clues, sheet: Sheet, path: Path, step: Step) -> Failure? {
   claim result is none or @tried.has(path)
+
+  // If the step leaves the dancers in their true places, only a wrong choice can fail it.
   claim every account: Account {
-    if account.is_possible(clues)
-        and account.agrees_with(sheet)
+    if account.agrees_but_for_choices(clues, sheet)
         and not step.clashes()
         and step.trial.next().starts_from(account, step.lineup) {
-      result is none
+      result is none or (result == :provisional_dead_end and not account.agrees_with(sheet))
     }
   }
 
   if not @tried.has(path) { return none }
   if step.clashes() { return :clash }
   next = try Trial.leaving(sheet, step.trial.to(), step.trial.direction)
-  open = sheet.calls[next.call].options(clues.repertoire)
-  prove every account: Account {
-    if account.is_possible(clues) and account.agrees_with(sheet) {
-      open.has(account.card[next.call]) and next.is_part_of(account, clues, sheet)
-    }
-  }
-
-  for done, figure in open {
+  marks = sheet.calls[next.call]
+  var rests_on_choice = false
+  for done, figure in clues.repertoire {
     invariant every account: Account {
-      if account.is_possible(clues)
-          and account.agrees_with(sheet)
-          and next.starts_from(account, step.lineup) {
-        not open[..done].has(account.card[next.call])
+      if account.agrees_but_for_choices(clues, sheet)
+          and next.starts_from(account, step.lineup)
+          and clues.repertoire[..done].has(account.card[next.call]) {
+        rests_on_choice and not account.agrees_with(sheet)
       }
     }
 
+    if marks.crossed_out.has(figure) { continue }
     onward = take_step(clues, sheet, next, step.lineup, figure)
-    if @failure_of(clues, sheet, copy path + [figure], onward) is none { return none }
+    failure = @failure_from(clues, sheet, copy path + [figure], onward)
+
+    // It's a dead end only if every figure that's open has failed.
+    is_open = marks.chosen is none or marks.chosen == figure
+    if is_open and failure is none { return none }
+
+    // With nothing chosen, any figure that isn't crossed out would be open, and have to fail too.
+    if failure is none | some(:provisional_dead_end) { rests_on_choice = true }
   }
 
-  :dead_end
+  if rests_on_choice { :provisional_dead_end } else { :dead_end }
 }
