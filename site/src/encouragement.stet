@@ -1,8 +1,8 @@
 // What the caller says between hints. It goes by the same evidence as the count of proved calls.
 import ./cast
+import ./naming { is_joined, rivals_left }
 import ./puzzle { Puzzle }
 import ./sheet { Sheet }
-import ./stretches { is_joined, rivals_left }
 import ./words
 
 pub fn encouragement(puzzle: Puzzle, sheet: Sheet, proved: [Bool]) -> Text {

@@ -9,31 +9,31 @@ with test_tabs
 
 const wedding = "/?evening=wedding&dance=5"
 
-fn naming(number: Int, rivals: Str) -> Text {
+fn remark_on(number: Int, rivals: Str) -> Text {
   "Figure {number} fits so far, but it isn’t proved. Work on from it, or rule out {rivals}."
 }
 
 test "the list shrinks as rivals are crossed out, and follows Undo" {
   tab = open_tab(wedding)
   work_out(tab, 0, "Long corners", "forward")
-  expect speech(tab).remark == naming(1, "Cross over and Half star")
+  expect speech(tab).remark == remark_on(1, "Cross over and Half star")
   cross_out(tab, 0, ["Cross over"])
-  expect speech(tab).remark == naming(1, "Half star")
+  expect speech(tab).remark == remark_on(1, "Half star")
   cross_out(tab, 0, ["Half star"])
   expect speech(tab).headline == "1 of 5 calls proved"
     and speech(tab).remark.starts_with("Follow a dancer")
   tab.click("Undo")
-  expect speech(tab).remark == naming(1, "Half star")
+  expect speech(tab).remark == remark_on(1, "Half star")
 }
 
 test "working on rules out a rival, and crosses nothing out" {
   tab = open_tab("/?evening=kitchen&dance=3")
   work_out(tab, 0, "Poussette", "forward")
-  expect speech(tab).remark == naming(1, "Cast off and Long corners")
+  expect speech(tab).remark == remark_on(1, "Cast off and Long corners")
   work_out(tab, 1, "Cast off", "forward")
-  expect speech(tab).remark == naming(1, "Cast off and Long corners")
+  expect speech(tab).remark == remark_on(1, "Cast off and Long corners")
   work_out(tab, 2, "Long corners", "forward")
-  expect speech(tab).remark == naming(1, "Cast off")
+  expect speech(tab).remark == remark_on(1, "Cast off")
     and speech(tab).headline == "0 of 4 calls proved"
   saved = saved_text(tab) else panic("the working should be saved")
   expect saved.split_text(`"crossed_out":[]`).list().size - 1 == 4
@@ -43,17 +43,18 @@ test "a crossing out further on rules out a rival" {
   tab = open_tab(wedding)
   work_out(tab, 0, "Long corners", "forward")
   work_out(tab, 1, "Strip the willow", "forward")
-  expect speech(tab).remark == naming(1, "Cross over and Half star")
+  expect speech(tab).remark == remark_on(1, "Cross over and Half star")
   cross_out(tab, 1, ["Half star"])
-  expect speech(tab).remark == naming(1, "Cross over")
+  expect speech(tab).remark == remark_on(1, "Cross over")
 }
 
 test "working backward, rivals are named only at the finish or next to a proved call" {
   tab = open_tab(wedding)
   work_out(tab, 4, "Half star", "backward")
-  expect speech(tab).remark == naming(5, "Cross over, Cast off, Strip the willow and Long corners")
+  expect speech(tab).remark
+    == remark_on(5, "Cross over, Cast off, Strip the willow and Long corners")
   work_out(tab, 3, "Strip the willow", "backward")
-  expect speech(tab).remark == naming(4, "Cast off")
+  expect speech(tab).remark == remark_on(4, "Cast off")
     and speech(tab).headline == "1 of 5 calls proved"
   work_out(tab, 2, "Cast off", "backward")
   expect speech(tab).remark
@@ -63,9 +64,9 @@ test "working backward, rivals are named only at the finish or next to a proved 
 test "a wrong figure has the true one for a rival, and with that crossed out none may be left" {
   tab = open_tab(wedding)
   work_out(tab, 0, "Half star", "forward")
-  expect speech(tab).remark == naming(1, "Cross over and Long corners")
+  expect speech(tab).remark == remark_on(1, "Cross over and Long corners")
   cross_out(tab, 0, ["Long corners"])
-  expect speech(tab).remark == naming(1, "Cross over")
+  expect speech(tab).remark == remark_on(1, "Cross over")
   cross_out(tab, 0, ["Cross over"])
   expect speech(tab).remark
     == "Figure 1 fits so far, but it isn’t proved. Look again at what you’ve crossed out for it."
@@ -90,10 +91,10 @@ test "five rivals are named once the lineups are full, and none is cut off" {
     == "To prove figure 1, fill the lineups on both sides of it. Its arrows carry the dancers through."
   carry(tab, 0, "forward")
   expect speech(tab).remark
-    == naming(1, "Cast off, Strip the willow, Under the arch, Half star and Half reel")
+    == remark_on(1, "Cast off, Strip the willow, Under the arch, Half star and Half reel")
   expect_whole(tab, width)
   work_out(tab, 1, "Under the arch", "forward")
-  expect speech(tab).remark == naming(2, "Half reel")
+  expect speech(tab).remark == remark_on(2, "Half reel")
     and speech(tab).headline == "1 of 6 calls proved"
 }
 
@@ -109,7 +110,7 @@ test "the longest list shows whole, beside a walk-through too" {
 
   work_out(tab, 4, "Half reel", "forward")
   expect speech(tab).remark
-    == naming(5, "Strip the willow, Under the arch, Circle left, Long corners and Petronella")
+    == remark_on(5, "Strip the willow, Under the arch, Circle left, Long corners and Petronella")
   for is_walking in [false, true] {
     if is_walking { begin_walk(tab, "forward", "After 4") }
     for width in [1280, 390] {

@@ -2,18 +2,52 @@
 // hints' reasoner looks two figures ahead, as a person would, but this looks as far as it takes.
 import ./accounts { Account, is_plausible, stay_true }
 import ./clues { Clues }
-import ./doubts { has_true_side, is_rival, rival_has_false_figure }
+import ./doubts { has_true_side, is_believable, is_rival, rival_has_false_figure, shows_working }
 import ./figures { Figure }
 import ./lineup { Lineup, full_is_whole, going_back_undoes }
 import ./memories { Memory }
 import ./places { Dancer }
 import ./puzzle { Puzzle }
+import ./sheet { Sheet }
 import ./trials { Trial }
 
 part proofs/rivals
 
 // This is all that's taken from the sheet to reason with. It doesn't say which figure was chosen.
 pub data Evidence { crossed_out: List<Figure>, is_worked_out: Bool }
+
+// A call is worked out if its figure leads from one full lineup to the next, and no memory goes
+// against either. It needn't be right, and the player can see all of this for themselves.
+pub fn is_worked_out(clues: Clues, sheet: Sheet, call: Int) -> Bool {
+  claim result == shows_working(clues, sheet, call)
+
+  figure = sheet.calls[call].chosen else return false
+  (before, after) = (sheet.columns[call], sheet.columns[call + 1])
+  before.is_full()
+    and before.through(figure) == after
+    and clues.is_remembered(call, before)
+    and clues.is_remembered(call + 1, after)
+}
+
+pub fn evidence_on(puzzle: Puzzle, sheet: Sheet) -> List<Evidence> {
+  claim result.size == puzzle.clues.call_count and every call, marks in result {
+    call < sheet.calls.size
+      and marks.crossed_out == sheet.calls[call].crossed_out
+      and marks.is_worked_out == shows_working(puzzle.clues, sheet, call)
+  }
+
+  // The evidence has all that the player could reason from, and no more.
+  claim every account: Account {
+    if sheet.is_for(puzzle.clues) {
+      heeds(account, puzzle, result) == is_believable(account, puzzle, sheet)
+    }
+  }
+
+  List.filled_by(puzzle.clues.call_count, call => Evidence {
+    crossed_out: sheet.calls[call].crossed_out,
+    is_worked_out: is_worked_out(puzzle.clues, sheet, call),
+  })
+}
 
 // This says of the evidence what `is_believable` says of the sheet.
 pub spec fn heeds(account: Account, puzzle: Puzzle, evidence: [Evidence]) -> Bool {

@@ -1,14 +1,11 @@
 // Works out which calls the player has proved.
 import ./accounts { Account, same_lineups }
-import ./clues { Clues }
 import ./doubts {
-  are_alike, crosses_out_more, is_anchored, is_as_danced, is_believable, is_left,
-  rival_has_false_figure, is_rival, is_unrivaled, no_rival_follows, right_is_worked_out,
-  shows_working,
+  are_alike, is_as_danced, is_believable, is_rival, is_unrivaled, no_rival_follows,
+  right_is_worked_out, shows_working,
 }
-import ./figures { Figure }
 import ./puzzle { Puzzle }
-import ./rivals { Evidence, could_be_called, heeds, unrivaled_calls }
+import ./rivals { evidence_on, heeds, is_worked_out, unrivaled_calls }
 import ./sheet { Sheet }
 import ./trials { Trial }
 
@@ -22,32 +19,6 @@ fn is_right(puzzle: Puzzle, sheet: Sheet, call: Int) -> Bool {
   sheet.calls[call].chosen == puzzle.card[call]
     and sheet.columns[call] == puzzle.lineups[call]
     and sheet.columns[call + 1] == puzzle.lineups[call + 1]
-}
-
-// A call is worked out if its figure leads from one full lineup to the next, and no memory goes
-// against either. It needn't be right, and the player can see all of this for themselves.
-fn is_worked_out(clues: Clues, sheet: Sheet, call: Int) -> Bool {
-  claim result == shows_working(clues, sheet, call)
-
-  figure = sheet.calls[call].chosen else return false
-  (before, after) = (sheet.columns[call], sheet.columns[call + 1])
-  before.is_full()
-    and before.through(figure) == after
-    and clues.is_remembered(call, before)
-    and clues.is_remembered(call + 1, after)
-}
-
-fn evidence_on(clues: Clues, sheet: Sheet) -> List<Evidence> {
-  claim result.size == clues.call_count and every call, marks in result {
-    call < sheet.calls.size
-      and marks.crossed_out == sheet.calls[call].crossed_out
-      and marks.is_worked_out == shows_working(clues, sheet, call)
-  }
-
-  List.filled_by(clues.call_count, call => Evidence {
-    crossed_out: sheet.calls[call].crossed_out,
-    is_worked_out: is_worked_out(clues, sheet, call),
-  })
 }
 
 // Being right isn't enough, or a lucky try would give the answer away. The memories along what the
@@ -123,15 +94,7 @@ pub fn proved_calls(puzzle: Puzzle, sheet: Sheet) -> List<Bool> {
     return right
   }
 
-  evidence = evidence_on(puzzle.clues, sheet)
-
-  // The evidence leaves out nothing that the player could reason from.
-  prove every account: Account {
-    if sheet.is_for(puzzle.clues) and heeds(account, puzzle, evidence) {
-      is_believable(account, puzzle, sheet)
-    }
-  }
-
+  evidence = evidence_on(puzzle, sheet)
   unrivaled = unrivaled_calls(puzzle, evidence)
   proved = List.filled_by(right.size, call => right[call] and unrivaled[call])
   prove every trial: Trial {
@@ -161,75 +124,6 @@ pub proof fn luck_is_hidden(puzzle: Puzzle, a: Sheet, b: Sheet) {
     right_for_both(puzzle, b, a)
     prove every account: Account {
       is_believable(account, puzzle, a) == is_believable(account, puzzle, b)
-    }
-  }
-}
-
-// Says whether a call is at either end of the card, or next to a proved one.
-pub fn is_joined(proved: [Bool], call: Int) -> Bool {
-  proved.get(call - 1) != false or proved.get(call + 1) != false
-}
-
-// Lists the figures that still stand between the player and proving a call that's joined.
-pub fn rivals_left(puzzle: Puzzle, sheet: Sheet, call: Int) -> List<Figure> {
-  require is_worked_out(puzzle.clues, sheet, call) and call < puzzle.card.size
-
-  spec is_exact = sheet.is_for(puzzle.clues) and is_anchored(puzzle, sheet, call)
-  claim if is_exact {
-    every figure: Figure { result.has(figure) == is_left(puzzle, sheet, call, figure) }
-  }
-
-  marks = sheet.calls[call]
-  evidence = evidence_on(puzzle.clues, sheet)
-  prove every account: Account {
-    if sheet.is_for(puzzle.clues) {
-      heeds(account, puzzle, evidence) == is_believable(account, puzzle, sheet)
-    }
-  }
-
-  var left = List<Figure>()
-  for tried, figure in puzzle.clues.repertoire {
-    invariant if is_exact {
-      every it: Figure {
-        left.has(it)
-          == (puzzle.clues.repertoire[..tried].has(it) and is_left(puzzle, sheet, call, it))
-      }
-    }
-
-    if figure == marks.chosen or marks.crossed_out.has(figure) { continue }
-    if could_be_called(puzzle, evidence, call, figure) { left.push(figure) }
-  }
-
-  left
-}
-
-// So the list is exact wherever the caller gives it.
-pub proof fn joined_is_anchored(puzzle: Puzzle, sheet: Sheet, call: Int) {
-  require 0 <= call < puzzle.card.size
-  claim if proved_calls(puzzle, sheet) returns proved {
-    not is_joined(proved, call) or is_anchored(puzzle, sheet, call)
-  }
-}
-
-// On a card with no mistake, crossing out more of a call's figures proves it exactly when every
-// rival that's named is among them. So they're enough, and none can be spared.
-pub proof fn named_rivals_decide(puzzle: Puzzle, sheet: Sheet, later: Sheet, call: Int) {
-  require sheet.is_for(puzzle.clues) and puzzle.answer().agrees_with(sheet)
-  require shows_working(puzzle.clues, sheet, call) and is_anchored(puzzle, sheet, call)
-  require crosses_out_more(sheet, later, call)
-  claim if rivals_left(puzzle, sheet, call) returns named {
-    if proved_calls(puzzle, later) returns proved {
-      proved[call] == every figure in named { later.calls[call].crossed_out.has(figure) }
-    }
-  } by {
-    crossing_out_narrows(puzzle, sheet, later, call)
-    worked_out_is_right(puzzle, sheet, call)
-    prove every account: Account {
-      if is_believable(account, puzzle, sheet) {
-        is_rival(account, puzzle, call) == (account.card[call] != puzzle.card[call])
-      }
-    } by {
-      rival_has_false_figure(account, puzzle, call)
     }
   }
 }

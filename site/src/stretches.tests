@@ -4,8 +4,9 @@ import ./clues { Clues }
 import ./figures { Direction, Figure }
 import ./lineup { Lineup, dance_through }
 import ./memories { Memory }
-import ./programme { Dance, all_dances }
+import ./naming { is_joined, rivals_left }
 import ./places { Couples }
+import ./programme { Dance, all_dances }
 
 expect join_up([]) == []
 
