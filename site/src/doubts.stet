@@ -81,45 +81,47 @@ pub spec fn crosses_out_more(sheet: Sheet, later: Sheet, call: Int) -> Bool {
   }
 }
 
-// A call is unrivaled if it's right, and no other figure is left for it.
-pub spec fn is_unrivaled(puzzle: Puzzle, sheet: Sheet, trial: Trial) -> Bool {
-  is_as_danced(puzzle, sheet, trial.call)
-    and has_no_rival(puzzle, sheet.calls[trial.call].crossed_out, trial)
-}
-
+// Says whether a call and the lineups on both sides of it are the true ones.
 pub spec fn is_as_danced(puzzle: Puzzle, sheet: Sheet, call: Int) -> Bool {
   truth = puzzle.card.get(call) else return false
   sheet.calls.get(call)?.chosen == truth
     and every column in call..=call + 1 { sheet.columns[column] == puzzle.lineups[column] }
 }
 
-// Says whether each of the true figure's rivals is crossed out, or would lead straight into a
-// memory, or to the wrong lineup at the end of the card.
-pub spec fn has_no_rival(puzzle: Puzzle, crossed_out: [Figure], trial: Trial) -> Bool {
+// Says whether a call is right, and looking just one figure ahead leaves no other for it. A call
+// can have no rival without this, since the search in rivals.stet looks as far as it takes.
+pub spec fn is_settled_in_one_step(puzzle: Puzzle, sheet: Sheet, trial: Trial) -> Bool {
+  is_as_danced(puzzle, sheet, trial.call)
+    and others_fail_in_one_step(puzzle, sheet.calls[trial.call].crossed_out, trial)
+}
+
+// Says whether each figure but the true one is crossed out, or would lead straight into a memory,
+// or to the wrong lineup at the end of the card.
+pub spec fn others_fail_in_one_step(puzzle: Puzzle, crossed_out: [Figure], trial: Trial) -> Bool {
   truth = puzzle.card.get(trial.call) else return false
   puzzle.clues.repertoire.count(figure => figure == truth) == 1
-    and every rival in puzzle.clues.repertoire {
-      rival == truth or crossed_out.has(rival) or is_refuted(puzzle, trial, rival)
+    and every other in puzzle.clues.repertoire {
+      other == truth or crossed_out.has(other) or fails_in_one_step(puzzle, trial, other)
     }
 }
 
-spec fn is_refuted(puzzle: Puzzle, trial: Trial, rival: Figure) -> Bool {
+spec fn fails_in_one_step(puzzle: Puzzle, trial: Trial, figure: Figure) -> Bool {
   if not (0 <= trial.call < puzzle.card.size) { return false }
-  reached = puzzle.lineups[trial.from()].through(rival, direction: trial.direction)
+  reached = puzzle.lineups[trial.from()].through(figure, direction: trial.direction)
   is_given = trial.to() == 0 or trial.to() == puzzle.card.size
   (is_given and reached != puzzle.lineups[trial.to()]) or any memory in puzzle.clues.memories {
     memory.column == trial.to() and memory.verdict(reached) == false
   }
 }
 
-// From the true lineup on one side of a call with no rival, an account can only follow the truth.
-pub proof fn no_rival_follows(
+// From the true lineup on one side of such a call, an account can only follow the truth.
+pub proof fn one_step_leaves_no_rival(
   puzzle: Puzzle,
   crossed_out: [Figure],
   account: Account,
   trial: Trial,
 ) {
-  require has_no_rival(puzzle, crossed_out, trial)
+  require others_fail_in_one_step(puzzle, crossed_out, trial)
   require account.has_plausible_lineups(puzzle.clues) and account.is_danced(trial.call)
   require account.lineups[trial.from()] == puzzle.lineups[trial.from()]
 

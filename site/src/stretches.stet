@@ -1,8 +1,8 @@
 // Works out which calls the player has proved.
 import ./accounts { Account, same_lineups }
 import ./doubts {
-  are_alike, is_as_danced, is_believable, is_rival, is_unrivaled, no_rival_follows,
-  right_is_worked_out, shows_working,
+  are_alike, is_as_danced, is_believable, is_rival, is_settled_in_one_step,
+  one_step_leaves_no_rival, right_is_worked_out, shows_working,
 }
 import ./puzzle { Puzzle }
 import ./rivals { evidence_on, heeds, is_worked_out, unrivaled_calls }
@@ -56,14 +56,6 @@ pub fn proved_calls(puzzle: Puzzle, sheet: Sheet) -> List<Bool> {
     }
   }
 
-  // Working in from either end, or on from a proved call, a call with no rival counts at once.
-  claim every trial: Trial {
-    if is_unrivaled(puzzle, sheet, trial)
-        and result.get(trial.call - trial.direction.step) != false {
-      result[trial.call]
-    }
-  }
-
   // However someone found the whole answer, it counts.
   claim if sheet.columns == puzzle.lineups
       and every call, figure in puzzle.card { sheet.calls[call].chosen == figure } {
@@ -72,45 +64,31 @@ pub fn proved_calls(puzzle: Puzzle, sheet: Sheet) -> List<Bool> {
 
   right = List.filled_by(puzzle.card.size, call => is_right(puzzle, sheet, call))
   if not right.has(false) {
-    prove every account: Account {
-      if is_believable(account, puzzle, sheet) {
-        account.card == puzzle.card and account.lineups == puzzle.lineups
-      }
-    } by {
-      prove every call in 0..right.size { shows_working(puzzle.clues, sheet, call) } by {
-        right_is_worked_out(puzzle, sheet, call)
-      }
-
-      prove account.is_possible(puzzle.clues)
-
-      // Only one card is possible, and it decides the lineups.
-      prove every column in 0..=right.size {
-        account.lineups[column] == puzzle.lineups[column]
-      } by {
-        same_lineups(puzzle.clues, account, puzzle.answer(), column)
-      }
-    }
-
+    proof right_card_leaves_no_doubt(puzzle, sheet)
     return right
   }
 
-  evidence = evidence_on(puzzle, sheet)
-  unrivaled = unrivaled_calls(puzzle, evidence)
-  proved = List.filled_by(right.size, call => right[call] and unrivaled[call])
-  prove every trial: Trial {
-    if is_unrivaled(puzzle, sheet, trial)
-        and proved.get(trial.call - trial.direction.step) != false {
-      proved[trial.call]
-    }
+  unrivaled = unrivaled_calls(puzzle, evidence_on(puzzle, sheet))
+  List.filled_by(right.size, call => right[call] and unrivaled[call])
+}
+
+// Working in from either end, or on from a proved call, a call counts if one step rules out each
+// other figure. It's the plainest case of the claim above that a call beyond doubt always counts.
+pub proof fn one_step_is_enough(puzzle: Puzzle, sheet: Sheet, trial: Trial) {
+  require is_settled_in_one_step(puzzle, sheet, trial)
+  claim if proved_calls(puzzle, sheet) returns proved {
+    proved[trial.call] or proved.get(trial.call - trial.direction.step) == false
   } by {
+    right_is_worked_out(puzzle, sheet, trial.call)
     prove every account: Account {
-      if heeds(account, puzzle, evidence) { not is_rival(account, puzzle, trial.call) }
+      if heeds(account, puzzle, evidence_on(puzzle, sheet))
+          and account.lineups[trial.from()] == puzzle.lineups[trial.from()] {
+        not is_rival(account, puzzle, trial.call)
+      }
     } by {
-      no_rival_follows(puzzle, evidence[trial.call].crossed_out, account, trial)
+      one_step_leaves_no_rival(puzzle, sheet.calls[trial.call].crossed_out, account, trial)
     }
   }
-
-  proved
 }
 
 // A lucky try gives nothing away. If two players have crossed out the same figures, and worked out

@@ -1,5 +1,26 @@
 part of stretches
 
+// Only one card is possible, and it decides the lineups.
+proof fn right_card_leaves_no_doubt(puzzle: Puzzle, sheet: Sheet) {
+  require every call in 0..puzzle.card.size { is_as_danced(puzzle, sheet, call) }
+  claim every account: Account {
+    if is_believable(account, puzzle, sheet) {
+      account.card == puzzle.card and account.lineups == puzzle.lineups
+    }
+  } by {
+    prove every call in 0..puzzle.card.size { shows_working(puzzle.clues, sheet, call) } by {
+      right_is_worked_out(puzzle, sheet, call)
+    }
+
+    prove account.is_possible(puzzle.clues)
+    prove every column in 0..=puzzle.card.size {
+      account.lineups[column] == puzzle.lineups[column]
+    } by {
+      same_lineups(puzzle.clues, account, puzzle.answer(), column)
+    }
+  }
+}
+
 // What's proved on one sheet is right on the other, or that would tell a rival story.
 proof fn right_for_both(puzzle: Puzzle, a: Sheet, b: Sheet) {
   require are_alike(puzzle.clues, a, b)
