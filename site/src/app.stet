@@ -10,6 +10,7 @@ import ./game
 import ./hall { Hall }
 import ./help { Help }
 import ./music
+import ./saving
 import ./walk_through { WalkThrough }
 
 type Shortcut = undo | redo
@@ -50,7 +51,7 @@ view Masthead() {
 
   <header class="masthead">
     <h1>"The Caller’s Lost Card"</h1>
-    if game.has_unread_work {
+    if saving.has_unread_work {
       <p class="alert warning" role="alert">"Some saved work couldn’t be read."</p>
     }
     <button on.click={@is_choosing = true}><Icon name={icons.list_music}/>"Programme"</button>

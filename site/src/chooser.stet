@@ -4,12 +4,13 @@ import widgets/dialog
 
 import ./game
 import ./programme { Dance, Evening, all_dances }
+import ./saving
 
 pub view Chooser(on.close) {
   <dialog.Dialog class="paper" aria-label="The programme" on.close={on.close()}>
     <h2>"The programme"</h2>
     <p>
-      "{all_dances.count(dance => game.has_solved(dance))} of {all_dances.size} cards recovered"
+      "{all_dances.count(dance => saving.has_solved(dance))} of {all_dances.size} cards recovered"
     </p>
     for evening in Evening.all {
       <section>
@@ -27,7 +28,7 @@ pub view Chooser(on.close) {
 }
 
 view Ticket(dance: Dance, on.pick) {
-  live is_solved = game.has_solved(dance)
+  live is_solved = saving.has_solved(dance)
 
   <button
     class="ticket plain"

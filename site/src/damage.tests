@@ -1,14 +1,118 @@
-// Damages one part of a saved game, and checks through the page that nothing else is lost.
+// Damages a saved game, and checks through the page that it says so and loses nothing else. The
+// examples come first, and then slips that are drawn at random.
 import json
 import random
-import test_tabs { css, open_blank_tab }
+import test_tabs { BrowserTab, css, open_blank_tab, open_tab, wait }
 
-import ./helpers { saved_text, some_move, store_text, unread_text }
+import ./helpers {
+  choose, is_in_sight, read_column, saved_text, says_work_is_unread, solve_first_dance, some_move,
+  store_text, unread_text, work_out,
+}
 import ./programme { Dance }
 import ./progress { Progress }
 import ./sheet { Sheet }
 
 with test_tabs
+
+// Returns the saved text.
+fn play_three_dances(tab: BrowserTab) -> Text {
+  tab.visit("/?evening=kitchen&dance=1")
+  solve_first_dance(tab)
+  tab.visit("/?evening=kitchen&dance=11")
+  work_out(tab, 0, "Under the arch", "forward")
+  tab.visit("/?evening=hall&dance=8")
+  work_out(tab, 0, "Petronella", "forward")
+  saved_text(tab) else panic("the work should be saved")
+}
+
+// Reads After 1 in each of those dances, and then whether the first has its tick.
+fn look_at_three_dances(tab: BrowserTab) -> List<Text> {
+  var seen = List<Text>()
+  for dance in ["kitchen&dance=1", "kitchen&dance=11", "hall&dance=8"] {
+    tab.visit("/?evening={dance}")
+    seen.push(read_column(tab, 1))
+  }
+
+  tab.click("Programme")
+  seen + [if tab.is_visible("The Kitchen, dance 1, solved") { "ticked" } else { "unticked" }]
+}
+
+test "one bad word in the save costs only its own dance, and the page says so" {
+  set_time_limit(120s)
+  tab = open_tab("/")
+  damaged = play_three_dances(tab).replace("arch", "arrch")
+  store_text(tab, damaged, is_heard: false)
+  tab.visit("/")
+  expect tab.is_visible("The Village Hall, dance 8") and says_work_is_unread(tab)
+  expect look_at_three_dances(tab) == ["KM CI DA", ".. .. ..", "AM IK CD", "ticked"]
+
+  tab.reload()
+  choose(tab, 1, "Cross over")
+  expect says_work_is_unread(tab) and unread_text(tab) == damaged
+  tab.reload()
+  expect tab.is_visible("Figure 2: Cross over") and not says_work_is_unread(tab)
+  expect look_at_three_dances(tab) == ["KM CI DA", ".. .. ..", "AM IK CD", "ticked"]
+}
+
+test "a save that's cut short keeps the sheets before the cut" {
+  set_time_limit(120s)
+  tab = open_tab("/")
+  store_text(tab, play_three_dances(tab).cut_text("petronella").0, is_heard: false)
+  tab.visit("/")
+  expect tab.is_visible("The Kitchen, dance 1") and says_work_is_unread(tab)
+  expect look_at_three_dances(tab) == ["KM CI DA", "DK AM CI", ".. .. ..", "ticked"]
+}
+
+test "damage that still reads isn't noticed, and another dance's figure is left out" {
+  set_time_limit(120s)
+  tab = open_tab("/")
+  store_text(tab, play_three_dances(tab).replace("arch", "cross"), is_heard: false)
+  tab.visit("/?evening=kitchen&dance=11")
+  expect not says_work_is_unread(tab) and tab.is_visible("Figure 1: choose")
+  expect read_column(tab, 1) == "DK AM CI"
+}
+
+test "a save with no sheets to be found starts afresh, and the page says so" {
+  set_time_limit(120s)
+  tab = open_tab("/")
+  expect not says_work_is_unread(tab)
+  _ = play_three_dances(tab)
+  damaged = each("nonsense", "", `{}`)
+  store_text(tab, damaged, is_heard: false)
+  expect look_at_three_dances(tab) == [".. .. ..", ".. .. ..", ".. .. ..", "unticked"]
+  tab.reload()
+  expect says_work_is_unread(tab)
+  choose(tab, 1, "Cross over")
+  expect unread_text(tab) == damaged
+}
+
+test "damage that comes while the page is open costs only its own dance too" {
+  set_time_limit(120s)
+  tab = open_tab("/")
+  damaged = play_three_dances(tab).replace("arch", "arrch")
+  is_heard = each(true, false)
+  store_text(tab, damaged, is_heard: is_heard)
+  wait(1s)
+  expect says_work_is_unread(tab) == is_heard
+  choose(tab, 1, "Cross over")
+  expect says_work_is_unread(tab) and unread_text(tab) == damaged
+  expect look_at_three_dances(tab) == ["KM CI DA", ".. .. ..", "AM IK CD", "ticked"]
+}
+
+test "at 1280 by 800, the news of a damaged save leaves the memories in sight" {
+  tab = open_tab("/?evening=wedding&dance=6")
+  store_text(tab, "nonsense")
+  tab.reload()
+  expect says_work_is_unread(tab) and is_in_sight(tab, ".alert, .scrap", 1280, 800)
+}
+
+test "the game can be played when storage is damaged and full" {
+  tab = open_tab("/")
+  store_text(tab, "nonsense")
+  tab.set_storage_full(true)
+  work_out(tab, 0, "Long corners", "forward")
+  expect read_column(tab, 1) == "KM CI DA"
+}
 
 // A slip in the name of one of these can turn it into another's.
 const played: List<Dance> = [
@@ -59,7 +163,7 @@ fn expect_only_loss(before: Progress, victim: Str?, damaged: Str) -> Bool {
   tab = open_blank_tab()
   store_text(tab, damaged)
   tab.visit("/?evening=kitchen&dance=5")
-  is_told = tab.is_visible("Some saved work couldn’t be read.")
+  is_told = says_work_is_unread(tab)
   tab.press_in(css("#cell-1-0"), "a")
   after = json.decode<Progress>(saved_text(tab) else panic("the move should be saved"))
   for name, sheet in before.sheets { expect name == victim or after.sheets.get(name) == sheet }

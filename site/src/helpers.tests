@@ -125,6 +125,10 @@ pub fn saved_text(tab: BrowserTab) -> Text? { tab.stored(:local, storage_key) }
 // Returns the damaged text that the page has set aside, if any.
 pub fn unread_text(tab: BrowserTab) -> Text? { tab.stored(:local, "{storage_key}.unread") }
 
+pub fn says_work_is_unread(tab: BrowserTab) -> Bool {
+  tab.is_visible("Some saved work couldn’t be read.")
+}
+
 // Replaces the saved text, as another tab would. A tab that's asleep doesn't hear of that.
 pub fn store_text(tab: BrowserTab, text: Str?, is_heard: Bool = true) {
   tab.store(:local, storage_key, text, is_heard: is_heard)

@@ -3,7 +3,9 @@
 import test_tabs { css, open_tab }
 
 import ./cast { initial_of, name_of }
-import ./helpers { read_column, read_repertoire, rows_of, standings, store_text }
+import ./helpers {
+  read_column, read_repertoire, rows_of, says_work_is_unread, standings, store_text,
+}
 import ./memories { Memory }
 import ./programme { Dance, all_dances }
 import ./puzzle { Puzzle }
@@ -72,7 +74,7 @@ test "sheets and ticks that the first release saved still open" with test_tabs {
   tab.reload()
   expect tab.is_visible("The Wedding, dance 3") and read_column(tab, 1) == ".. .. .. R."
   expect tab.texts(css("#call-1 .option.crossed")) == ["Arch"]
-  expect not tab.is_visible("Some saved work couldn’t be read.")
+  expect not says_work_is_unread(tab)
   tab.click("Programme")
   expect tab.is_visible("1 of 48 cards recovered")
   tab.click("The Kitchen, dance 1, solved")

@@ -4,11 +4,19 @@ import json { Json }
 import ./programme { Dance, all_dances }
 import ./progress { Progress, SavedSheet, key_of, occupants_of }
 
-// Returns none unless every word of the text is understood.
-pub fn read_whole(text: Str) -> Progress? {
+pub fn is_damaged(text: Str) -> Bool { read_whole(text) is none }
+
+// Returns none unless every word of the text is understood. Even a strict decoder lets two kinds of
+// damage through, so those are looked for here.
+fn read_whole(text: Str) -> Progress? {
   whole = json.decode_strict<Progress>(text) catch _ { return none }
+
+  // The page always writes this field. But it has a default, so `{}` would pass for a new game.
+  if not text.contains(`"sheets"`) { return none }
+
+  // A Map takes any key, so a sheet with a misspelled name would be lost without a word.
   known = all_dances.count(dance => whole.sheets.has(key_of(dance)))
-  if text.contains(`"sheets"`) and known == whole.sheets.size { whole } else { none }
+  if known == whole.sheets.size { whole } else { none }
 }
 
 // Damaged text may not be JSON any more. So each sheet is found by its dance's name and read by
