@@ -3,7 +3,8 @@ import icons { Icon }
 
 import ./cast { initial_of, name_of, person }
 import ./game
-import ./performance { Pose }
+import ./motion { Pose }
+import ./performance
 import ./places { Dancer }
 import ./portraits { Face }
 import ./rehearsal

@@ -1,5 +1,6 @@
 // Dances a proved stretch on the floor.
 import ./game
+import ./motion { Pose, back_to_front, eased }
 import ./places { Dancer }
 import ./programme { Dance }
 import ./routes { Point, point_of, route }
@@ -7,9 +8,6 @@ import ./stretches { Stretch }
 
 // Each figure takes four bars of a reel.
 pub const figure_seconds = 3.6
-
-// The dancers stand for this share of a figure before they move, so that a lineup can be read.
-const pause = 0.25
 
 // `time` is counted in figures from the top of the dance, so at 1.5 the second is half over.
 data Performance { dance: Dance, stretch: Stretch, time: F64 }
@@ -28,24 +26,10 @@ pub live time = @current?.time else 0.0
 pub live column = @time.floor().to_int_clamped(0, game.clues.call_count)
 pub live is_dancing = @column < (@current?.stretch.to else 0)
 
-pub data Pose { key dancer: Dancer, point: Point }
-
 pub live poses = back_to_front(List.filled_by(game.couples * 2, dancer => Pose {
   dancer,
   point: point_for(dancer),
 }))
-
-// This is the order to draw them in.
-pub fn back_to_front(take all: List<Pose>) -> List<Pose> {
-  all.sort_with((a, b) => a.point.y < b.point.y)
-  all
-}
-
-// Returns how far along their routes the dancers are, when a share of a figure's time has gone.
-pub fn eased(share: F64) -> F64 {
-  moving = max(share - pause, 0.0) / (1.0 - pause)
-  moving * moving * (3.0 - 2.0 * moving)
-}
 
 fn point_for(dancer: Dancer) -> Point {
   place = game.puzzle.lineups[@column].place_of(dancer) else panic("a true lineup has everyone")
@@ -63,15 +47,11 @@ pub fn stop() { @latest = none }
 task keep_time {
   run while @is_dancing
 
-  var last_frame = await Window.next_frame()
-  loop {
-    now = await Window.next_frame()
-
-    // A hidden tab gets no frames, so a long gap counts as a short one.
-    figures = min(now - last_frame, 250.0) / 1000.0 / figure_seconds
-    last_frame = now
-    if edit @latest is some(it) { it.time = min(it.time + figures, F64(it.stretch.to)) }
-  }
+  await motion.each_frame(seconds => {
+    if edit @latest is some(it) {
+      it.time = min(it.time + seconds / figure_seconds, F64(it.stretch.to))
+    }
+  })
 }
 
 // Once its proof is rubbed out a performance is over, and Redo doesn't bring it back.
@@ -85,6 +65,6 @@ task celebrate {
   run while game.is_solved
   restart on game.dance
 
-  if Window.matches_media("(prefers-reduced-motion: reduce)") { return }
+  if motion.is_reduced() { return }
   start(Stretch { from: 0, to: game.clues.call_count })
 }

@@ -1,7 +1,8 @@
 // Walks the newest step of a walk-through on the floor. Only the dancers whom it places are there.
 import ./game
 import ./lineup { Lineup }
-import ./performance { Pose, back_to_front, eased }
+import ./motion { Pose, back_to_front, eased }
+import ./performance
 import ./routes { point_of, route }
 import ./steps { Step }
 import ./walking
@@ -50,17 +51,12 @@ pub fn stand() {
 
 pub fn walk_newest() {
   stand()
-  is_still = walking.shown.is_empty() or Window.matches_media("(prefers-reduced-motion: reduce)")
+  is_still = walking.shown.is_empty() or motion.is_reduced()
   if not is_still { @share = 0.0 }
 }
 
 task keep_time {
   run while @share < 1.0
 
-  var last_frame = await Window.next_frame()
-  loop {
-    now = await Window.next_frame()
-    @share = min(@share + min(now - last_frame, 250.0) / 1000.0 / step_seconds, 1.0)
-    last_frame = now
-  }
+  await motion.each_frame(seconds => { @share = min(@share + seconds / step_seconds, 1.0) })
 }
