@@ -1,6 +1,6 @@
 import test_tabs { css, open_tab }
 
-import ./helpers { read_column }
+import ./helpers { choose, read_column, speech, work_out }
 
 with test_tabs
 
@@ -14,6 +14,22 @@ test "the page opens with the first and final lineups, and the memories between 
     "I stood in the middle row, door side, after the second figure.",
     "I stood in the top row, window side, after the second figure.",
   ]
+}
+
+test "the first dance goes as README.md shows" {
+  tab = open_tab("/")
+  expect tab.is_visible("The Kitchen, dance 1")
+  work_out(tab, 0, "Long corners", "forward")
+  expect read_column(tab, 1) == "KM CI DA" and speech(tab).headline == "1 of 4 calls proved"
+  work_out(tab, 1, "Half star", "forward")
+  expect read_column(tab, 2) == "IC MK DA"
+  work_out(tab, 2, "Strip the willow", "forward")
+  expect read_column(tab, 3) == "MK DA CI"
+  choose(tab, 3, "Half reel")
+  expect speech(tab).headline.starts_with("That’s my card!")
+  expect tab.texts(css(".caption")) == ["1. Long corners!"]
+  tab.click("Programme")
+  expect tab.is_visible("The Kitchen, dance 1, solved")
 }
 
 test "the rules can be read and put away" {

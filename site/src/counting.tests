@@ -76,8 +76,8 @@ test "it can take five worked-out calls to prove the first two" {
   expect shown(tab) == ("2 of 6 calls proved", [1, 2], ["Dance figures 1–2"])
 }
 
-// README.md states this as a limit. Half star is the true figure 3, and the rival to figure 4
-// goes through it.
+// This is an example of a limit in README.md. Half star is the true figure 3, and the rival to
+// figure 4 goes through it.
 test "a rival still stands if all that rules it out is crossing out a true figure" {
   tab = open_tab("/?evening=hall&dance=7")
   work_out(tab, 4, "Long corners", "backward")
