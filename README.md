@@ -63,7 +63,7 @@ Every button on the card shows whole and takes a click, and no memory's words ar
 1. Each figure is one fixed rearrangement, which going backward undoes. Nobody shares a place in any lineup.
 2. Exactly one list of a dance's figures fits its memories and finish, and that's the answer.
 3. Placing more dancers never changes the verdict on a memory.
-4. A move changes only the marks that it should, and never Start or Finish. No figure is both chosen and crossed out.
+4. Placing, rubbing out, choosing, crossing out and carrying change only the marks that they should, and never Start or Finish. No figure is both chosen and crossed out.
 5. A card with no mistake never has a call marked "doesn't fit".
 6. Hints never guess. On a card with no mistake, a hint writes nothing false. On any other there's always a hint, and it rubs out only what's false.
 7. A lucky try gives nothing away. Two cards with the same crossings out and the same calls worked out have the same calls proved, whichever figures they chose.
@@ -96,7 +96,7 @@ A player proves a call, but the compiler proves a *claim*: a statement in the co
 - Rule 2 is checked each time that a puzzle is made, by a search that misses nothing. That the 48 dances pass is only tested.
 - For rule 10, they cover each step, and not dead ends.
 - For rule 14, they cover only that opening a walk, adding to it, taking back and closing it never write to your saved work.
-- Rule 15 is about the cards that could be read. Reading them is only tested.
+- Rule 15 is about the cards that could be read, and tabs that don't save in the same instant. Reading the cards is only tested.
 
 They also cover how a memory is judged, which calls count, which figures are in the caller's list, and when a move is turned down. For any walk, they cover each step's lineup and what it clashes with, where the walk stops, that only tried figures fail, and the moves of "Pencil in the walk". They don't rule out a crash or a hang.
 

@@ -260,7 +260,6 @@ fn Reasoner.same_place(self) -> Deduction? {
         } by {
           stay_true(account, trial, start)
           prove @options(trial.call).has(account.card[trial.call])
-          prove account.card[trial.call].follow(start.couples, place, trial.direction) == end
         }
 
         return :same_place(trial, dancer, end)

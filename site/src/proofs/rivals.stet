@@ -63,10 +63,8 @@ proof fn rival_dances_on(search: Search, account: Account, trial: Trial, lineup:
     or figure != puzzle.card[trial.call]
     or lineup != puzzle.lineups[trial.from()]
 
-  prove account.is_danced(trial.call)
   stay_true(account, trial, lineup)
   if lineup.is_full() { full_is_whole(lineup, account.lineups[trial.from()]) }
-  going_back_undoes(account.lineups[trial.call], figure)
   going_back_undoes(puzzle.lineups[trial.call], figure)
 }
 

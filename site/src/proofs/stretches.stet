@@ -1,6 +1,6 @@
 part of stretches
 
-// Only one card is possible, and it decides the lineups.
+// With every call right, each is worked out, so any account that's believable is possible.
 proof fn right_card_leaves_no_doubt(puzzle: Puzzle, sheet: Sheet) {
   require every call in 0..puzzle.card.size { is_as_danced(puzzle, sheet, call) }
   claim every account: Account {
@@ -13,6 +13,8 @@ proof fn right_card_leaves_no_doubt(puzzle: Puzzle, sheet: Sheet) {
     }
 
     prove account.is_possible(puzzle.clues)
+
+    // Only one card is possible, and it decides the lineups.
     prove every column in 0..=puzzle.card.size {
       account.lineups[column] == puzzle.lineups[column]
     } by {
